@@ -1,0 +1,137 @@
+// Explores the states that a map can reach, nearest first, up to a limit.
+import ./net { Move, Net, State }
+import ./run { Run }
+
+// The most states to look at.
+pub type Limit = Size where it >= 1
+
+// A move, and the number of the state at its other end.
+pub data Edge { move: Move, state: Size }
+
+// `arrivals[n]` is how state `n + 1` was first reached. `exits` has the moves out of each state
+// that has been explored, so it's shorter than `states` if the search was cut off.
+pub type Space {
+  pub readonly net: Net,
+  pub readonly states: List<State>,
+  pub readonly exits: List<List<Edge>>,
+  arrivals: List<Edge>,
+  numbers: Map<State, Size>,
+}
+  claim @states.size == @arrivals.size + 1 and @exits.size <= @states.size
+  claim @net.is_first(@states[0])
+  claim every state, number in @numbers { number < @states.size and @states[number] == state }
+  claim every at, edge in @arrivals {
+    edge.state <= at and @net.leads(@states[edge.state], edge.move, @states[at + 1])
+  }
+  claim every from, edges in @exits { are_legal(@net, @states, @states[from], edges) }
+  claim every from, edges in @exits { are_all_moves(@net, @states[from], edges) }
+
+spec fn are_legal(net: Net, states: [State], from: State, edges: [Edge]) -> Bool {
+  every edge in edges {
+    edge.state < states.size and net.leads(from, edge.move, states[edge.state])
+  }
+}
+
+spec fn are_all_moves(net: Net, from: State, edges: [Edge]) -> Bool {
+  every move: Move {
+    if net.allows(from, move) {
+      any edge in edges { edge.move == move }
+    }
+  }
+}
+
+pub fn explore(net: Net, limit: Limit) -> Space {
+  claim result.net == net and result.states.size <= limit
+  claim result.is_complete() == (result.states.size < limit)
+
+  var space = Space { net, states: [net.first_state()], exits: [], arrivals: [], numbers: Map() }
+  while not space.is_complete() and space.states.size < limit {
+    invariant space.net == net and space.states.size <= limit
+    invariant if space.is_complete() { space.states.size < limit }
+
+    space.explore_next(limit)
+  }
+
+  space
+}
+
+pub fn Space.is_complete(self) -> Bool { @exits.size == @states.size }
+
+// Tries each move from the first state that's unexplored, unless the limit is hit on the way.
+fn Space.explore_next(edit self, limit: Limit) {
+  proved require not @is_complete() and @states.size < limit
+  claim @net == old @net and @states.size <= limit
+  claim if @is_complete() { @states.size < limit }
+
+  from = @exits.size
+  moves = @net.moves_from(@states[from])
+  var edges = List<Edge>()
+  for at, move in moves {
+    invariant @net == old @net and @exits.size == from and from < @states.size < limit
+    invariant @states[from] == old @states[@exits.size]
+    invariant edges.size == at and every done in 0..at { edges[done].move == moves[done] }
+    invariant are_legal(@net, @states, @states[from], edges)
+
+    edges.push(Edge { move, state: @follow(from, move) })
+    if @states.size == limit { return }
+  }
+
+  @exits.push(edges)
+}
+
+// Returns the number of the state that a move leads to, and adds that state if it's new.
+fn Space.follow(edit self, from: Size, move: Move) -> Size {
+  proved require from < @states.size and @net.allows(@states[from], move)
+  claim @net == old @net and @exits == old @exits
+  claim old @states.size <= @states.size <= old @states.size + 1
+  claim every number, state in old @states { @states[number] == state }
+  claim result < @states.size and @net.leads(@states[from], move, @states[result])
+
+  next = @net.state_after(@states[from], move)
+  if @numbers.get(next) is some(known) { return known }
+
+  number = @states.size
+  @numbers[next] = number
+  @states.push(next)
+  @arrivals.push(Edge { move, state: from })
+  number
+}
+
+// A shortest run to the state with this number.
+pub fn Space.run_to(self, number: Size) -> Run {
+  require number < @states.size
+  claim result.net == @net and result.last() == @states[number]
+
+  if number == 0 { return Run(@net) }
+  arrival = @arrivals[number - 1]
+  var run = @run_to(arrival.state)
+  run.play(arrival.move)
+  run
+}
+
+// A search that's complete has seen every state of every run, however long.
+pub proof fn nothing_is_missed(space: Space, run: Run, at: Size) {
+  require space.is_complete() and run.net == space.net and at < run.states.size
+  claim space.states.has(run.states[at])
+
+  if at == 0 {
+    prove space.states[0].counters == run.states[0].counters
+  } else {
+    nothing_is_missed(space, run, at - 1)
+    if space.states.find(run.states[at - 1]) is some(from) {
+      every_move_is_followed(space, from, run.moves[at - 1], run.states[at])
+    }
+  }
+}
+
+proof fn every_move_is_followed(space: Space, from: Size, move: Move, to: State) {
+  require from < space.exits.size and space.net.leads(space.states[from], move, to)
+  claim space.states.has(to)
+
+  prove are_all_moves(space.net, space.states[from], space.exits[from])
+
+  if space.exits[from].first_where(edge => edge.move == move) is some(edge) {
+    prove space.net.leads(space.states[from], move, space.states[edge.state])
+    prove space.states[edge.state].counters == to.counters
+  }
+}
