@@ -1,4 +1,5 @@
 // Explores the states that a map can reach, nearest first, up to a limit.
+import ./faults { is_stuck }
 import ./net { Move, Net, State }
 import ./run { Run }
 
@@ -56,6 +57,15 @@ pub fn explore(net: Net, limit: Limit) -> Space {
 }
 
 pub fn Space.is_complete(self) -> Bool { @exits.size == @states.size }
+
+// Whether the search found that nothing can move in this state, though the case hasn't ended.
+pub fn Space.is_jammed(self, number: Size) -> Bool {
+  claim result == (number < @exits.size and is_stuck(@net, @states[number]))
+
+  edges = @exits.get(number) else return false
+  prove if edges.size > 0 { @net.allows(@states[number], edges[0].move) }
+  edges.is_empty() and @states[number].phase == :running
+}
 
 // Tries each move from the first state that's unexplored, unless the limit is hit on the way.
 fn Space.explore_next(edit self, limit: Limit) {

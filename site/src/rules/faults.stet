@@ -1,0 +1,85 @@
+// What it means for something to go wrong.
+import ./net { Move, Net, State }
+
+pub type Trouble = jam | twice | left_behind | endless
+
+pub data Fault { trouble: Trouble, step: Size }
+
+pub spec fn is_stuck(net: Net, state: State) -> Bool {
+  state.phase == :running and every move: Move { not net.allows(state, move) }
+}
+
+// Whether a counter waits at this step.
+pub fn has_counter(net: Net, state: State, step: Size) -> Bool {
+  any arrow, link in net.links { link.to == step and state.holds(arrow) }
+}
+
+// Whether another counter waits at the same step as one that's on this arrow.
+fn has_company(net: Net, state: State, arrow: Size, step: Size) -> Bool {
+  state.count_on(arrow) > 1
+    or any other, link in net.links { other != arrow and link.to == step and state.holds(other) }
+}
+
+// A task that's done again after a loop has one counter at a time, and isn't a fault. No one state
+// shows an endless loop, so loops.stet looks for those.
+pub spec fn shows(net: Net, state: State, fault: Fault) -> Bool {
+  step = fault.step
+  match fault.trouble {
+    :jam => is_stuck(net, state) and has_counter(net, state, step)
+    :twice => state.phase == :running
+      and net.is_kind(step, :task)
+      and any arrow, link in net.links {
+        link.to == step and state.holds(arrow) and has_company(net, state, arrow, step)
+      }
+    :left_behind => state.phase == :ended(step) and any count in state.counters { count > 0 }
+    :endless => false
+  }
+}
+
+// A fault may be listed more than once.
+pub fn faults_in(net: Net, state: State, is_jammed: Bool) -> List<Fault> {
+  proved require if is_jammed { is_stuck(net, state) }
+  claim every fault in result { shows(net, state, fault) }
+  claim every fault: Fault {
+    if shows(net, state, fault) and (is_jammed or fault.trouble != :jam) { result.has(fault) }
+  }
+
+  match state.phase {
+    :ended(step) if state.counters.any(count => count > 0) => [
+      Fault { trouble: :left_behind, step },
+    ]
+    :running => faults_under_way(net, state, is_jammed)
+    else => []
+  }
+}
+
+fn faults_under_way(net: Net, state: State, is_jammed: Bool) -> List<Fault> {
+  var faults = List<Fault>()
+  for arrow, link in net.links {
+    invariant every done in 0..arrow { lists_faults_of(net, state, is_jammed, faults, done) }
+
+    if not state.holds(arrow) { continue }
+    step = link.to
+    if is_jammed { faults.push(Fault { trouble: :jam, step }) }
+    if net.is_kind(step, :task) and has_company(net, state, arrow, step) {
+      faults.push(Fault { trouble: :twice, step })
+    }
+  }
+
+  faults
+}
+
+spec fn lists_faults_of(
+  net: Net,
+  state: State,
+  is_jammed: Bool,
+  faults: [Fault],
+  arrow: Size,
+) -> Bool {
+  if arrow >= net.links.size or not state.holds(arrow) { return true }
+
+  step = net.links[arrow].to
+  is_doubled = net.is_kind(step, :task) and has_company(net, state, arrow, step)
+  (not is_jammed or faults.has(Fault { trouble: :jam, step }))
+    and (not is_doubled or faults.has(Fault { trouble: :twice, step }))
+}

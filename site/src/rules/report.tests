@@ -1,0 +1,58 @@
+import ./faults { Trouble }
+import ./nets { net_of, two_branches }
+
+// Each fault, with its step and the steps of its run.
+fn found(report: Report) -> List<(Trouble, Size, List<Size>)> {
+  report.findings.map(finding => (finding.fault.trouble, finding.fault.step, finding.run.steps()))
+}
+
+test "branches that meet as they split are sound" {
+  expect check(two_branches(:parallel, :parallel), 100).verdict == :sound
+  expect check(two_branches(:choice, :choice), 100).verdict == :sound
+}
+
+test "a join after a choice waits forever" {
+  report = check(two_branches(:choice, :parallel), 100)
+  expect found(report) == [(:jam, 4, [0, 1, 2])]
+  expect report.idle_steps == [4, 5, 6]
+}
+
+test "a merge after parallel branches does a task twice, and ends too soon" {
+  expect found(check(two_branches(:parallel, :choice), 100))
+    == [(:twice, 5, [0, 1, 2, 3, 4, 4]), (:left_behind, 6, [0, 1, 2, 4, 5, 6])]
+}
+
+test "counters that reach a task by different arrows do it twice too" {
+  net = net_of([:start, :task, :task, :end], [(0, 1), (0, 2), (1, 2), (2, 3)])
+  expect found(check(net, 100)) == [(:twice, 2, [0, 1]), (:left_behind, 3, [0, 2, 3])]
+}
+
+test "a step with no way out is a jam" {
+  expect found(check(net_of([:start, :task], [(0, 1)]), 100)) == [(:jam, 1, [0])]
+}
+
+test "a loop for rework is sound, and one with no way out is endless" {
+  rework = net_of([:start, :task, :choice, :end], [(0, 1), (1, 2), (2, 1), (2, 3)])
+  expect check(rework, 100).verdict == :sound
+
+  trap = net_of([:start, :choice, :end, :task, :task], [(0, 1), (1, 2), (1, 3), (3, 4), (4, 3)])
+  expect found(check(trap, 100)) == [(:endless, 4, [0, 1, 3, 4, 3])]
+}
+
+test "several starts are alternatives" {
+  net = net_of([:start, :start, :parallel, :end], [(0, 2), (1, 2), (2, 3)])
+  expect found(check(net, 100)) == [(:jam, 2, [0])]
+}
+
+test "a search that's cut off is undecided, and its last states aren't called jams or loops" {
+  net = two_branches(:parallel, :parallel)
+  report = check(net, Limit(each(1..10)))
+  expect report.verdict == :undecided and report.hit_limit() and report.idle_steps.is_empty()
+  expect check(net, 10).verdict == :sound
+}
+
+test "an empty map, or one with a step that's never reached, is unfinished" {
+  expect check(net_of([], []), 100).verdict == :unfinished
+  report = check(net_of([:start, :end, :task], [(0, 1), (2, 1)]), 100)
+  expect report.verdict == :unfinished and report.idle_steps == [2]
+}
