@@ -1,6 +1,6 @@
 // The checker's answer: the faults that it found, each with a run that reaches it, and a verdict.
 import ./faults { Fault, faults_in, is_stuck, shows }
-import ./loops { find_endless_loop }
+import ./loops { can_stop, find_endless_loop }
 import ./net { Net }
 import ./run { Run }
 import ./space { Limit, Space, explore, nothing_is_missed }
@@ -33,16 +33,17 @@ pub fn Report.hit_limit(self) -> Bool { @state_count == @limit }
 pub fn check(net: Net, limit: Limit) -> Report {
   claim result.net == net and result.limit == limit
 
-  // Nobody is told that a map is sound if any run of it, however long, comes to a fault.
+  // Nobody is told that a map is sound if any run of it, however long, comes to a fault, or
+  // gets to where it can never stop.
   claim if result.verdict == :sound { never_goes_wrong(net) }
 
   space = explore(net, limit)
   var findings = findings_in(space)
-  proof if findings.is_empty() and space.is_complete() { no_run_goes_wrong(space) }
   if find_endless_loop(space) is some((run, step)) {
     findings.push(Finding { fault: Fault { trouble: :endless, step }, run })
   }
 
+  proof if findings.is_empty() and space.is_complete() { no_run_goes_wrong(space) }
   idle_steps = if space.is_complete() { idle_steps_of(space) } else { [] }
   is_drawn = idle_steps.is_empty() and net.kinds.has(:start)
   verdict = judge(not findings.is_empty(), space.is_complete(), is_drawn)
@@ -93,8 +94,8 @@ fn idle_steps_of(space: Space) -> List<Size> {
 
 spec fn never_goes_wrong(net: Net) -> Bool {
   every run: Run {
-    every fault: Fault {
-      if run.net == net { not shows(net, run.last(), fault) }
+    if run.net == net {
+      can_stop(net, run.last()) and every fault: Fault { not shows(net, run.last(), fault) }
     }
   }
 }
@@ -109,6 +110,7 @@ spec fn is_clean_up_to(space: Space, count: Size) -> Bool {
 
 proof fn no_run_goes_wrong(space: Space) {
   require space.is_complete() and is_clean_up_to(space, space.states.size)
+  require every state in space.states { can_stop(space.net, state) }
   claim never_goes_wrong(space.net)
 
   prove every run: Run {
