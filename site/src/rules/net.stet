@@ -1,7 +1,9 @@
 // How counters move through a map. A Net is a map with its names and places left out, and knows
 // each step and arrow by its position in a list.
+import json { Json }
 
 pub type Kind = start | task | choice | parallel | end
+pub Kind is Json
 
 pub data Link { from: Size, to: Size }
 

@@ -1,0 +1,179 @@
+// A process map as it's drawn and saved. The code calls it a chart, since Map is taken.
+import json { Json }
+import ../rules/net { Kind, Link, Net }
+
+// These keep a map, or a file that claims to be one, small enough to check after every edit.
+pub const max_steps = 100
+pub const max_arrows = 150
+pub const max_lanes = 12
+pub const max_columns = 6
+pub const max_rows = 100
+
+pub type Column = Int where 0 <= it < max_columns
+pub type Row = Int where 0 <= it < max_rows
+
+// Lanes stand side by side, and work runs down them. `lane` is a position in the list of lanes,
+// and `column` counts from that lane's left edge.
+pub data Place is Json { lane: Size, column: Column = 0, row: Row }
+
+// A lane keeps its id, and so its color, when it's moved.
+pub data Lane is Json { key id: Size, name: Text }
+pub data Step is Json { kind: Kind, name: Text, place: Place }
+pub data Arrow is Json { from: Size, to: Size, label: Text = "" }
+
+pub table Refusal | reason: Str {
+  too_large       | "A map has room for {max_steps} steps and {max_arrows} arrows."
+  too_many_lanes  | "A map has room for {max_lanes} lanes."
+  no_room         | "There's no room for a step there."
+  to_itself       | "An arrow has to lead to a different step."
+  into_start      | "An arrow can't lead into a start."
+  out_of_end      | "An arrow can't leave an ending."
+  already_joined  | "That arrow is already there."
+  lane_in_use     | "Move or delete this lane's steps first."
+  last_lane       | "A map needs at least one lane."
+}
+
+pub type Chart {
+  pub title: Text,
+  pub readonly lanes: List<Lane>,
+  pub readonly steps: List<Step>,
+  pub readonly arrows: List<Arrow>,
+}
+  claim 1 <= @lanes.size <= max_lanes and @steps.size <= max_steps and @arrows.size <= max_arrows
+  // allow(slow-guard): the first claim keeps the lists short.
+  claim every i, a in @lanes {
+    every j, b in @lanes { i == j or a.id != b.id }
+  }
+  // Every step is in a lane, and has a place to itself.
+  claim every step in @steps { step.place.lane < @lanes.size }
+  // allow(slow-guard): the first claim keeps the lists short.
+  claim every i, a in @steps {
+    every j, b in @steps { i == j or a.place != b.place }
+  }
+  // Every arrow joins two different steps.
+  claim every arrow in @arrows {
+    arrow.from < @steps.size and arrow.to < @steps.size and arrow.from != arrow.to
+  }
+
+pub Chart is Json
+
+pub fn Chart.new(title: Str, first_lane: Str) -> Chart {
+  Chart { title, lanes: [Lane { id: 0, name: first_lane }], steps: [], arrows: [] }
+}
+
+// What the checker sees of the map.
+pub fn Chart.net(self) -> Net {
+  claim result.kinds.size == @steps.size and result.links.size == @arrows.size
+  claim every at, step in @steps { result.kinds[at] == step.kind }
+  claim every at, arrow in @arrows {
+    result.links[at].from == arrow.from and result.links[at].to == arrow.to
+  }
+
+  Net {
+    kinds: @steps.map(step => step.kind),
+    links: @arrows.map(arrow => Link { from: arrow.from, to: arrow.to }),
+  }
+}
+
+pub fn Chart.step_at(self, place: Place) -> Size? { @steps.find_where(step => step.place == place) }
+
+pub fn Chart.add_step(edit self, step: Step) -> ignorable Size {
+  if @steps.size == max_steps { fail Refusal.too_large }
+  if step.place.lane >= @lanes.size or @step_at(step.place) is not none { fail Refusal.no_room }
+  @steps.push(step)
+  @steps.size - 1
+}
+
+// Its arrows go with it.
+pub fn Chart.remove_step(edit self, step: Size) {
+  require step < @steps.size
+
+  kept = @arrows.filter(arrow => arrow.from != step and arrow.to != step)
+  @arrows = kept.map(arrow => Arrow {
+    ..arrow,
+    from: closed_up(arrow.from, step),
+    to: closed_up(arrow.to, step),
+  })
+
+  _ = @steps.remove(step)
+}
+
+// A step that's already there swaps places with it.
+pub fn Chart.move_step(edit self, step: Size, place: Place) {
+  require step < @steps.size and place.lane < @lanes.size
+
+  if @step_at(place) is some(other) { @steps[other].place = @steps[step].place }
+  @steps[step].place = place
+}
+
+// Makes an empty row, by moving down the steps that are in it or below it.
+pub fn Chart.open_row(edit self, row: Int) {
+  if @steps.any(step => step.place.row == max_rows - 1) { fail Refusal.no_room }
+  for edit step in @steps {
+    if step.place.row >= row { step.place.row += 1 }
+  }
+}
+
+pub fn Chart.rename_step(edit self, step: Size, name: Str) { @steps[step].name = name }
+
+pub fn Chart.set_kind(edit self, step: Size, kind: Kind) {
+  if kind == :start and @arrows.any(arrow => arrow.to == step) { fail Refusal.into_start }
+  if kind == :end and @arrows.any(arrow => arrow.from == step) { fail Refusal.out_of_end }
+  @steps[step].kind = kind
+}
+
+pub fn Chart.why_not_connect(self, from: Size, to: Size) -> Refusal? {
+  if from == to { return :to_itself }
+  if @steps[from].kind == :end { return :out_of_end }
+  if @steps[to].kind == :start { return :into_start }
+  if @arrows.any(arrow => arrow.from == from and arrow.to == to) { return :already_joined }
+  if @arrows.size == max_arrows { return :too_large }
+  none
+}
+
+pub fn Chart.connect(edit self, from: Size, to: Size, label: Str = "") {
+  if @why_not_connect(from, to) is some(refusal) { fail refusal }
+  @arrows.push(Arrow { from, to, label })
+}
+
+pub fn Chart.disconnect(edit self, arrow: Size) -> ignorable Arrow { @arrows.remove(arrow) }
+
+pub fn Chart.label_arrow(edit self, arrow: Size, label: Str) { @arrows[arrow].label = label }
+
+pub fn Chart.add_lane(edit self, name: Str) {
+  if @lanes.size == max_lanes { fail Refusal.too_many_lanes }
+  var id: Size = 0
+  while @lanes.any(lane => lane.id == id) { id += 1 }
+  @lanes.push(Lane { id, name })
+}
+
+pub fn Chart.rename_lane(edit self, lane: Size, name: Str) { @lanes[lane].name = name }
+
+pub fn Chart.remove_lane(edit self, lane: Size) {
+  if @steps.any(step => step.place.lane == lane) { fail Refusal.lane_in_use }
+  if @lanes.size == 1 { fail Refusal.last_lane }
+  _ = @lanes.remove(lane)
+  for edit step in @steps { step.place.lane = closed_up(step.place.lane, lane) }
+}
+
+// Its steps go with it.
+pub fn Chart.move_lane(edit self, from: Size, to: Size) {
+  for lane in from..to { @swap_with_next_lane(lane) }
+  for lane in reverse to..from { @swap_with_next_lane(lane) }
+}
+
+fn Chart.swap_with_next_lane(edit self, lane: Size) {
+  @lanes.swap(lane, lane + 1)
+  for edit step in @steps {
+    if step.place.lane == lane {
+      step.place.lane = lane + 1
+    } else if step.place.lane == lane + 1 {
+      step.place.lane = lane
+    }
+  }
+}
+
+// Where an item of a list is, once another has been removed.
+fn closed_up(position: Size, removed: Size) -> Size {
+  if position > removed { position - 1 } else { position }
+}

@@ -1,0 +1,46 @@
+import ./charts { arrows_of, letter, places_of }
+
+test "removing a step removes its arrows, and leaves the others on their steps" {
+  var chart = letter()
+  chart.remove_step(1)
+  expect arrows_of(chart) == ["Post > Sent"]
+}
+
+test "a step that's moved onto another swaps with it" {
+  var chart = letter()
+  chart.move_step(1, Place { lane: 2, row: 2 })
+  expect places_of(chart) == ["Sales 0 0", "Mail 0 2", "Sales 0 1", "Mail 0 3"]
+}
+
+test "arrows that make no sense are refused" {
+  var chart = letter()
+  expect chart.connect(1, 1) fails Refusal.to_itself
+  expect chart.connect(1, 0) fails Refusal.into_start
+  expect chart.connect(3, 1) fails Refusal.out_of_end
+  expect chart.connect(1, 2) fails Refusal.already_joined
+  expect chart.set_kind(1, :end) fails Refusal.out_of_end
+  expect chart.set_kind(1, :start) fails Refusal.into_start
+  expect chart == letter()
+}
+
+test "steps stay with their department when lanes are moved or removed" {
+  var chart = letter()
+  (from, to) = (Size(each(0..3)), Size(each(0..3)))
+  chart.move_lane(from, to)
+  expect chart.lanes[to] == letter().lanes[from]
+  chart.remove_lane(chart.lanes.find_where(lane => lane.name == "Legal") else panic("no Legal"))
+  expect places_of(chart) == places_of(letter())
+  expect chart.remove_lane(0) fails Refusal.lane_in_use
+}
+
+test "a file that breaks a rule isn't read" {
+  saved = json.encode(letter())
+  expect json.try_decode<Chart>(saved) == letter()
+  (good, bad) = each(
+    (`"to":3`, `"to":4`),
+    (`"lane":2`, `"lane":3`),
+    (`"row":3`, `"row":2`),
+    (`"row":3`, `"row":100`),
+  )
+  expect json.try_decode<Chart>(saved.replace(good, bad)) is none
+}
