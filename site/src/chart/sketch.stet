@@ -7,7 +7,7 @@ pub fn step(kind: Kind, name: Str, lane: Size, row: Row, column: Column = 0) -> 
 }
 
 // A path names steps in order, and may label an arrow, as in "Check > Good? > Yes: Send".
-pub fn sketch(title: Str, lanes: [Str], steps: [Step], paths: [Str]) -> Chart {
+pub fn sketch(title: Str, lanes: [Str], steps: [Step], paths: List<Text>) -> Chart {
   var chart = Chart(title, lanes[0])
   {
     for lane in lanes[1..] { chart.add_lane(lane) }
