@@ -1,0 +1,68 @@
+// Points, boxes and lines, in the drawing's own units.
+
+pub data Point { x: F64, y: F64 }
+
+pub fn Point.shifted(self, dx: F64, dy: F64) -> Point { Point { x: @x + dx, y: @y + dy } }
+
+pub fn Point.toward(self, other: Point, share: F64) -> Point {
+  @shifted((other.x - @x) * share, (other.y - @y) * share)
+}
+
+// Every line on a map is level or upright, so this is its length.
+pub fn Point.distance_to(self, other: Point) -> F64 { (other.x - @x).abs() + (other.y - @y).abs() }
+
+pub data Area { center: Point, width: F64, height: F64 }
+
+pub fn Area.overlaps(self, other: Area) -> Bool {
+  (@center.x - other.center.x).abs() * 2.0 < @width + other.width
+    and (@center.y - other.center.y).abs() * 2.0 < @height + other.height
+}
+
+// The corners of an arrow, from its tail to its tip.
+pub data Route { points: List<Point> }
+
+pub fn Route.tip(self) -> Point { @points[@points.size - 1] }
+
+pub fn Route.legs(self) -> List<(Point, Point)> {
+  List.filled_by(@points.size - 1, at => (@points[at], @points[at + 1]))
+}
+
+pub fn Route.length(self) -> F64 { @legs().sum(((from, to)) => from.distance_to(to)) }
+
+pub fn Route.point_at(self, distance: F64) -> Point {
+  var left = max(distance, 0.0)
+  for (from, to) in @legs() {
+    length = from.distance_to(to)
+    if left < length { return from.toward(to, left / length) }
+    left -= length
+  }
+
+  @tip()
+}
+
+const corner_radius = 8.0
+const head_length = 8.0
+
+// An SVG path with rounded corners. It stops short, so that the arrowhead stays sharp.
+pub fn Route.line_path(self) -> Text {
+  var path = "M{written(@points[0])}"
+  for at in 1..@points.size - 1 {
+    (before, corner, after) = (@points[at - 1], @points[at], @points[at + 1])
+    path.add(" L{written(near(corner, before))} Q{written(corner)} {written(near(corner, after))}")
+  }
+
+  "{path} L{written(@point_at(@length() - head_length / 2.0))}"
+}
+
+pub fn Route.head_path(self) -> Text {
+  tip = @tip()
+  base = @point_at(@length() - head_length)
+  (dx, dy) = ((tip.y - base.y) / 2.0, (tip.x - base.x) / 2.0)
+  "M{written(tip)} L{written(base.shifted(dx, dy))} L{written(base.shifted(-dx, -dy))} Z"
+}
+
+fn near(corner: Point, other: Point) -> Point {
+  corner.toward(other, min(0.5, corner_radius / corner.distance_to(other)))
+}
+
+fn written(point: Point) -> Text { "{point.x.to_fixed(1)} {point.y.to_fixed(1)}" }
