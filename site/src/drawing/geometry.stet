@@ -13,6 +13,15 @@ pub fn Point.distance_to(self, other: Point) -> F64 { (other.x - @x).abs() + (ot
 
 pub data Area { center: Point, width: F64, height: F64 }
 
+// The box round a line that has this thickness.
+pub fn Area.between(from: Point, to: Point, thickness: F64) -> Area {
+  Area {
+    center: from.toward(to, 0.5),
+    width: (to.x - from.x).abs() + thickness,
+    height: (to.y - from.y).abs() + thickness,
+  }
+}
+
 pub fn Area.overlaps(self, other: Area) -> Bool {
   (@center.x - other.center.x).abs() * 2.0 < @width + other.width
     and (@center.y - other.center.y).abs() * 2.0 < @height + other.height

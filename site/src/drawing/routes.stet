@@ -1,0 +1,191 @@
+// Finds a way for each arrow that goes round the steps, and keeps off other arrows where it can.
+import ../chart/chart { Chart, Step }
+import ./geometry { Point, Route }
+import ./grid { Grid }
+import ./tracks { Heading, Junction, Port, ports_of, reach }
+
+// These are in tracks, so a route will go six tracks out of its way to save a bend.
+const bend_cost = 6
+const crossing_cost = 5
+const sharing_cost = 40
+const side_port_cost = 8
+
+pub fn route_arrows(chart: Chart, grid: Grid) -> List<Route> {
+  ends = chart.arrows.map(arrow => (chart.steps[arrow.from], chart.steps[arrow.to]))
+
+  // Short arrows go first, so that they get the straight ways.
+  spans = ends.map(((from, to)) => span(middle(grid, from), middle(grid, to)))
+  order = List.filled_by(ends.size, arrow => arrow).sorted_by(arrow => spans[arrow])
+
+  var mesh = Mesh(chart, grid), routes = List.filled(ends.size, Route { points: [] })
+  for arrow in order {
+    (from, to) = ends[arrow]
+    way = mesh.search(ports_of(grid, from), ports_of(grid, to), middle(grid, to))
+    mesh.occupy(way)
+    routes[arrow] = way.route()
+  }
+
+  routes
+}
+
+fn middle(grid: Grid, step: Step) -> Junction { Junction.at(grid.center(step.place)) }
+
+fn span(from: Junction, to: Junction) -> Int { (from.x - to.x).abs() + (from.y - to.y).abs() }
+
+// A junction, and the heading on which a route comes to it.
+data Stop { junction: Junction, heading: Heading }
+
+data Way { exit: Port, stops: List<Stop>, entry: Port }
+
+fn Way.heading_after(self, at: Size) -> Heading {
+  @stops.get(at + 1)?.heading else @entry.side.opposite()
+}
+
+fn Way.route(self) -> Route {
+  var points: List<Point> = [@exit.edge]
+  for at, stop in @stops {
+    if stop.heading != @heading_after(at) { points.push(stop.junction.point()) }
+  }
+
+  points.push(@entry.edge)
+  Route { points }
+}
+
+data Traffic { is_covered: Bool = false, level: Int = 0, upright: Int = 0 }
+
+// What's at each junction, row by row.
+data Mesh { width: Int, height: Int, traffic: List<Traffic> }
+
+fn Mesh.new(chart: Chart, grid: Grid) -> Mesh {
+  corner = Junction.at(Point { x: grid.width(), y: grid.height() })
+  var mesh = Mesh {
+    width: corner.x,
+    height: corner.y,
+    traffic: List.filled(corner.x * corner.y, Traffic {}),
+  }
+
+  for step in chart.steps {
+    for dx in -reach(step, :left)..=reach(step, :right) {
+      for dy in -reach(step, :up)..=reach(step, :down) {
+        index = mesh.index_of(middle(grid, step).ahead(:right, dx).ahead(:down, dy))
+        mesh.traffic[index].is_covered = true
+      }
+    }
+  }
+
+  mesh
+}
+
+fn Mesh.index_of(self, junction: Junction) -> Int { junction.y * @width + junction.x }
+
+fn Mesh.is_open(self, junction: Junction) -> Bool {
+  0 < junction.x < @width
+    and 0 < junction.y < @height
+    and not @traffic[@index_of(junction)].is_covered
+}
+
+fn Mesh.occupy(edit self, way: Way) {
+  for at, stop in way.stops {
+    index = @index_of(stop.junction)
+    for heading in [stop.heading, way.heading_after(at)] {
+      if heading.is_level() { @traffic[index].level += 1 } else { @traffic[index].upright += 1 }
+    }
+  }
+}
+
+// The cost of passing through a stop, and leaving it on this heading.
+fn Mesh.toll(self, stop: Stop, onward: Heading) -> Int {
+  traffic = @traffic[@index_of(stop.junction)]
+  is_used = traffic.level + traffic.upright > 0
+  if onward != stop.heading {
+    return bend_cost + (if is_used { sharing_cost } else { 0 })
+  }
+
+  alongside = if onward.is_level() { traffic.level } else { traffic.upright }
+  if alongside > 0 { sharing_cost } else if is_used { crossing_cost } else { 0 }
+}
+
+// A bend right beside a step looks cramped.
+fn port_cost(port: Port, heading: Heading) -> Int {
+  (if port.is_central { 0 } else { side_port_cost })
+    + (if heading.is_level() == port.side.is_level() { 0 } else { 3 })
+}
+
+// A route that's being tried. `previous` is a position in the list of those that have been
+// extended, and `entry` is set once it has arrived.
+data Trial {
+  stop: Stop,
+  exit: Port,
+  cost: Int,
+  estimate: Int,
+  previous: Size? = none,
+  entry: Port? = none,
+}
+
+fn is_better(a: Trial, b: Trial) -> Bool { (a.estimate, -a.cost) < (b.estimate, -b.cost) }
+
+// An A* search. The tracks between the cells are never covered, so there's always a way.
+fn Mesh.search(self, exits: [Port], entries: [Port], goal: Junction) -> Way {
+  var waiting = Heap<Trial>(), extended = List<Trial>(), seen = Set<Int>()
+  for exit in exits.filter(port => @is_open(port.junction)) {
+    stop = Stop { junction: exit.junction, heading: exit.side }
+    waiting.push(Trial { stop, exit, cost: 0, estimate: 0 }, is_better)
+  }
+
+  loop {
+    trial = waiting.pop(is_better) else panic("the tracks between cells are always open")
+    if trial.entry is some(entry) {
+      return Way { exit: trial.exit, stops: stops_of(trial, extended), entry }
+    }
+
+    stop_number = @index_of(trial.stop.junction) * 4 + Int(trial.stop.heading)
+    if seen.has(stop_number) { continue }
+    seen.add(stop_number)
+    for next in @next_trials(trial, extended.size, entries, goal) { waiting.push(next, is_better) }
+    extended.push(trial)
+  }
+}
+
+fn Mesh.next_trials(
+  self,
+  trial: Trial,
+  position: Size,
+  entries: [Port],
+  goal: Junction,
+) -> List<Trial> {
+  stop = trial.stop
+  var trials = List<Trial>()
+  for heading in Heading.all {
+    if heading == stop.heading.opposite() { continue }
+    leaving = if trial.previous is none { port_cost(trial.exit, heading) } else { 0 }
+    cost = trial.cost + 1 + @toll(stop, heading) + leaving
+    junction = stop.junction.ahead(heading)
+    if @is_open(junction) {
+      estimate = cost + span(junction, goal)
+      trials.push(Trial {
+        stop: Stop { junction, heading },
+        exit: trial.exit,
+        cost,
+        estimate,
+        previous: position,
+      })
+    } else if entries.first_where(
+      port => port.junction == stop.junction and port.side == heading.opposite()
+    ) is some(entry) {
+      estimate = cost + span(junction, goal) + port_cost(entry, stop.heading)
+      trials.push(Trial { ..trial, cost: estimate, estimate, entry })
+    }
+  }
+
+  trials
+}
+
+fn stops_of(last: Trial, extended: [Trial]) -> List<Stop> {
+  var stops: List<Stop> = [last.stop], previous = last.previous
+  while previous is some(position) {
+    stops.push(extended[position].stop)
+    previous = extended[position].previous
+  }
+
+  stops.reversed()
+}
