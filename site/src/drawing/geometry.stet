@@ -49,6 +49,11 @@ pub fn Route.point_at(self, distance: F64) -> Point {
   @tip()
 }
 
+// A counter waits just behind the arrowhead.
+pub fn Route.resting_distance(self) -> F64 { @length() - 20.0 }
+
+pub fn Route.resting_point(self) -> Point { @point_at(@resting_distance()) }
+
 const corner_radius = 8.0
 const head_length = 8.0
 
