@@ -1,0 +1,13 @@
+// The saved maps, and the one that's open.
+import storage
+import ../chart/chart { Chart }
+import ../chart/shelf { Shelf }
+import ../drawing/layout { Layout }
+
+live saved = storage.slot("maps", Shelf())
+
+pub live shelf: Shelf = @saved.value
+pub live chart: Chart = @shelf.current()
+pub live layout = Layout(@chart)
+
+pub fn open(position: Size) { @saved.change(it => it.open(position)) }

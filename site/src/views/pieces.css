@@ -1,0 +1,51 @@
+.placed {
+  position: absolute;
+  left: calc((var(--x) - var(--w) / 2) * var(--unit));
+  top: calc((var(--y) - var(--h) / 2) * var(--unit));
+  width: calc(var(--w) * var(--unit));
+  height: calc(var(--h) * var(--unit));
+}
+
+.step { display: block; width: 100%; height: 100%; min-height: 0; padding: 0; background: none; color: var(--ink) }
+
+.step.is-task {
+  padding-inline: calc(5 * var(--unit));
+  border: 1.5px solid var(--lane-edge);
+  border-radius: calc(9 * var(--unit));
+  background: var(--paper);
+  box-shadow: 0 1px 3px #0002;
+  font-size: calc(13 * var(--unit));
+  font-weight: 500;
+  line-height: 1.2;
+  text-align: center;
+}
+
+.step span, .caption span {
+  display: -webkit-box;
+  overflow: hidden;
+  overflow-wrap: anywhere;
+  white-space: normal;
+  -webkit-box-orient: vertical;
+  -webkit-line-clamp: 2;
+}
+
+.arrow { color: var(--line) }
+.line { fill: none; stroke: currentColor; stroke-width: 1.5 }
+.head { fill: currentColor }
+
+.caption {
+  display: flex;
+  align-items: center;
+  color: var(--ink);
+  font-size: calc(12 * var(--unit));
+  font-weight: 600;
+  line-height: 1.2;
+  pointer-events: none;
+}
+
+/* A caption's size is only an estimate, so a wide word may spill out rather than break. */
+.caption span { min-width: min-content; overflow-wrap: normal }
+.to-left { justify-content: start; text-align: left }
+.to-center { justify-content: center; text-align: center }
+.to-right { justify-content: end; text-align: right }
+.on-arrow { color: var(--muted-foreground); font-style: italic; font-weight: 400 }

@@ -1,0 +1,26 @@
+// The words for the parts of a map.
+import ./chart/chart { Chart }
+import ./rules/net { Kind }
+
+pub table kind_name(kind: Kind) -> Str {
+  :start    => "Start"
+  :task     => "Task"
+  :choice   => "Choice"
+  :parallel => "Parallel"
+  :end      => "End"
+}
+
+pub fn step_name(chart: Chart, step: Size) -> Text {
+  found = chart.steps[step]
+  if found.name.is_blank() { "Unnamed {found.kind.name}" } else { found.name }
+}
+
+pub fn lane_name(chart: Chart, lane: Size) -> Text {
+  name = chart.lanes[lane].name
+  if name.is_blank() { "Lane {lane + 1}" } else { name }
+}
+
+pub fn arrow_name(chart: Chart, arrow: Size) -> Text {
+  found = chart.arrows[arrow]
+  "{step_name(chart, found.from)} → {step_name(chart, found.to)}"
+}
