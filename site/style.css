@@ -13,6 +13,17 @@
   --trail: light-dark(#d97706, #fbbf24);
 }
 
+.fault-number {
+  min-width: 1.25rem;
+  border-radius: 1rem;
+  background: var(--fault);
+  color: var(--paper);
+  font-size: 0.75rem;
+  font-weight: 700;
+  line-height: 1.25rem;
+  text-align: center;
+}
+
 [data-lane] {
   --lane-wash: light-dark(oklch(0.977 0.014 var(--hue)), oklch(0.21 0.016 var(--hue)));
   --lane-head: light-dark(oklch(0.925 0.045 var(--hue)), oklch(0.3 0.05 var(--hue)));

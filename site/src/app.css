@@ -1,2 +1,3 @@
 .app { display: flex; flex-direction: column; height: 100dvh }
-main { display: flex; flex: 1; min-height: 0 }
+main { flex: 1; min-height: 0 }
+.bench { display: flex; flex-direction: column; height: 100% }

@@ -1,9 +1,38 @@
+import extra/panes { Pane, Panes }
 import ./views/board { Board }
+import ./views/panel { Panel }
 import ./views/top_bar { TopBar }
+
+const side_by_side = [
+  Pane { label: "Map", least: 400 },
+  Pane { label: "Report", size: 380, least: 300 },
+]
+
+const stacked = [Pane { label: "Map", least: 200 }, Pane { label: "Report", size: 260, least: 80 }]
+const narrow_window = "(max-width: 760px)"
+
+var is_narrow = Window.matches_media(narrow_window)
+
+task follow_window {
+  loop {
+    await Window.wait_for(["resize"])
+    @is_narrow = Window.matches_media(narrow_window)
+  }
+}
 
 view Page() {
   <div class="app">
     <TopBar/>
-    <main><Board/></main>
+    <main>
+      <Panes
+        key={@is_narrow}
+        panes={if @is_narrow { stacked } else { side_by_side }}
+        is_stacked={@is_narrow}
+      >
+        view pane(index) {
+          if index == 0 { <div class="bench"><Board/></div> } else { <Panel/> }
+        }
+      </Panes>
+    </main>
   </div>
 }

@@ -9,3 +9,7 @@ pub fn open_map(tab: BrowserTab, title: Str) {
 pub fn step(name: Str) -> Text { css(".step[aria-label=\"{name}\"]") }
 
 pub fn lanes(tab: BrowserTab) -> List<Text> { tab.texts(css(".lane-heads > *")) }
+
+pub fn verdict(tab: BrowserTab) -> Text { tab.texts(css(".verdict h2")).join("") }
+
+pub fn faults(tab: BrowserTab) -> List<Text> { tab.texts(css(".finding h3")) }

@@ -2,7 +2,7 @@
 import ../chart/chart { Chart }
 import ../drawing/grid { Grid }
 import ../state/desk
-import ../wording { lane_name }
+import ../words/names { lane_name }
 import ./pieces { ArrowLine, CaptionText, StepBox }
 
 pub view Board() {

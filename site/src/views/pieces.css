@@ -29,6 +29,11 @@
   -webkit-line-clamp: 2;
 }
 
+.step.idle { border-style: dashed; color: var(--line); stroke-dasharray: 4 3 }
+.placed:has(.fault-number) { --lane-edge: var(--fault) }
+.placed:has(.fault-number) .step:not(.is-task) { color: var(--fault) }
+.fault-numbers { position: absolute; right: -0.4rem; bottom: -0.4rem; display: flex; pointer-events: none }
+
 .arrow { color: var(--line) }
 .line { fill: none; stroke: currentColor; stroke-width: 1.5 }
 .head { fill: currentColor }

@@ -2,7 +2,8 @@
 import ../chart/chart { Chart }
 import ../drawing/geometry { Area, Route }
 import ../drawing/layout { Caption }
-import ../wording { step_name }
+import ../state/checker
+import ../words/names { step_name }
 import ./symbol { Symbol }
 
 // A box that covers an area of the map.
@@ -26,11 +27,21 @@ pub view StepBox(chart: Chart, number: Size, area: Area) {
     <button
       id="step-{number}"
       class="plain step is-{step.kind.name}"
+      class.idle={checker.report.idle_steps.has(number)}
       aria-label={step_name(chart, number)}
     >
       if step.kind == :task { <span>{step.name}</span> } else { <Symbol kind={step.kind}/> }
     </button>
+    <FaultNumbers step={number}/>
   </Placed>
+}
+
+view FaultNumbers(step: Size) {
+  <div class="fault-numbers">
+    for at, finding in checker.report.findings key at {
+      if finding.fault.step == step { <span class="fault-number">"{at + 1}"</span> }
+    }
+  </div>
 }
 
 pub view ArrowLine(arrow: Size, route: Route) {

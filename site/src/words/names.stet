@@ -1,6 +1,6 @@
 // The words for the parts of a map.
-import ./chart/chart { Chart }
-import ./rules/net { Kind }
+import ../chart/chart { Chart }
+import ../rules/net { Kind }
 
 pub table kind_name(kind: Kind) -> Str {
   :start    => "Start"
@@ -23,4 +23,14 @@ pub fn lane_name(chart: Chart, lane: Size) -> Text {
 pub fn arrow_name(chart: Chart, arrow: Size) -> Text {
   found = chart.arrows[arrow]
   "{step_name(chart, found.from)} → {step_name(chart, found.to)}"
+}
+
+pub fn quoted(chart: Chart, step: Size) -> Text { "“{step_name(chart, step)}”" }
+
+// Gives “A”, “B” and “C”, with each step only once.
+pub fn listed(chart: Chart, steps: [Size], joiner: Str = "and") -> Text {
+  var names = List<Text>()
+  for step in Set.of(steps) { names.push(quoted(chart, step)) }
+  last = names.pop() else return ""
+  if names.is_empty() { last } else { "{names.join(", ")} {joiner} {last}" }
 }

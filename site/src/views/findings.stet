@@ -1,0 +1,38 @@
+// The list of faults.
+import ../rules/report { Finding }
+import ../state/checker
+import ../state/desk
+import ../words/explain { explain_finding }
+import ../words/names { listed }
+
+pub view Findings() {
+  report = checker.report
+
+  // A step that has a fault of its own has been mentioned already.
+  idle = report.idle_steps.filter(step => report.findings.all(it => it.fault.step != step))
+
+  for at, finding in report.findings key finding.fault {
+    <FindingCard number={at + 1} finding={finding}/>
+  }
+  if not idle.is_empty() {
+    <article class="idle">
+      <h3>"{idle.size.with_noun("step never happens", "steps never happen")}"</h3>
+      <p>"No run gets through {listed(desk.chart, idle, "or")}."</p>
+    </article>
+  } else if report.findings.is_empty() {
+    <p class="muted">
+      "The checker looks for joins that wait forever, dead ends, tasks that happen twice, "
+      "endings that leave work behind, and loops with no way out. Any that it finds appear here."
+    </p>
+  }
+}
+
+view FindingCard(number: Int, finding: Finding) {
+  words = explain_finding(desk.chart, finding)
+
+  <article class="finding">
+    <span class="fault-number">"{number}"</span>
+    <h3>{words.headline}</h3>
+    <p>{words.detail}</p>
+  </article>
+}

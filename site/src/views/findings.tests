@@ -1,0 +1,27 @@
+import test_tabs { css, open_tab }
+import ../driving { faults, open_map, step }
+
+with test_tabs
+
+test "the purchase's join is reported, with the arrow that it waits for" {
+  tab = open_tab("/")
+  expect faults(tab) == ["“Ready to pay” waits forever"]
+  expect tab.has_text(css(".finding"), "none can come from “Query the supplier”.")
+  expect tab.bounding_box(css("#map .fault-number"))
+    .overlaps(tab.bounding_box(step("Ready to pay")))
+}
+
+test "doubled tasks and early endings are reported, and numbered alike on the map" {
+  tab = open_tab("/")
+  open_map(tab, "New hire")
+  expect faults(tab) == [
+    "“Pay the signing bonus” happens twice",
+    "“First day” leaves work behind",
+    "“Send the welcome pack” happens twice",
+  ]
+  expect tab.texts(css("#map .fault-number")) == ["1", "3", "2"]
+
+  open_map(tab, "Refund")
+  expect faults(tab) == ["“Refused” leaves work behind"]
+  expect tab.has_text(css(".finding"), "work still waits at “Prepare the refund”.")
+}

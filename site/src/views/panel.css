@@ -1,0 +1,2 @@
+aside { height: 100%; overflow-y: auto }
+.details { padding: 0.9rem 1rem }

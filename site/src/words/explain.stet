@@ -1,0 +1,70 @@
+// Puts the checker's answers into an analyst's words.
+import ../chart/chart { Chart }
+import ../rules/net { State }
+import ../rules/report { Finding, Report }
+import ./names { listed, quoted }
+
+pub data Explanation { headline: Text, detail: Text }
+
+pub fn explain_verdict(report: Report) -> Explanation {
+  states = "{report.state_count.with_commas()} states"
+  (headline, detail) = match report.verdict {
+    :sound => ("Sound", "Every run ends cleanly. All {states} were explored.")
+    :faulty if report.hit_limit() => (
+      "At least {report.findings.size.with_noun("fault", "faults")}",
+      "The search stopped at its limit of {states}, so there may be more.",
+    )
+    :faulty => (report.findings.size.with_noun("fault", "faults"), "All {states} were explored.")
+    :undecided => (
+      "Undecided",
+      "The search stopped at its limit of {states}. It found no fault, but one may lie further on.",
+    )
+    :unfinished if report.net.kinds.has(:start) =>
+      ("Unfinished", "No run goes wrong, but some steps never happen.")
+    :unfinished => ("Unfinished", "Nothing happens until the map has a start.")
+  }
+
+  Explanation { headline, detail }
+}
+
+pub fn explain_finding(chart: Chart, finding: Finding) -> Explanation {
+  (step, state) = (finding.fault.step, finding.run.last())
+  name = quoted(chart, step)
+  (headline, detail) = match finding.fault.trouble {
+    :jam if not finding.run.net.has_way_out(step) =>
+      ("{name} is a dead end", "Work gets here, and no arrow leads on.")
+    :jam => (
+      "{name} waits forever",
+      "It needs a counter on every arrow, and in this run none can come from "
+        + "{listed(chart, awaited_steps(chart, state, step), "or")}.",
+    )
+    :twice => ("{name} happens twice", "Two counters reach this task, and each one sets it off.")
+    :left_behind => (
+      "{name} leaves work behind",
+      "The case ends while work still waits at {listed(chart, waiting_steps(chart, state))}.",
+    )
+    :endless => ("{name} repeats forever", "Once work is in this loop, it has no way out.")
+  }
+
+  Explanation { headline, detail }
+}
+
+// The steps that a counter is waiting at.
+pub fn waiting_steps(chart: Chart, state: State) -> List<Size> {
+  var steps = List<Size>()
+  for at, arrow in chart.arrows {
+    if state.holds(at) { steps.push(arrow.to) }
+  }
+
+  steps
+}
+
+// The steps that haven't sent this join a counter.
+fn awaited_steps(chart: Chart, state: State, join: Size) -> List<Size> {
+  var steps = List<Size>()
+  for at, arrow in chart.arrows {
+    if arrow.to == join and not state.holds(at) { steps.push(arrow.from) }
+  }
+
+  steps
+}
