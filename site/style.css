@@ -24,6 +24,22 @@
   text-align: center;
 }
 
+.lane-tag {
+  display: inline-block;
+  flex: none;
+  max-width: 8rem;
+  overflow: hidden;
+  padding: 0.05rem 0.45rem;
+  border-radius: 1rem;
+  background: var(--lane-head);
+  color: var(--lane-text);
+  font-size: 0.75rem;
+  font-weight: 600;
+  text-overflow: ellipsis;
+  vertical-align: middle;
+  white-space: nowrap;
+}
+
 [data-lane] {
   --lane-wash: light-dark(oklch(0.977 0.014 var(--hue)), oklch(0.21 0.016 var(--hue)));
   --lane-head: light-dark(oklch(0.925 0.045 var(--hue)), oklch(0.3 0.05 var(--hue)));

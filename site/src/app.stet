@@ -1,5 +1,7 @@
 import extra/panes { Pane, Panes }
+import widgets/tooltips
 import ./views/board { Board }
+import ./views/dock { Dock }
 import ./views/panel { Panel }
 import ./views/top_bar { TopBar }
 
@@ -30,9 +32,10 @@ view Page() {
         is_stacked={@is_narrow}
       >
         view pane(index) {
-          if index == 0 { <div class="bench"><Board/></div> } else { <Panel/> }
+          if index == 0 { <div class="bench"><Board/><Dock/></div> } else { <Panel/> }
         }
       </Panes>
     </main>
+    <tooltips.Tooltips/>
   </div>
 }

@@ -1,5 +1,7 @@
 // Steps and questions that the page tests share.
 import test_tabs { BrowserTab, css, role }
+import ./chart/chart { Chart }
+import ./words/names { arrow_name }
 
 pub fn open_map(tab: BrowserTab, title: Str) {
   tab.click("Maps")
@@ -13,3 +15,17 @@ pub fn lanes(tab: BrowserTab) -> List<Text> { tab.texts(css(".lane-heads > *")) 
 pub fn verdict(tab: BrowserTab) -> Text { tab.texts(css(".verdict h2")).join("") }
 
 pub fn faults(tab: BrowserTab) -> List<Text> { tab.texts(css(".finding h3")) }
+
+pub fn story(tab: BrowserTab) -> Text { tab.texts(css(".story")).join("") }
+
+// The arrows of this map that have a mark with this class, such as "counter".
+pub fn arrows_with(tab: BrowserTab, chart: Chart, mark: Str) -> List<Text> {
+  var names = List<Text>()
+  for arrow in 0..chart.arrows.size {
+    if tab.count(css(".{mark}[data-arrow=\"{arrow}\"]")) > 0 {
+      names.push(arrow_name(chart, arrow))
+    }
+  }
+
+  names
+}

@@ -2,7 +2,9 @@
 import ../chart/chart { Chart }
 import ../drawing/grid { Grid }
 import ../state/desk
+import ../state/replay
 import ../words/names { lane_name }
+import ./counters { Counters }
 import ./pieces { ArrowLine, CaptionText, StepBox }
 
 pub view Board() {
@@ -20,6 +22,9 @@ pub view Board() {
         </div>
         <svg id="arrows" viewBox="0 0 {grid.width()} {grid.height()}" aria-hidden="true">
           for arrow, route in layout.routes key arrow { <ArrowLine arrow={arrow} route={route}/> }
+          if replay.playback is some(playback) {
+            <Counters playback={playback} routes={layout.routes}/>
+          }
         </svg>
         for at, caption in layout.captions key at { <CaptionText caption={caption}/> }
         for number, step in chart.steps key number {

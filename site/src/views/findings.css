@@ -12,3 +12,4 @@ article {
 .idle { border-style: dashed }
 h3 { margin: 0 0 0.2rem; font-size: 0.95rem }
 p { margin: 0; color: var(--muted-foreground) }
+.replay, .replay + small { display: inline-flex; margin: 0.6rem 0.6rem 0 0; vertical-align: middle }

@@ -1,9 +1,12 @@
 // The list of faults.
+import icons { Icon }
 import ../rules/report { Finding }
 import ../state/checker
 import ../state/desk
+import ../state/replay
 import ../words/explain { explain_finding }
 import ../words/names { listed }
+import ./player { MoveList }
 
 pub view Findings() {
   report = checker.report
@@ -34,5 +37,18 @@ view FindingCard(number: Int, finding: Finding) {
     <span class="fault-number">"{number}"</span>
     <h3>{words.headline}</h3>
     <p>{words.detail}</p>
+    <button
+      class="replay"
+      class.primary={number == 1}
+      aria-label="Replay fault {number}"
+      on.click={replay.start(finding)}
+    >
+      <Icon name={icons.play}/>
+      "Replay"
+    </button>
+    <small class="muted">{finding.run.moves.size.with_noun("step", "steps")}</small>
+    if replay.fault == finding.fault and replay.playback is some(playback) {
+      <MoveList chart={desk.chart} playback={playback}/>
+    }
   </article>
 }

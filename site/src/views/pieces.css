@@ -6,7 +6,16 @@
   height: calc(var(--h) * var(--unit));
 }
 
-.step { display: block; width: 100%; height: 100%; min-height: 0; padding: 0; background: none; color: var(--ink) }
+.step {
+  display: block;
+  width: 100%;
+  height: 100%;
+  min-height: 0;
+  padding: 0;
+  background: none;
+  color: var(--ink);
+  scroll-margin: 4.5rem;
+}
 
 .step.is-task {
   padding-inline: calc(5 * var(--unit));
@@ -29,6 +38,7 @@
   -webkit-line-clamp: 2;
 }
 
+.step.active { --paper: light-dark(#fde9b8, #5c4410) }
 .step.idle { border-style: dashed; color: var(--line); stroke-dasharray: 4 3 }
 .placed:has(.fault-number) { --lane-edge: var(--fault) }
 .placed:has(.fault-number) .step:not(.is-task) { color: var(--fault) }
@@ -36,6 +46,8 @@
 
 .arrow { color: var(--line) }
 .line { fill: none; stroke: currentColor; stroke-width: 1.5 }
+.used { color: var(--trail) }
+.used .line { stroke-width: 2.5 }
 .head { fill: currentColor }
 
 .caption {

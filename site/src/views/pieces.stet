@@ -3,6 +3,7 @@ import ../chart/chart { Chart }
 import ../drawing/geometry { Area, Route }
 import ../drawing/layout { Caption }
 import ../state/checker
+import ../state/replay
 import ../words/names { step_name }
 import ./symbol { Symbol }
 
@@ -27,6 +28,7 @@ pub view StepBox(chart: Chart, number: Size, area: Area) {
     <button
       id="step-{number}"
       class="plain step is-{step.kind.name}"
+      class.active={replay.active_step == number}
       class.idle={checker.report.idle_steps.has(number)}
       aria-label={step_name(chart, number)}
     >
@@ -45,7 +47,7 @@ view FaultNumbers(step: Size) {
 }
 
 pub view ArrowLine(arrow: Size, route: Route) {
-  <g id="arrow-{arrow}" class="arrow">
+  <g class="arrow" class.used={replay.playback?.has_used(arrow) else false} data-arrow={arrow}>
     <path class="line" d={route.line_path()}/>
     <path class="head" d={route.head_path()}/>
   </g>

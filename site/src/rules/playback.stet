@@ -1,0 +1,47 @@
+import ./faults { Fault, faults_in }
+import ./net { Move, State }
+import ./run { Run }
+
+// A place in a run. `position` counts the moves that have been made.
+pub type Playback { pub readonly run: Run, pub readonly position: Size }
+  claim @position <= @run.moves.size
+
+pub fn Playback.new(run: Run) -> Playback { Playback { run, position: 0 } }
+
+pub fn Playback.state(self) -> read State { @run.states[@position] }
+
+pub fn Playback.is_at_end(self) -> Bool { @position == @run.moves.size }
+
+pub fn Playback.last_move(self) -> Move? { @run.moves[..@position].last() }
+
+pub fn Playback.last_step(self) -> Size? { @run.net.step_of(try @last_move()) }
+
+pub fn Playback.has_used(self, arrow: Size) -> Bool {
+  @run.moves[..@position].any(move => @run.net.puts_on(move, arrow))
+}
+
+pub fn Playback.next_moves(self) -> List<Move> { @run.net.moves_from(@state()) }
+
+// What has gone wrong at this moment.
+pub fn Playback.faults(self) -> List<Fault> {
+  is_jammed = @state().phase == :running and @next_moves().is_empty()
+  faults_in(@run.net, @state(), is_jammed)
+}
+
+// The empty arrows that a jammed join will wait on forever.
+pub fn Playback.awaited_arrows(self) -> List<Size> {
+  (net, faults) = (@run.net, @faults())
+  var arrows = List<Size>()
+  for arrow, link in net.links {
+    is_join = net.is_kind(link.to, :parallel) and net.has_way_out(link.to)
+    if is_join
+        and faults.has(Fault { trouble: :jam, step: link.to })
+        and not @state().holds(arrow) {
+      arrows.push(arrow)
+    }
+  }
+
+  arrows
+}
+
+pub fn Playback.seek(edit self, position: Int) { @position = position.clamp(0, @run.moves.size) }

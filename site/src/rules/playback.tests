@@ -1,0 +1,17 @@
+import ./nets { two_branches }
+import ./report { check }
+
+test "a jam shows only at the end of its run, with the arrow that stays empty" {
+  var playback = Playback(check(two_branches(:choice, :parallel), 100).findings[0].run)
+  playback.seek(2)
+  expect playback.faults().is_empty() and playback.awaited_arrows().is_empty()
+  expect playback.has_used(1) and not playback.has_used(2) and not playback.has_used(3)
+
+  playback.seek(99)
+  expect playback.position == 3 and playback.last_step() == 2
+  expect playback.faults() == [Fault { trouble: :jam, step: 4 }]
+  expect playback.awaited_arrows() == [4]
+
+  playback.seek(-1)
+  expect playback.position == 0 and playback.last_step() is none
+}

@@ -1,0 +1,81 @@
+// The run that's being played on the map, if there is one.
+import ../rules/faults { Fault }
+import ../rules/playback { Playback }
+import ../rules/report { Finding }
+
+const milliseconds_a_move = 800.0
+
+pub var playback: Playback? = none
+
+// The fault that the run leads to.
+pub var fault: Fault? = none
+
+// How far the counters have got through the last move, from 0 to 1.
+pub var progress = 1.0
+pub var is_playing = false
+
+pub fn start(finding: Finding) {
+  @playback = Playback(finding.run)
+  @fault = finding.fault
+  play()
+}
+
+pub fn stop() {
+  @playback = none
+  @fault = none
+  @is_playing = false
+}
+
+// At the end of the run, this begins it again.
+pub fn play() {
+  if @playback is some(shown) and shown.is_at_end() { seek(0) }
+  step_forward()
+  @is_playing = true
+}
+
+pub fn pause() { @is_playing = false }
+
+pub fn seek(position: Int) {
+  if edit @playback is some(shown) { shown.seek(position) }
+  @is_playing = false
+  @progress = 1.0
+}
+
+pub fn step_back() { seek((@playback?.position else 0) - 1) }
+
+pub fn step_forward() {
+  @is_playing = false
+  _ = begin_next_move()
+}
+
+fn begin_next_move() -> Bool {
+  if edit @playback is some(shown) and not shown.is_at_end() {
+    shown.seek(shown.position + 1)
+    @progress = 0.0
+    return true
+  }
+
+  false
+}
+
+task animate {
+  run while @is_playing or @progress < 1.0
+
+  var last_frame = await Window.next_frame()
+  loop {
+    now = await Window.next_frame()
+
+    // A hidden tab gets no frames, and shouldn't skip ahead when it's shown again.
+    @progress = min(1.0, @progress + min(now - last_frame, 100.0) / milliseconds_a_move)
+    last_frame = now
+    if @is_playing and @progress >= 1.0 { @is_playing = begin_next_move() }
+  }
+}
+
+pub live active_step: Size? = if @playback is some(shown) { shown.last_step() } else { none }
+
+task keep_in_sight {
+  restart on @active_step
+
+  if @active_step is some(step) { Window.scroll_into_view("step-{step}") }
+}

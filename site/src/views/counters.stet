@@ -1,0 +1,32 @@
+import ../drawing/counters { counters_of }
+import ../drawing/geometry { Route }
+import ../rules/playback { Playback }
+import ../state/replay
+
+// The counters of a run, and a ring on each arrow where one is waited for in vain.
+pub view Counters(playback: Playback, routes: [Route]) {
+  live faults = playback.faults()
+
+  is_still = replay.progress >= 1.0
+
+  for at, counter in counters_of(playback, routes, replay.progress) key at {
+    step = playback.run.net.links[counter.arrow].to
+    is_at_fault = @faults.any(fault => fault.trouble == :left_behind or fault.step == step)
+
+    <g
+      class="counter"
+      class.at-fault={is_still and is_at_fault}
+      data-arrow={counter.arrow}
+      transform="translate({counter.point.x} {counter.point.y}) scale({counter.scale})"
+    >
+      <circle r="9"/>
+      if counter.count > 1 { <text>"{counter.count}"</text> }
+    </g>
+  }
+  if is_still {
+    for arrow in playback.awaited_arrows() {
+      point = routes[arrow].resting_point()
+      <circle class="awaited" data-arrow={arrow} cx={point.x} cy={point.y} r="8"/>
+    }
+  }
+}

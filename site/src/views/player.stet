@@ -1,0 +1,71 @@
+// The controls for a run.
+import icons
+import ../chart/chart { Chart }
+import ../rules/playback { Playback }
+import ../state/desk
+import ../state/replay
+import ../words/names { lane_name }
+import ../words/narrate { narrate_move, narrate_state }
+import ./icon_button { IconButton }
+
+pub view Player(playback: Playback) {
+  length = playback.run.moves.size
+
+  <div class="controls">
+    <IconButton
+      label="Step back"
+      icon={icons.step_back}
+      disabled={playback.position == 0}
+      on.click={replay.step_back()}
+    />
+    <IconButton
+      label={if replay.is_playing { "Pause" } else { "Play" }}
+      icon={if replay.is_playing { icons.pause } else { icons.play }}
+      disabled={length == 0}
+      on.click={if replay.is_playing { replay.pause() } else { replay.play() }}
+    />
+    <IconButton
+      label="Step forward"
+      icon={icons.step_forward}
+      disabled={playback.is_at_end()}
+      on.click={replay.step_forward()}
+    />
+    <input
+      type="range"
+      aria-label="Place in the run"
+      min="0"
+      max={length}
+      value={playback.position}
+      on.input={replay.seek(value)}
+    />
+    <span class="place muted">"{playback.position} of {length}"</span>
+    <button on.click={replay.stop()}>"Done"</button>
+  </div>
+  <p class="story" class.danger={not playback.faults().is_empty()} role="status">
+    if narrate_state(desk.chart, playback) is some(story) {
+      {story}
+    } else if playback.last_move() is some(move) {
+      {narrate_move(desk.chart, move)}
+    }
+  </p>
+}
+
+// Every move of the run, and who makes it.
+pub view MoveList(chart: Chart, playback: Playback) {
+  <ol class="moves">
+    for at, step in playback.run.steps() key at {
+      lane = chart.steps[step].place.lane
+
+      <li class.ahead={at >= playback.position}>
+        <button
+          class="plain"
+          aria-current={at + 1 == playback.position}
+          on.click={replay.seek(at + 1)}
+        >
+          <span>{narrate_move(chart, playback.run.moves[at])}</span>
+          <span class="lane-tag" data-lane={chart.lanes[lane].id}>{lane_name(chart, lane)}</span>
+        </button>
+      </li>
+    }
+  </ol>
+}

@@ -1,0 +1,77 @@
+import test_tabs { css, open_tab, wait }
+import ../chart/examples { new_hire, purchase, refund }
+import ../driving { arrows_with, open_map, story }
+
+with test_tabs
+
+test "a jam plays through to counters that are stuck, and the arrow that stays empty" {
+  tab = open_tab("/")
+  tab.click("Replay fault 1")
+  expect tab.texts(css(".moves li")) == [
+    "Need arises Requester",
+    "Write the request Requester",
+    "Review the request Manager",
+    "Approved? → Yes Manager",
+    "Place the order Purchasing",
+    "Order placed (starts 2 branches) Purchasing",
+    "Receive the goods Requester",
+    "Check the invoice Finance",
+    "Price right? → Yes Finance",
+  ]
+
+  wait(9s)
+  expect story(tab) == "Nothing can move. Work is stuck at “Ready to pay”."
+  expect arrows_with(tab, purchase(), "counter.at-fault")
+    == ["Receive the goods → Ready to pay", "Price right? → Ready to pay"]
+  expect arrows_with(tab, purchase(), "awaited") == ["Query the supplier → Ready to pay"]
+  expect tab.is_visible("9 of 9") and tab.is_disabled("Step forward")
+
+  tab.click("Play")
+  expect tab.is_visible("1 of 9") and arrows_with(tab, purchase(), "awaited").is_empty()
+}
+
+test "a replay can be paused, stepped and scrubbed" {
+  tab = open_tab("/")
+  tab.click("Replay fault 1")
+  tab.click("Pause")
+  wait(3s)
+  expect arrows_with(tab, purchase(), "counter") == ["Need arises → Write the request"]
+
+  tab.click("Step forward")
+  tab.click("Step forward")
+  tab.click("Step back")
+  expect story(tab) == "Write the request"
+  expect arrows_with(tab, purchase(), "used")
+    == ["Need arises → Write the request", "Write the request → Review the request"]
+
+  tab.type("Place in the run", "6")
+  expect arrows_with(tab, purchase(), "counter")
+    == ["Order placed → Receive the goods", "Order placed → Check the invoice"]
+  tab.click(css(".moves button", showing: "Approved?"))
+  expect tab.is_visible("4 of 9") and story(tab) == "Approved? → Yes"
+}
+
+test "a doubled task has two counters, and an early ending leaves one" {
+  tab = open_tab("/")
+  open_map(tab, "New hire")
+  tab.click("Replay fault 1")
+  tab.type("Place in the run", "8")
+  expect arrows_with(tab, new_hire(), "counter.at-fault") == ["All set → Pay the signing bonus"]
+  expect tab.texts(css(".counter")) == ["2"]
+  expect story(tab) == "“Pay the signing bonus” now has to be done twice."
+
+  open_map(tab, "Refund")
+  tab.click("Replay fault 1")
+  tab.type("Place in the run", "7")
+  expect arrows_with(tab, refund(), "counter.at-fault") == ["Case opened → Prepare the refund"]
+  expect story(tab) == "The case has ended, and work is left at “Prepare the refund”."
+}
+
+test "opening another map ends a replay that's in full swing" {
+  tab = open_tab("/")
+  tab.click("Replay fault 1")
+  wait(6s)
+  open_map(tab, "New hire")
+  wait(1s)
+  expect tab.count(css(".counter")) == 0 and not tab.is_visible("Done")
+}
