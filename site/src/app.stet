@@ -1,4 +1,5 @@
 import extra/panes { Pane, Panes }
+import widgets/toasts
 import widgets/tooltips
 import ./views/board { Board }
 import ./views/dock { Dock }
@@ -36,6 +37,7 @@ view Page() {
         }
       </Panes>
     </main>
+    <toasts.ToastList/>
     <tooltips.Tooltips/>
   </div>
 }

@@ -45,3 +45,29 @@ pub fn Playback.awaited_arrows(self) -> List<Size> {
 }
 
 pub fn Playback.seek(edit self, position: Int) { @position = position.clamp(0, @run.moves.size) }
+
+// Makes a move from here in place of the rest of the run, unless it isn't allowed.
+pub fn Playback.branch(edit self, move: Move) -> ignorable Bool {
+  if not @run.net.allows(@state(), move) { return false }
+  @run.rewind(@position)
+  @run.play(move)
+  @position = @run.moves.size
+  true
+}
+
+// What each step can do now. If counters wait on several of its arrows, it takes the first.
+pub fn Playback.offers(self) -> Map<Size, List<Move>> {
+  var offers = Map<Size, List<Move>>()
+  for move in @next_moves() {
+    step = @run.net.step_of(move) else continue
+    is_wanted = match offers.get(step)?.first() {
+      none => true
+      some(:choose(arrow, _)) => @run.net.takes_from(move, arrow)
+      else => false
+    }
+
+    if is_wanted { offers.get_or_insert(step, []).push(move) }
+  }
+
+  offers
+}

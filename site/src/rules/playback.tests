@@ -15,3 +15,13 @@ test "a jam shows only at the end of its run, with the arrow that stays empty" {
   playback.seek(-1)
   expect playback.position == 0 and playback.last_step() is none
 }
+
+test "a branch replaces the rest of the run, and an illegal one changes nothing" {
+  var playback = Playback(check(two_branches(:choice, :parallel), 100).findings[0].run)
+  playback.seek(1)
+  expect not playback.branch(:join(4)) and playback.run.moves.size == 3
+  expect playback.offers()[1] == [:choose(0, 1), :choose(0, 2)]
+
+  playback.branch(:choose(0, 2))
+  expect playback.is_at_end() and playback.run.moves == [:begin(0), :choose(0, 2)]
+}

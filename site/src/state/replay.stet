@@ -1,13 +1,15 @@
 // The run that's being played on the map, if there is one.
 import ../rules/faults { Fault }
+import ../rules/net { Move, Net }
 import ../rules/playback { Playback }
 import ../rules/report { Finding }
+import ../rules/run { Run }
 
 const milliseconds_a_move = 800.0
 
 pub var playback: Playback? = none
 
-// The fault that the run leads to.
+// The fault that the run leads to, or none if someone is making the moves by hand.
 pub var fault: Fault? = none
 
 // How far the counters have got through the last move, from 0 to 1.
@@ -18,6 +20,19 @@ pub fn start(finding: Finding) {
   @playback = Playback(finding.run)
   @fault = finding.fault
   play()
+}
+
+pub fn start_walk(net: Net) {
+  stop()
+  @playback = Playback(Run(net))
+}
+
+pub fn make_move(move: Move) {
+  if edit @playback is some(shown) and shown.branch(move) {
+    @fault = none
+    @is_playing = false
+    @progress = 0.0
+  }
 }
 
 pub fn stop() {
@@ -73,6 +88,13 @@ task animate {
 }
 
 pub live active_step: Size? = if @playback is some(shown) { shown.last_step() } else { none }
+
+// The moves that are offered on the map.
+pub live offers: Map<Size, List<Move>> = if @playback is some(shown) and not @is_playing {
+  shown.offers()
+} else {
+  Map()
+}
 
 task keep_in_sight {
   restart on @active_step

@@ -6,6 +6,7 @@ import ../state/replay
 import ../words/names { lane_name }
 import ./counters { Counters }
 import ./pieces { ArrowLine, CaptionText, StepBox }
+import ./walk { Signposts }
 
 pub view Board() {
   (chart, layout) = (desk.chart, desk.layout)
@@ -30,6 +31,7 @@ pub view Board() {
         for number, step in chart.steps key number {
           <StepBox chart={chart} number={number} area={grid.area_of(step)}/>
         }
+        <Signposts chart={chart} routes={layout.routes}/>
       </div>
     </div>
   </section>

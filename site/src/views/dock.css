@@ -7,3 +7,6 @@
   padding: 0.4rem 0.75rem;
   border-top: 1px solid var(--border);
 }
+
+.invitation { display: flex; align-items: center; justify-content: space-between; gap: 1rem }
+.invitation p { margin: 0 }

@@ -7,7 +7,7 @@ article {
   overflow-wrap: anywhere;
 }
 
-.finding { padding-left: 2.6rem }
+.finding, .walk { padding-left: 2.6rem }
 .finding .fault-number { position: absolute; top: 0.75rem; left: 0.75rem }
 .idle { border-style: dashed }
 h3 { margin: 0 0 0.2rem; font-size: 0.95rem }

@@ -14,6 +14,11 @@ pub view Findings() {
   // A step that has a fault of its own has been mentioned already.
   idle = report.idle_steps.filter(step => report.findings.all(it => it.fault.step != step))
 
+  if replay.fault is none and replay.playback is some(playback) and playback.run.moves.size > 0 {
+    <article class="walk">
+      <h3>"Your run"</h3><MoveList chart={desk.chart} playback={playback}/>
+    </article>
+  }
   for at, finding in report.findings key finding.fault {
     <FindingCard number={at + 1} finding={finding}/>
   }

@@ -39,6 +39,7 @@
 }
 
 .step.active { --paper: light-dark(#fde9b8, #5c4410) }
+.step.ready { filter: drop-shadow(0 0 2px var(--trail)) drop-shadow(0 0 7px var(--trail)) }
 .step.idle { border-style: dashed; color: var(--line); stroke-dasharray: 4 3 }
 .placed:has(.fault-number) { --lane-edge: var(--fault) }
 .placed:has(.fault-number) .step:not(.is-task) { color: var(--fault) }

@@ -6,6 +6,7 @@ import ../state/checker
 import ../state/replay
 import ../words/names { step_name }
 import ./symbol { Symbol }
+import ./walk { try_step }
 
 // A box that covers an area of the map.
 pub view Placed(area: Area, children: view(), ...div) {
@@ -29,6 +30,8 @@ pub view StepBox(chart: Chart, number: Size, area: Area) {
       id="step-{number}"
       class="plain step is-{step.kind.name}"
       class.active={replay.active_step == number}
+      class.ready={replay.offers.has(number)}
+      on.click={try_step(number)}
       class.idle={checker.report.idle_steps.has(number)}
       aria-label={step_name(chart, number)}
     >

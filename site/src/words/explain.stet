@@ -60,7 +60,7 @@ pub fn waiting_steps(chart: Chart, state: State) -> List<Size> {
 }
 
 // The steps that haven't sent this join a counter.
-fn awaited_steps(chart: Chart, state: State, join: Size) -> List<Size> {
+pub fn awaited_steps(chart: Chart, state: State, join: Size) -> List<Size> {
   var steps = List<Size>()
   for at, arrow in chart.arrows {
     if arrow.to == join and not state.holds(at) { steps.push(arrow.from) }

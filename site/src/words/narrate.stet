@@ -2,7 +2,7 @@
 import ../chart/chart { Chart }
 import ../rules/net { Move }
 import ../rules/playback { Playback }
-import ./explain { waiting_steps }
+import ./explain { awaited_steps, waiting_steps }
 import ./names { listed, quoted, step_name }
 
 pub fn narrate_move(chart: Chart, move: Move) -> Text {
@@ -39,11 +39,27 @@ pub fn narrate_state(chart: Chart, playback: Playback) -> Text? {
   waiting = listed(chart, waiting_steps(chart, playback.state()))
   faults = playback.faults()
   match playback.state().phase {
-    :unstarted => "Nothing has started yet."
+    :unstarted if playback.next_moves().is_empty() => "A run needs a start with an arrow out of it."
+    :unstarted => "Click a glowing step to make it happen."
     :ended(_) if faults.is_empty() => "The case has ended cleanly."
     :ended(_) => "The case has ended, and work is left at {waiting}."
     :running if faults.any(it => it.trouble == :jam) =>
       "Nothing can move. Work is stuck at {waiting}."
     :running => "{quoted(chart, try faults.first()?.step)} now has to be done twice."
+  }
+}
+
+// Why a step that has no move can't happen now.
+pub fn narrate_wait(chart: Chart, playback: Playback, step: Size) -> Text {
+  (name, state) = (quoted(chart, step), playback.state())
+  awaited = awaited_steps(chart, state, step)
+  match chart.steps[step].kind {
+    _ if state.phase is :ended(_) => "The case has ended."
+    :start if state.phase == :running => "The case has already started."
+    kind if kind != :end and not playback.run.net.has_way_out(step) =>
+      "No arrow leads on from {name}."
+    :parallel if not awaited.is_empty() =>
+      "{name} still needs a counter from {listed(chart, awaited)}."
+    else => "No counter is waiting at {name}."
   }
 }

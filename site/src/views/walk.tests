@@ -1,0 +1,50 @@
+import test_tabs { BrowserTab, css, open_tab, wait }
+import ../chart/examples { expense_claim, purchase }
+import ../driving { arrows_with, open_map, step, story }
+
+with test_tabs
+
+fn click_steps(tab: BrowserTab, names: [Str]) {
+  for name in names { tab.click(step(name)) }
+}
+
+test "a join refuses to fire by hand until each arrow holds a counter" {
+  tab = open_tab("/")
+  open_map(tab, "Expense claim")
+  tab.click("Walk through it")
+  click_steps(tab, [
+    "Trip over", "Fill in the claim", "Submitted", "Check the budget", "Both checked",
+  ])
+  expect tab.is_visible("“Both checked” still needs a counter from “Check the receipts”.")
+  expect tab.texts(css(".ready")) == ["Check the receipts"]
+  wait(1s)
+  expect arrows_with(tab, expense_claim(), "counter")
+    == ["Check the budget → Both checked", "Submitted → Check the receipts"]
+
+  click_steps(tab, ["Check the receipts", "Both checked", "In order?"])
+  expect tab.is_visible("Choose one of the signposts on its arrows.")
+  tab.click("In order? → Yes")
+  click_steps(tab, ["Pay it back", "Settled"])
+  expect story(tab) == "The case has ended cleanly." and tab.count(css(".walk li")) == 9
+}
+
+test "a step that's clicked twice happens once" {
+  tab = open_tab("/")
+  tab.click("Walk through it")
+  click_steps(tab, ["Need arises", "Need arises", "Write the request", "Write the request"])
+  expect tab.is_visible("The case has already started.")
+  expect tab.is_visible("No counter is waiting at “Write the request”.")
+  expect tab.is_visible("2 of 2")
+}
+
+test "a replay can be taken down the other side of a choice" {
+  tab = open_tab("/")
+  tab.click("Replay fault 1")
+  tab.type("Place in the run", "8")
+  tab.click("Price right? → No")
+  tab.click(step("Query the supplier"))
+  wait(1s)
+  expect story(tab) == "Nothing can move. Work is stuck at “Ready to pay”."
+  expect arrows_with(tab, purchase(), "awaited") == ["Price right? → Ready to pay"]
+  expect tab.count(css(".walk li")) == 10 and tab.count(css(".finding li")) == 0
+}
