@@ -10,6 +10,7 @@
   --fault: light-dark(#c62828, #ff8a80);
   --good: light-dark(#15803d, #6ee7a0);
   --unsure: light-dark(#a15c07, #fbbf24);
+  --handoff: light-dark(#7c3aed, #c4a7ff);
   --trail: light-dark(#d97706, #fbbf24);
 }
 
@@ -22,22 +23,6 @@
   font-weight: 700;
   line-height: 1.25rem;
   text-align: center;
-}
-
-.lane-tag {
-  display: inline-block;
-  flex: none;
-  max-width: 8rem;
-  overflow: hidden;
-  padding: 0.05rem 0.45rem;
-  border-radius: 1rem;
-  background: var(--lane-head);
-  color: var(--lane-text);
-  font-size: 0.75rem;
-  font-weight: 600;
-  text-overflow: ellipsis;
-  vertical-align: middle;
-  white-space: nowrap;
 }
 
 [data-lane] {

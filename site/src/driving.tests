@@ -29,3 +29,5 @@ pub fn arrows_with(tab: BrowserTab, chart: Chart, mark: Str) -> List<Text> {
 
   names
 }
+
+pub fn open_topic(tab: BrowserTab, label: Str) { tab.click(css("[role=tab]", showing: label)) }

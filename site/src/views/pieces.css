@@ -47,8 +47,9 @@
 
 .arrow { color: var(--line) }
 .line { fill: none; stroke: currentColor; stroke-width: 1.5 }
+.lit { color: var(--handoff) }
 .used { color: var(--trail) }
-.used .line { stroke-width: 2.5 }
+:is(.lit, .used) .line { stroke-width: 2.5 }
 .head { fill: currentColor }
 
 .caption {

@@ -4,6 +4,7 @@ import ../drawing/geometry { Area, Route }
 import ../drawing/layout { Caption }
 import ../state/checker
 import ../state/replay
+import ../state/sidebar
 import ../words/names { step_name }
 import ./symbol { Symbol }
 import ./walk { try_step }
@@ -50,7 +51,12 @@ view FaultNumbers(step: Size) {
 }
 
 pub view ArrowLine(arrow: Size, route: Route) {
-  <g class="arrow" class.used={replay.playback?.has_used(arrow) else false} data-arrow={arrow}>
+  <g
+    class="arrow"
+    class.lit={sidebar.lit_arrows.has(arrow)}
+    class.used={replay.playback?.has_used(arrow) else false}
+    data-arrow={arrow}
+  >
     <path class="line" d={route.line_path()}/>
     <path class="head" d={route.head_path()}/>
   </g>

@@ -4,9 +4,9 @@ import ../chart/chart { Chart }
 import ../rules/playback { Playback }
 import ../state/desk
 import ../state/replay
-import ../words/names { lane_name }
 import ../words/narrate { narrate_move, narrate_state }
 import ./icon_button { IconButton }
+import ./lane_tag { LaneTag }
 
 pub view Player(playback: Playback) {
   length = playback.run.moves.size
@@ -54,8 +54,6 @@ pub view Player(playback: Playback) {
 pub view MoveList(chart: Chart, playback: Playback) {
   <ol class="moves">
     for at, step in playback.run.steps() key at {
-      lane = chart.steps[step].place.lane
-
       <li class.ahead={at >= playback.position}>
         <button
           class="plain"
@@ -63,7 +61,7 @@ pub view MoveList(chart: Chart, playback: Playback) {
           on.click={replay.seek(at + 1)}
         >
           <span>{narrate_move(chart, playback.run.moves[at])}</span>
-          <span class="lane-tag" data-lane={chart.lanes[lane].id}>{lane_name(chart, lane)}</span>
+          <LaneTag chart={chart} lane={chart.steps[step].place.lane}/>
         </button>
       </li>
     }
