@@ -10,7 +10,7 @@ pub Shelf is Json
 
 pub fn Shelf.new() -> Shelf { Shelf { charts: examples.all(), position: 0 } }
 
-pub fn Shelf.current(self) -> read Chart { @charts[@position] }
+pub fn Shelf.current(self) -> edit Chart { @charts[@position] }
 
 pub fn Shelf.open(edit self, position: Size) {
   if position < @charts.size { @position = position }

@@ -1,17 +1,72 @@
-// The saved maps, and the one that's open.
+// The saved maps, the one that's open, and the way back through their changes.
 import storage
-import ../chart/chart { Chart }
+import extra/undo { History }
+import widgets/toasts
+import ../chart/chart { Chart, Refusal }
 import ../chart/shelf { Shelf }
 import ../drawing/layout { Layout }
+import ./editor
 import ./replay
 
-live saved = storage.slot("maps", Shelf(), on.outside_change: replay.stop())
+live saved = storage.slot("maps", Shelf(), on.outside_change: forget_history())
+
+var history = History<Shelf>.new(max_steps: 200)
+
+// The field that made the last change, if one did. More typing there is part of the same change.
+var last_field: Text? = none
 
 pub live shelf: Shelf = @saved.value
 pub live chart: Chart = @shelf.current()
 pub live layout = Layout(@chart)
+pub live can_undo = @history.can_undo()
+pub live can_redo = @history.can_redo()
 
 pub fn open(position: Size) {
+  var next = copy @shelf
+  next.open(position)
+  switch_to(next)
+}
+
+// Changes the open map. If any part of the change is refused, this says why and returns false.
+pub fn change(make_change: fn(edit Chart) fails Refusal, field: Str? = none) -> ignorable Bool {
+  var next = copy @shelf
+  make_change(edit next.current()) catch refusal {
+    toasts.show(refusal.reason, kind: :warning)
+    return false
+  }
+
+  if next == @shelf { return true }
+  if field is none or field != @last_field { @history.record(@shelf) }
+  @last_field = field
   replay.stop()
-  @saved.change(it => it.open(position))
+  @saved.set(next)
+  true
+}
+
+pub fn undo_change() {
+  var next = copy @shelf
+  if @history.undo(edit next) { switch_to(next) }
+}
+
+pub fn redo_change() {
+  var next = copy @shelf
+  if @history.redo(edit next) { switch_to(next) }
+}
+
+fn switch_to(next: Shelf) {
+  let_go()
+  @saved.set(next)
+}
+
+// Undo would otherwise erase what another tab has done.
+fn forget_history() {
+  @history.clear()
+  let_go()
+}
+
+// Steps and arrows are known by their positions, which mean nothing in a different map.
+fn let_go() {
+  @last_field = none
+  replay.stop()
+  editor.select(:nothing)
 }

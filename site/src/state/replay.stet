@@ -4,6 +4,7 @@ import ../rules/net { Move, Net }
 import ../rules/playback { Playback }
 import ../rules/report { Finding }
 import ../rules/run { Run }
+import ./editor
 
 const milliseconds_a_move = 800.0
 
@@ -17,14 +18,17 @@ pub var progress = 1.0
 pub var is_playing = false
 
 pub fn start(finding: Finding) {
-  @playback = Playback(finding.run)
+  show(finding.run)
   @fault = finding.fault
   play()
 }
 
-pub fn start_walk(net: Net) {
+pub fn start_walk(net: Net) { show(Run(net)) }
+
+fn show(run: Run) {
   stop()
-  @playback = Playback(Run(net))
+  editor.select(:nothing)
+  @playback = Playback(run)
 }
 
 pub fn make_move(move: Move) {

@@ -21,8 +21,15 @@ pub view Board() {
             <div data-lane={lane.id} style.flex-grow={grid.widths[at]}></div>
           }
         </div>
-        <svg id="arrows" viewBox="0 0 {grid.width()} {grid.height()}" aria-hidden="true">
-          for arrow, route in layout.routes key arrow { <ArrowLine arrow={arrow} route={route}/> }
+        <svg
+          id="arrows"
+          viewBox="0 0 {grid.width()} {grid.height()}"
+          role="group"
+          aria-label="Arrows"
+        >
+          for arrow, route in layout.routes key arrow {
+            <ArrowLine chart={chart} arrow={arrow} route={route}/>
+          }
           if replay.playback is some(playback) {
             <Counters playback={playback} routes={layout.routes}/>
           }

@@ -40,6 +40,7 @@
 
 .step.active { --paper: light-dark(#fde9b8, #5c4410) }
 .step.ready { filter: drop-shadow(0 0 2px var(--trail)) drop-shadow(0 0 7px var(--trail)) }
+.step.selected { outline: 2.5px solid var(--primary); outline-offset: 2px }
 .step.idle { border-style: dashed; color: var(--line); stroke-dasharray: 4 3 }
 .placed:has(.fault-number) { --lane-edge: var(--fault) }
 .placed:has(.fault-number) .step:not(.is-task) { color: var(--fault) }
@@ -50,6 +51,9 @@
 .lit { color: var(--handoff) }
 .used { color: var(--trail) }
 :is(.lit, .used) .line { stroke-width: 2.5 }
+.halo { fill: none; stroke: transparent; stroke-width: 12; outline: none; cursor: pointer }
+.halo:is(:hover, :focus-visible), .selected .halo { stroke: color-mix(in oklab, var(--primary) 22%, transparent) }
+.arrow.selected { color: var(--primary) }
 .head { fill: currentColor }
 
 .caption {

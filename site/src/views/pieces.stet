@@ -3,9 +3,10 @@ import ../chart/chart { Chart }
 import ../drawing/geometry { Area, Route }
 import ../drawing/layout { Caption }
 import ../state/checker
+import ../state/editor
 import ../state/replay
 import ../state/sidebar
-import ../words/names { step_name }
+import ../words/names { arrow_name, step_name }
 import ./symbol { Symbol }
 import ./walk { try_step }
 
@@ -32,11 +33,19 @@ pub view StepBox(chart: Chart, number: Size, area: Area) {
       class="plain step is-{step.kind.name}"
       class.active={replay.active_step == number}
       class.ready={replay.offers.has(number)}
-      on.click={try_step(number)}
       class.idle={checker.report.idle_steps.has(number)}
+      class.selected={editor.selection == :step(number)}
       aria-label={step_name(chart, number)}
+      on.click={
+        if replay.playback is none { editor.select(:step(number)) } else { try_step(number) }
+      }
+      on.dblclick={Window.focus("name")}
     >
-      if step.kind == :task { <span>{step.name}</span> } else { <Symbol kind={step.kind}/> }
+      if step.kind == :task {
+        <span>{step_name(chart, number)}</span>
+      } else {
+        <Symbol kind={step.kind}/>
+      }
     </button>
     <FaultNumbers step={number}/>
   </Placed>
@@ -50,13 +59,25 @@ view FaultNumbers(step: Size) {
   </div>
 }
 
-pub view ArrowLine(arrow: Size, route: Route) {
+pub view ArrowLine(chart: Chart, arrow: Size, route: Route) {
   <g
     class="arrow"
     class.lit={sidebar.lit_arrows.has(arrow)}
     class.used={replay.playback?.has_used(arrow) else false}
+    class.selected={editor.selection == :arrow(arrow)}
     data-arrow={arrow}
   >
+    <path
+      id="arrow-{arrow}"
+      class="halo"
+      d={route.line_path()}
+      role="button"
+      tabindex="0"
+      aria-label={arrow_name(chart, arrow)}
+      on.click={editor.select(:arrow(arrow))}
+      on.keydown.enter={editor.select(:arrow(arrow))}
+      on.keydown.space.prevent={editor.select(:arrow(arrow))}
+    />
     <path class="line" d={route.line_path()}/>
     <path class="head" d={route.head_path()}/>
   </g>

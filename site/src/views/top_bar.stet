@@ -1,12 +1,26 @@
 import icons { Icon }
 import widgets/menus
 import ../state/desk
+import ./icon_button { IconButton }
 
 pub view TopBar() {
   <header>
     <img src="/icon.svg" alt="" width="28" height="28"/>
     <h1 class="wide-only">"Swimlane Process Checker"</h1>
     <MapMenu/>
+    <IconButton
+      class="end"
+      label="Undo"
+      icon={icons.undo_2}
+      disabled={not desk.can_undo}
+      on.click={desk.undo_change()}
+    />
+    <IconButton
+      label="Redo"
+      icon={icons.redo_2}
+      disabled={not desk.can_redo}
+      on.click={desk.redo_change()}
+    />
   </header>
 }
 

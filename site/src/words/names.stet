@@ -12,7 +12,8 @@ pub table kind_name(kind: Kind) -> Str {
 
 pub fn step_name(chart: Chart, step: Size) -> Text {
   found = chart.steps[step]
-  if found.name.is_blank() { "Unnamed {found.kind.name}" } else { found.name }
+  if not found.name.is_blank() { return found.name }
+  "{kind_name(found.kind)} {chart.steps[..step].count(other => other.kind == found.kind) + 1}"
 }
 
 pub fn lane_name(chart: Chart, lane: Size) -> Text {

@@ -1,0 +1,30 @@
+// Edits that take several of a chart's own, and choose places for steps.
+import ./chart { Chart, Column, Place, Refusal, Row, max_columns }
+
+// A step in a plain chain leaves its neighbors joined.
+pub fn delete_step(edit chart: Chart, step: Size) {
+  ways_in = chart.arrows.filter(arrow => arrow.to == step)
+  ways_out = chart.arrows.filter(arrow => arrow.from == step)
+  if ways_in is [way_in]
+      and ways_out is [way_out]
+      and chart.why_not_connect(way_in.from, way_out.to) is none {
+    chart.connect(way_in.from, way_out.to, way_in.label)
+  }
+
+  chart.remove_step(step)
+}
+
+pub fn move_to_lane(edit chart: Chart, step: Size, lane: Size) {
+  place = chart.steps[step].place
+  if lane != place.lane { chart.move_step(step, free_place(chart, lane, place.row)) }
+}
+
+// This widens the lane if it has to.
+fn free_place(chart: Chart, lane: Size, row: Row) -> Place {
+  for column in 0..max_columns {
+    place = Place { lane, column: Column(column), row }
+    if chart.step_at(place) is none { return place }
+  }
+
+  fail Refusal.no_room
+}

@@ -1,0 +1,78 @@
+// The fields for the selected step or arrow.
+import icons { Icon }
+import widgets/menus
+import ../chart/chart { Chart }
+import ../chart/editing { move_to_lane }
+import ../rules/net { Kind }
+import ../state/desk
+import ../state/editor
+import ../words/names { arrow_name, kind_name, lane_name, step_name }
+import ./icon_button { IconButton }
+import ./lane_tag { LaneTag }
+
+pub view StepFields(chart: Chart, number: Size) {
+  step = chart.steps.get(number) else return
+
+  <div class="fields">
+    <input
+      id="name"
+      aria-label="Name"
+      placeholder="Name this step"
+      maxlength="80"
+      autocomplete="off"
+      value={step.name}
+      on.input={desk.change(it => it.rename_step(number, value), field: "step {number}")}
+      on.keydown.enter.prevent={Window.focus("step-{number}")}
+    />
+    <select
+      aria-label="Kind"
+      value={step.kind}
+      on.change={desk.change(it => it.set_kind(number, value))}
+    >
+      for kind in Kind.all { <option value={kind.name}>{kind_name(kind)}</option> }
+    </select>
+    <select
+      aria-label="Lane"
+      value={step.place.lane}
+      on.change={desk.change(it => move_to_lane(edit it, number, value))}
+    >
+      for lane in 0..chart.lanes.size { <option value={lane}>{lane_name(chart, lane)}</option> }
+    </select>
+    <ArrowMenu chart={chart} from={number}/>
+    <IconButton label="Delete step" icon={icons.trash} on.click={editor.delete_selected()}/>
+  </div>
+}
+
+view ArrowMenu(chart: Chart, from: Size) {
+  steps = List.filled_by(chart.steps.size, step => Size(step))
+  targets = steps.filter(to => chart.why_not_connect(from, to) is none)
+
+  <menus.Menu disabled={targets.is_empty()}>
+    view label() { <Icon name={icons.move_right}/>"Arrow to…" }
+    for to in targets.sorted_by(step => chart.steps[step].place.row) {
+      <menus.MenuItem class="target" on.click={editor.connect(from, to)}>
+        "{step_name(chart, to)} "
+        <LaneTag chart={chart} lane={chart.steps[to].place.lane}/>
+      </menus.MenuItem>
+    }
+  </menus.Menu>
+}
+
+pub view ArrowFields(chart: Chart, number: Size) {
+  arrow = chart.arrows.get(number) else return
+
+  <div class="fields">
+    <strong>{arrow_name(chart, number)}</strong>
+    <input
+      id="name"
+      aria-label="Label"
+      placeholder="Label it, as in “Yes”"
+      maxlength="40"
+      autocomplete="off"
+      value={arrow.label}
+      on.input={desk.change(it => it.label_arrow(number, value), field: "arrow {number}")}
+      on.keydown.enter.prevent={Window.focus("arrow-{number}")}
+    />
+    <IconButton label="Delete arrow" icon={icons.trash} on.click={editor.delete_selected()}/>
+  </div>
+}

@@ -1,0 +1,73 @@
+import test_tabs { css, open_tab, role }
+import ../driving { faults, open_map, open_topic, step, verdict }
+
+with test_tabs
+
+test "changing a diamond's kind mends the new hire, and can be undone and redone" {
+  tab = open_tab("/")
+  open_map(tab, "New hire")
+  tab.click(step("All set"))
+  tab.type("Kind", "Parallel")
+  expect verdict(tab) == "Sound"
+  tab.click("Undo")
+  expect verdict(tab) == "3 faults" and tab.is_disabled("Undo")
+  tab.click("Redo")
+  tab.reload()
+  expect verdict(tab) == "Sound"
+}
+
+test "a name is kept as it's typed, for its own step, and is undone all at once" {
+  tab = open_tab("/")
+  tab.click(step("Ready to pay"))
+  tab.type("Name", "Matched")
+  tab.click(step("Paid"))
+  expect tab.value("Name") == "Paid"
+  tab.type("Name", "")
+  expect tab.is_visible(step("End 1"))
+  tab.click("Undo")
+  expect tab.is_visible(step("Paid")) and faults(tab) == ["“Matched” waits forever"]
+}
+
+test "arrows are deleted, added and labeled, and the report follows" {
+  tab = open_tab("/")
+  tab.press_in("Query the supplier → Ready to pay", "enter")
+  tab.click("Delete arrow")
+  expect faults(tab).has("“Query the supplier” is a dead end")
+
+  tab.click(step("Query the supplier"))
+  tab.click("Arrow to…")
+  tab.click(role(:menuitem, "Check the invoice Finance"))
+  tab.type("Label", "Reissued")
+  expect verdict(tab) == "Sound" and tab.texts(css(".on-arrow")).last() == "Reissued"
+}
+
+test "a step that changes lanes changes the handoffs, even where no run goes" {
+  tab = open_tab("/")
+  open_topic(tab, "Handoffs")
+  tab.click(step("Paid"))
+  tab.type("Lane", "Manager")
+  expect tab.texts(css(".handoff", showing: "never happens"))
+    == ["Finance to Manager never happens Pay the supplier → Paid"]
+}
+
+test "a kind that its arrows rule out is refused" {
+  tab = open_tab("/")
+  tab.click(step("Place the order"))
+  tab.type("Kind", "End")
+  expect tab.is_visible("An arrow can't leave an ending.")
+  expect tab.value("Kind") == "task" and tab.is_disabled("Undo")
+}
+
+test "two tabs see each other's edits, and neither can undo the other's" {
+  (first, second) = (open_tab("/"), open_tab("/"))
+  first.click(step("Paid"))
+  first.type("Name", "Settled")
+  second.click(step("Place the order"))
+  second.click("Delete step")
+  expect first.count(css(".step")) == 12 and second.is_visible(step("Settled"))
+  expect first.is_disabled("Undo") and not first.is_visible("Delete step")
+
+  first.click("Replay fault 1")
+  second.click("Undo")
+  expect first.count(css(".step")) == 13 and not first.is_visible("Done")
+}
