@@ -1,6 +1,7 @@
 // Steps and questions that the page tests share.
 import test_tabs { BrowserTab, css, role }
 import ./chart/chart { Chart }
+import ./drawing/grid { cell_height, cell_width }
 import ./words/names { arrow_name }
 
 pub fn open_map(tab: BrowserTab, title: Str) {
@@ -31,3 +32,8 @@ pub fn arrows_with(tab: BrowserTab, chart: Chart, mark: Str) -> List<Text> {
 }
 
 pub fn open_topic(tab: BrowserTab, label: Str) { tab.click(css("[role=tab]", showing: label)) }
+
+// `column` counts from the left of the whole map.
+pub fn point_at_cell(tab: BrowserTab, column: Int, row: Int) {
+  tab.point_at(css("#arrows"), (F64(column) + 0.5) * cell_width, (F64(row) + 0.5) * cell_height)
+}

@@ -20,7 +20,7 @@ pub fn move_to_lane(edit chart: Chart, step: Size, lane: Size) {
 }
 
 // This widens the lane if it has to.
-fn free_place(chart: Chart, lane: Size, row: Row) -> Place {
+pub fn free_place(chart: Chart, lane: Size, row: Row) -> Place {
   for column in 0..max_columns {
     place = Place { lane, column: Column(column), row }
     if chart.step_at(place) is none { return place }

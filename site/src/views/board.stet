@@ -1,11 +1,13 @@
 // The map. Its arrows are in an SVG, and its steps and words lie over that as ordinary elements.
 import ../chart/chart { Chart }
+import ../drawing/geometry { Point }
 import ../drawing/grid { Grid }
 import ../state/desk
+import ../state/editor
 import ../state/replay
 import ../words/names { lane_name }
 import ./counters { Counters }
-import ./pieces { ArrowLine, CaptionText, StepBox }
+import ./pieces { ArrowLine, CaptionText, Outline, StepBox }
 import ./walk { Signposts }
 
 pub view Board() {
@@ -26,6 +28,8 @@ pub view Board() {
           viewBox="0 0 {grid.width()} {grid.height()}"
           role="group"
           aria-label="Arrows"
+          on.click={select_place(event)}
+          on.dblclick={if editor.selection is :place(_) { editor.add(:task) }}
         >
           for arrow, route in layout.routes key arrow {
             <ArrowLine chart={chart} arrow={arrow} route={route}/>
@@ -34,6 +38,7 @@ pub view Board() {
             <Counters playback={playback} routes={layout.routes}/>
           }
         </svg>
+        if editor.selection is :place(place) { <Outline center={grid.center(place)}/> }
         for at, caption in layout.captions key at { <CaptionText caption={caption}/> }
         for number, step in chart.steps key number {
           <StepBox chart={chart} number={number} area={grid.area_of(step)}/>
@@ -42,6 +47,17 @@ pub view Board() {
       </div>
     </div>
   </section>
+}
+
+// A click that misses every step and arrow selects the place there, if it's empty.
+fn select_place(event: PointerEvent) {
+  if not event.target_is_self { return }
+  grid = desk.layout.grid
+  scale = grid.width() / event.width
+  match grid.place_at(Point { x: event.x * scale, y: event.y * scale }) {
+    some(place) if desk.chart.step_at(place) is none => editor.select(:place(place))
+    else => editor.select(:nothing)
+  }
 }
 
 view LaneHeads(chart: Chart, grid: Grid) {

@@ -1,4 +1,6 @@
 .dock {
+  --row: 2rem;
+  container-type: inline-size;
   display: grid;
   grid-template-columns: minmax(0, 1fr);
   align-content: center;
@@ -8,5 +10,9 @@
   border-top: 1px solid var(--border);
 }
 
-.invitation { display: flex; align-items: center; justify-content: space-between; gap: 1rem }
-.invitation p { margin: 0 }
+.tools { display: flex; align-items: center; justify-content: space-between }
+p { display: flex; align-items: center; height: var(--row); margin: 0; line-height: 1.15 }
+
+@container (max-width: 30rem) {
+  .word { display: none }
+}

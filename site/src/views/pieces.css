@@ -6,6 +6,13 @@
   height: calc(var(--h) * var(--unit));
 }
 
+.outline {
+  border: 2px dashed var(--primary);
+  border-radius: calc(12 * var(--unit));
+  background: color-mix(in oklab, var(--primary) 8%, transparent);
+  pointer-events: none;
+}
+
 .step {
   display: block;
   width: 100%;

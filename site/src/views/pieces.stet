@@ -1,6 +1,6 @@
 // The things that are drawn on the map.
 import ../chart/chart { Chart }
-import ../drawing/geometry { Area, Route }
+import ../drawing/geometry { Area, Point, Route }
 import ../drawing/layout { Caption }
 import ../state/checker
 import ../state/editor
@@ -22,6 +22,11 @@ pub view Placed(area: Area, children: view(), ...div) {
   >
     children()
   </div>
+}
+
+// Marks a place that a step could go in.
+pub view Outline(center: Point) {
+  <Placed area={Area { center, width: 136.0, height: 56.0 }} class="outline"></Placed>
 }
 
 pub view StepBox(chart: Chart, number: Size, area: Area) {

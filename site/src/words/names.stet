@@ -10,6 +10,14 @@ pub table kind_name(kind: Kind) -> Str {
   :end      => "End"
 }
 
+pub table kind_meaning(kind: Kind) -> Str {
+  :start    => "Where a case begins."
+  :task     => "Work that one department does, once for each counter that arrives."
+  :choice   => "Sends each counter down one path. It never waits."
+  :parallel => "Waits for a counter on every arrow in, and then starts every path out."
+  :end      => "Closes the whole case."
+}
+
 pub fn step_name(chart: Chart, step: Size) -> Text {
   found = chart.steps[step]
   if not found.name.is_blank() { return found.name }
