@@ -6,6 +6,7 @@ import ../chart/chart { Chart, Refusal }
 import ../chart/shelf { Shelf }
 import ../drawing/layout { Layout }
 import ./editor
+import ./gesture
 import ./replay
 
 live saved = storage.slot("maps", Shelf(), on.outside_change: forget_history())
@@ -38,6 +39,7 @@ pub fn change(make_change: fn(edit Chart) fails Refusal, field: Str? = none) -> 
   if next == @shelf { return true }
   if field is none or field != @last_field { @history.record(@shelf) }
   @last_field = field
+  gesture.cancel()
   replay.stop()
   @saved.set(next)
   true
@@ -67,6 +69,7 @@ fn forget_history() {
 // Steps and arrows are known by their positions, which mean nothing in a different map.
 fn let_go() {
   @last_field = none
+  gesture.cancel()
   replay.stop()
   editor.select(:nothing)
 }

@@ -24,12 +24,22 @@ pub fn select(chosen: Selection) {
 }
 
 pub fn add(kind: Kind) {
-  if desk.change(chart => add_step(edit chart, @spot, kind)) {
-    added = desk.chart.steps.size - 1
-    @selection = :step(added)
-    Window.scroll_into_view("step-{added}")
-    Window.focus("name")
-  }
+  if desk.change(chart => add_step(edit chart, @spot, kind)) { name_new_step() }
+}
+
+fn name_new_step() {
+  show_step(desk.chart.steps.size - 1)
+  Window.focus("name")
+}
+
+fn show_step(step: Size) {
+  @selection = :step(step)
+  Window.scroll_into_view("step-{step}")
+}
+
+pub fn move_step(step: Size, place: Place) {
+  desk.change(chart => chart.move_step(step, place))
+  show_step(step)
 }
 
 pub fn delete_selected() {
@@ -46,5 +56,17 @@ pub fn delete_selected() {
 pub fn connect(from: Size, to: Size) {
   if desk.change(chart => chart.connect(from, to)) {
     @selection = :arrow(desk.chart.arrows.size - 1)
+  }
+}
+
+// An arrow to an empty place gets a new task there.
+pub fn connect_to_place(from: Size, place: Place) {
+  if desk.chart.step_at(place) is some(to) {
+    if to != from { connect(from, to) }
+  } else if desk.change(chart => {
+    added = add_step(edit chart, :at(place), :task)
+    chart.connect(from, added)
+  }) {
+    name_new_step()
   }
 }

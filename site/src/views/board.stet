@@ -4,9 +4,11 @@ import ../drawing/geometry { Point }
 import ../drawing/grid { Grid }
 import ../state/desk
 import ../state/editor
+import ../state/gesture
 import ../state/replay
 import ../words/names { lane_name }
 import ./counters { Counters }
+import ./dragged { DropMark, LooseArrow }
 import ./pieces { ArrowLine, CaptionText, Outline, StepBox }
 import ./walk { Signposts }
 
@@ -17,7 +19,7 @@ pub view Board() {
   <section id="board" aria-label="Map">
     <div class="sheet" style.--width={grid.width()} style.--height={grid.height()}>
       <LaneHeads chart={chart} grid={grid}/>
-      <div id="map">
+      <div id="map" on.touchmove={if gesture.grip is not none { event.prevent_default() }}>
         <div class="lanes">
           for at, lane in chart.lanes {
             <div data-lane={lane.id} style.flex-grow={grid.widths[at]}></div>
@@ -37,7 +39,9 @@ pub view Board() {
           if replay.playback is some(playback) {
             <Counters playback={playback} routes={layout.routes}/>
           }
+          <LooseArrow chart={chart} grid={grid}/>
         </svg>
+        <DropMark grid={grid}/>
         if editor.selection is :place(place) { <Outline center={grid.center(place)}/> }
         for at, caption in layout.captions key at { <CaptionText caption={caption}/> }
         for number, step in chart.steps key number {

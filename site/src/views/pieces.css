@@ -6,6 +6,9 @@
   height: calc(var(--h) * var(--unit));
 }
 
+.placed:hover, .placed:has(.selected) { --knob: visible; z-index: 1 }
+.placed.held { --knob: hidden; z-index: 3; opacity: 0.85 }
+
 .outline {
   border: 2px dashed var(--primary);
   border-radius: calc(12 * var(--unit));

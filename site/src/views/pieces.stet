@@ -4,9 +4,11 @@ import ../drawing/geometry { Area, Point, Route }
 import ../drawing/layout { Caption }
 import ../state/checker
 import ../state/editor
+import ../state/gesture
 import ../state/replay
 import ../state/sidebar
 import ../words/names { arrow_name, step_name }
+import ./dragged { ArrowKnob }
 import ./symbol { Symbol }
 import ./walk { try_step }
 
@@ -31,8 +33,14 @@ pub view Outline(center: Point) {
 
 pub view StepBox(chart: Chart, number: Size, area: Area) {
   step = chart.steps.get(number) else return
+  is_held = gesture.grip == :step(number)
+  center = if is_held { gesture.point else area.center } else { area.center }
 
-  <Placed area={area} data-lane={chart.lanes[step.place.lane].id}>
+  <Placed
+    area={Area { ..area, center }}
+    class.held={is_held}
+    data-lane={chart.lanes[step.place.lane].id}
+  >
     <button
       id="step-{number}"
       class="plain step is-{step.kind.name}"
@@ -44,6 +52,7 @@ pub view StepBox(chart: Chart, number: Size, area: Area) {
       on.click={
         if replay.playback is none { editor.select(:step(number)) } else { try_step(number) }
       }
+      on.pointerdown={gesture.begin(:step(number), event)}
       on.dblclick={Window.focus("name")}
     >
       if step.kind == :task {
@@ -52,6 +61,7 @@ pub view StepBox(chart: Chart, number: Size, area: Area) {
         <Symbol kind={step.kind}/>
       }
     </button>
+    if step.kind != :end and replay.playback is none { <ArrowKnob step={number}/> }
     <FaultNumbers step={number}/>
   </Placed>
 }
