@@ -70,3 +70,18 @@ pub fn connect_to_place(from: Size, place: Place) {
     name_new_step()
   }
 }
+
+pub fn add_lane() {
+  if desk.change(chart => chart.add_lane("")) { Window.focus("lane-{desk.chart.lanes.size - 1}") }
+}
+
+// These two renumber the lanes, so a selected place would be somewhere else, or nowhere.
+pub fn move_lane(from: Size, to: Size) {
+  @selection = :nothing
+  desk.change(chart => chart.move_lane(from, to))
+}
+
+pub fn remove_lane(lane: Size) {
+  @selection = :nothing
+  desk.change(chart => chart.remove_lane(lane))
+}

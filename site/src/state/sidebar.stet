@@ -5,6 +5,7 @@ import ./desk
 pub table Topic | label: Str {
   faults        | "Faults"
   handoffs      | "Handoffs"
+  lanes         | "Lanes"
 }
 
 pub var topic = Topic.faults

@@ -11,9 +11,13 @@
 
 .lane-heads { position: sticky; top: 0; z-index: 4; display: flex }
 
-.lane-heads > div {
+.lane-heads > button {
+  display: block;
   flex-basis: 0;
   overflow: hidden;
+  padding: 0;
+  border-radius: 0;
+  outline-offset: -2px;
   background: var(--lane-head);
   color: var(--lane-text);
   font-size: 0.85rem;

@@ -6,6 +6,7 @@ import ../state/desk
 import ../state/editor
 import ../state/gesture
 import ../state/replay
+import ../state/sidebar
 import ../words/names { lane_name }
 import ./counters { Counters }
 import ./dragged { DropMark, LooseArrow }
@@ -67,7 +68,17 @@ fn select_place(event: PointerEvent) {
 view LaneHeads(chart: Chart, grid: Grid) {
   <div class="lane-heads">
     for at, lane in chart.lanes {
-      <div data-lane={lane.id} style.flex-grow={grid.widths[at]}>{lane_name(chart, at)}</div>
+      <button
+        class="plain"
+        data-lane={lane.id}
+        style.flex-grow={grid.widths[at]}
+        on.click={
+          sidebar.show(:lanes)
+          Window.focus("lane-{at}")
+        }
+      >
+        {lane_name(chart, at)}
+      </button>
     }
   </div>
 }

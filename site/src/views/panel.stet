@@ -5,6 +5,7 @@ import ../state/desk
 import ../state/sidebar { Topic }
 import ./findings { Findings }
 import ./handoffs { Handoffs }
+import ./lanes { Lanes }
 import ./verdict { VerdictBox }
 
 pub view Panel() {
@@ -26,6 +27,7 @@ pub view Panel() {
       match sidebar.topic {
         :faults => <Findings/>
         :handoffs => <Handoffs chart={desk.chart} handoffs={sidebar.handoffs}/>
+        :lanes => <Lanes key={desk.shelf.position} chart={desk.chart}/>
       }
     </tabs.Panel>
   </aside>
@@ -35,5 +37,6 @@ fn count_of(topic: Topic) -> Int {
   match topic {
     :faults => checker.report.findings.size
     :handoffs => sidebar.handoffs.size
+    :lanes => desk.chart.lanes.size
   }
 }

@@ -1,0 +1,38 @@
+import test_tabs { css, open_tab }
+import ../driving { lanes, open_topic, point_at_cell, step }
+
+with test_tabs
+
+test "a lane is added and named, and can be removed even while a place in it is selected" {
+  tab = open_tab("/")
+  open_topic(tab, "Lanes")
+  tab.click("Add a lane")
+  expect lanes(tab).last() == "Lane 5" and tab.is_focused("Name of lane 5")
+  tab.type("Name of lane 5", "Legal")
+  expect lanes(tab).last() == "Legal" and tab.is_visible("Lanes 5")
+
+  point_at_cell(tab, 5, 1)
+  tab.pointer_down()
+  tab.pointer_up()
+  expect tab.is_visible("Add here")
+  tab.click("Remove Legal")
+  expect lanes(tab).size == 4 and not tab.is_visible("Add here")
+}
+
+test "a lane that has steps isn't removed" {
+  tab = open_tab("/")
+  tab.click(css(".lane-heads > *", text: "Manager"))
+  expect tab.is_focused("Name of lane 2")
+  tab.click("Remove Manager")
+  expect tab.is_visible("Move or delete this lane's steps first.") and lanes(tab).size == 4
+}
+
+test "a lane that's moved takes its steps along" {
+  tab = open_tab("/")
+  open_topic(tab, "Lanes")
+  tab.press_in("Move Requester", "space")
+  for key in ["down", "down", "space"] { tab.press(key) }
+  expect lanes(tab) == ["Manager", "Purchasing", "Requester", "Finance"]
+  tab.click(step("Write the request"))
+  expect tab.value("Lane") == "2"
+}
