@@ -26,6 +26,7 @@
 }
 
 [data-lane] {
+  --hue: 230;
   --lane-wash: light-dark(oklch(0.977 0.014 var(--hue)), oklch(0.21 0.016 var(--hue)));
   --lane-head: light-dark(oklch(0.925 0.045 var(--hue)), oklch(0.3 0.05 var(--hue)));
   --lane-edge: light-dark(oklch(0.62 0.11 var(--hue)), oklch(0.66 0.1 var(--hue)));

@@ -54,6 +54,9 @@ pub type Chart {
   claim every arrow in @arrows {
     arrow.from < @steps.size and arrow.to < @steps.size and arrow.from != arrow.to
   }
+  claim every arrow in @arrows {
+    @steps[arrow.from].kind != :end and @steps[arrow.to].kind != :start
+  }
 
 pub Chart is Json
 

@@ -6,6 +6,10 @@ pub fn all() -> List<Chart> {
   [purchase(), new_hire(), refund(), expense_claim(), month_end()]
 }
 
+pub fn blank() -> Chart {
+  sketch("New process", ["Requester", "Manager", "Finance"], [], [])
+}
+
 // The join waits for both sides of a choice.
 pub fn purchase() -> Chart {
   steps = [

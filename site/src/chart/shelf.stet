@@ -15,3 +15,27 @@ pub fn Shelf.current(self) -> edit Chart { @charts[@position] }
 pub fn Shelf.open(edit self, position: Size) {
   if position < @charts.size { @position = position }
 }
+
+// The new map is opened.
+pub fn Shelf.add(edit self, take chart: Chart) {
+  chart.title = @unused_title(chart.title)
+  @charts.push(chart)
+  @position = @charts.size - 1
+}
+
+// A blank map takes the place of the last one.
+pub fn Shelf.remove_current(edit self) {
+  _ = @charts.remove(@position)
+  if @charts.is_empty() { @charts.push(examples.blank()) }
+  @position = min(@position, @charts.size - 1)
+}
+
+fn Shelf.unused_title(self, wanted: Str) -> Text {
+  var title: Text = wanted, number = 1
+  while @charts.any(chart => chart.title == title) {
+    number += 1
+    title = "{wanted} {number}"
+  }
+
+  title
+}

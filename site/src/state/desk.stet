@@ -5,6 +5,7 @@ import widgets/toasts
 import ../chart/chart { Chart, Refusal }
 import ../chart/shelf { Shelf }
 import ../drawing/layout { Layout }
+import ../words/names { chart_name }
 import ./editor
 import ./gesture
 import ./replay
@@ -21,10 +22,24 @@ pub live chart: Chart = @shelf.current()
 pub live layout = Layout(@chart)
 pub live can_undo = @history.can_undo()
 pub live can_redo = @history.can_redo()
+pub live is_unreadable = @saved.is_unreadable
 
 pub fn open(position: Size) {
   var next = copy @shelf
   next.open(position)
+  switch_to(next)
+}
+
+pub fn add_chart(added: Chart) {
+  var next = copy @shelf
+  @history.change(edit next, it => it.add(added))
+  switch_to(next)
+}
+
+pub fn delete_chart() {
+  toasts.show("“{chart_name(@chart)}” was deleted. Undo brings it back.")
+  var next = copy @shelf
+  @history.change(edit next, it => it.remove_current())
   switch_to(next)
 }
 

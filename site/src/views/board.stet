@@ -29,8 +29,7 @@ pub view Board() {
         <svg
           id="arrows"
           viewBox="0 0 {grid.width()} {grid.height()}"
-          role="group"
-          aria-label="Arrows"
+          role="presentation"
           on.click={select_place(event)}
           on.dblclick={if editor.selection is :place(_) { editor.add(:task) }}
         >

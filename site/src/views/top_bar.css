@@ -7,5 +7,5 @@ header {
 }
 
 h1 { margin: 0 0.75rem 0 0; font-size: 1rem; white-space: nowrap }
-.maps { flex-shrink: 1; min-width: 0; max-width: 20rem }
-.maps span { overflow: hidden; text-overflow: ellipsis; white-space: nowrap }
+#title { flex: 1; min-width: 0; max-width: 22rem; font-weight: 600; text-overflow: ellipsis }
+#title:not(:hover, :focus) { border-color: transparent; background: none; box-shadow: none }

@@ -1,13 +1,23 @@
-import icons { Icon }
-import widgets/menus
+import icons
 import ../state/desk
 import ./icon_button { IconButton }
+import ./map_menu { MapMenu }
 
 pub view TopBar() {
   <header>
     <img src="/icon.svg" alt="" width="28" height="28"/>
     <h1 class="wide-only">"Swimlane Process Checker"</h1>
     <MapMenu/>
+    <input
+      key={desk.shelf.position}
+      id="title"
+      aria-label="Title"
+      placeholder="Name this process"
+      maxlength="60"
+      autocomplete="off"
+      value={desk.chart.title}
+      on.input={desk.change(it => it.title = value, field: "title")}
+    />
     <IconButton
       class="end"
       label="Undo"
@@ -22,17 +32,9 @@ pub view TopBar() {
       on.click={desk.redo_change()}
     />
   </header>
-}
-
-view MapMenu() {
-  <menus.Menu aria-label="Maps" class="maps">
-    view label() {
-      <span>{desk.chart.title}</span><Icon name={icons.chevron_down}/>
-    }
-    for at, chart in desk.shelf.charts key at {
-      <menus.RadioItem checked={at == desk.shelf.position} on.click={desk.open(at)}>
-        {chart.title}
-      </menus.RadioItem>
-    }
-  </menus.Menu>
+  if desk.is_unreadable {
+    <p class="alert warning" role="alert">
+      "Your saved maps couldn't be read, so these are the examples."
+    </p>
+  }
 }

@@ -18,6 +18,10 @@ pub table kind_meaning(kind: Kind) -> Str {
   :end      => "Closes the whole case."
 }
 
+pub fn chart_name(chart: Chart) -> Text {
+  if chart.title.is_blank() { "Untitled" } else { chart.title }
+}
+
 pub fn step_name(chart: Chart, step: Size) -> Text {
   found = chart.steps[step]
   if not found.name.is_blank() { return found.name }

@@ -1,0 +1,99 @@
+import json
+import test_tabs { BrowserTab, css, open_tab, role }
+import ../chart/charts { letter }
+import ../driving { faults, lanes, open_map, open_topic, step, story, verdict }
+
+with test_tabs
+
+fn pick(tab: BrowserTab, item: Str) {
+  tab.click("Maps")
+  tab.click(item)
+}
+
+test "a new map is drawn from nothing until it's sound, and is kept" {
+  tab = open_tab("/")
+  pick(tab, "New map")
+  tab.type("Title", "Leave request")
+  expect tab.has_text(css(".verdict"), "Nothing happens until the map has a start.")
+  tab.click("Walk through it")
+  expect story(tab) == "A run needs a start with an arrow out of it."
+  tab.click("Done")
+
+  tab.click("Add start")
+  tab.click("Add task")
+  expect faults(tab) == ["“Task 1” is a dead end"]
+  tab.click("Add end")
+  open_topic(tab, "Handoffs")
+  expect tab.has_text(role(:tabpanel), "Work never changes hands.")
+
+  open_map(tab, "Refund")
+  tab.reload()
+  open_map(tab, "Leave request")
+  expect verdict(tab) == "Sound" and tab.count(css(".step")) == 3
+}
+
+test "a copy is changed apart from its original" {
+  tab = open_tab("/")
+  pick(tab, "Copy this map")
+  expect tab.value("Title") == "Purchase 2"
+  tab.click(step("Paid"))
+  tab.click("Delete step")
+  open_map(tab, "Purchase")
+  expect tab.is_visible(step("Paid"))
+}
+
+test "every map can be deleted, and brought back by Undo or from the examples" {
+  tab = open_tab("/")
+  for _ in 0..5 { pick(tab, "Delete this map") }
+  expect tab.value("Title") == "New process"
+  tab.click("Undo")
+  expect tab.value("Title") == "Month-end close"
+  pick(tab, "New from an example")
+  tab.click("Refund")
+  expect lanes(tab) == ["Finance", "Support", "Warehouse"]
+}
+
+test "a downloaded map opens in another browser" {
+  tab = open_tab("/")
+  tab.click(step("Ready to pay"))
+  tab.type("Name", "Matched")
+  pick(tab, "Download this map")
+  file = tab.downloads()[0]
+
+  other = open_tab("/", browser: "other")
+  other.add_file(file.name, "application/json", file.body)
+  for _ in 0..2 { other.type("Map file", "Purchase.json") }
+  expect other.value("Title") == "Purchase 3" and faults(other) == ["“Matched” waits forever"]
+}
+
+test "a file that breaks a map's rules is refused" {
+  (good, bad) = each([
+    ("\{", "["),
+    ("\"to\":3", "\"to\":4"),
+    ("\"to\":3", "\"to\":0"),
+    ("\"from\":0", "\"from\":3"),
+    ("\"lane\":2", "\"lane\":3"),
+    ("\"row\":1", "\"row\":0"),
+  ])
+
+  tab = open_tab("/")
+  tab.add_file("map.json", "application/json", json.encode(letter()).replace(good, bad).bytes)
+  tab.type("Map file", "map.json")
+  expect tab.is_visible("That file isn't a map that was downloaded from this page.")
+  expect tab.value("Title") == "Purchase"
+}
+
+test "the page says so if what was saved can't be read" {
+  tab = open_tab("/")
+  tab.store(:local, "maps", "nonsense")
+  tab.reload()
+  expect tab.is_visible("Your saved maps couldn't be read, so these are the examples.")
+}
+
+test "a map can still be changed and checked when nothing can be saved" {
+  tab = open_tab("/")
+  tab.set_storage_full(true)
+  tab.click(step("Ready to pay"))
+  tab.type("Name", "Matched")
+  expect faults(tab) == ["“Matched” waits forever"] and tab.has_text(role(:alert), "saved")
+}
