@@ -1,8 +1,10 @@
 import extra/panes { Pane, Panes }
 import widgets/toasts
 import widgets/tooltips
+import ./state/commands
 import ./views/board { Board }
 import ./views/dock { Dock }
+import ./views/help { Help }
 import ./views/panel { Panel }
 import ./views/top_bar { TopBar }
 
@@ -24,7 +26,7 @@ task follow_window {
 }
 
 view Page() {
-  <div class="app">
+  <div class="app" on.keydown={commands.press(event)}>
     <TopBar/>
     <main>
       <Panes
@@ -37,6 +39,7 @@ view Page() {
         }
       </Panes>
     </main>
+    if commands.shows_help { <Help on.close={commands.show_help(false)}/> }
     <toasts.ToastList/>
     <tooltips.Tooltips/>
   </div>

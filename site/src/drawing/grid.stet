@@ -64,6 +64,10 @@ pub fn Grid.place_at(self, point: Point) -> Place? {
   none
 }
 
+pub fn Grid.next_place(self, place: Place, columns: Int, rows: Int) -> Place? {
+  @place_at(@center(place).shifted(F64(columns) * cell_width, F64(rows) * cell_height))
+}
+
 // Like `place_at`, but it may give a column that the lane doesn't have yet.
 pub fn Grid.drop_place(self, point: Point) -> Place? {
   place = try @place_at(point)

@@ -2,6 +2,7 @@
 import ../chart/adding { Spot, add_step, spot_after }
 import ../chart/chart { Place }
 import ../chart/editing { delete_step }
+import ../drawing/tracks { Heading }
 import ../rules/net { Kind }
 import ./desk
 import ./replay
@@ -40,6 +41,15 @@ fn show_step(step: Size) {
 pub fn move_step(step: Size, place: Place) {
   desk.change(chart => chart.move_step(step, place))
   show_step(step)
+}
+
+// Moves the selected step to the next place.
+pub fn nudge(heading: Heading) {
+  :step(step) = @selection else return
+  if desk.layout.grid.next_place(desk.chart.steps[step].place, heading.dx, heading.dy)
+      is some(place) {
+    move_step(step, place)
+  }
 }
 
 pub fn delete_selected() {

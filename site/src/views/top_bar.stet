@@ -1,4 +1,5 @@
 import icons
+import ../state/commands
 import ../state/desk
 import ./icon_button { IconButton }
 import ./map_menu { MapMenu }
@@ -30,6 +31,11 @@ pub view TopBar() {
       icon={icons.redo_2}
       disabled={not desk.can_redo}
       on.click={desk.redo_change()}
+    />
+    <IconButton
+      label="How it works"
+      icon={icons.circle_question_mark}
+      on.click={commands.show_help(true)}
     />
   </header>
   if desk.is_unreadable {

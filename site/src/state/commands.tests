@@ -1,0 +1,62 @@
+import test_tabs { css, open_tab, role }
+import ../driving { open_topic, step, verdict }
+
+with test_tabs
+
+test "a map is drawn from the keyboard, and letters in a name aren't shortcuts" {
+  tab = open_tab("/")
+  tab.click("Maps")
+  tab.click("New map")
+  for (key, name) in [("s", "sent"), ("t", "inspect"), ("e", "accept")] {
+    tab.press(key)
+    tab.type("Name", name)
+    tab.press("enter")
+  }
+
+  expect tab.count(css(".step")) == 3 and verdict(tab) == "Sound"
+  tab.press("backspace")
+  expect verdict(tab) == "1 fault"
+  tab.press("delete")
+  expect tab.count(css(".step")) == 2
+  tab.press("ctrl+z")
+  expect tab.is_visible("inspect → accept")
+}
+
+test "the arrow keys move the selected step, as far as the map's edge" {
+  tab = open_tab("/")
+  tab.click(step("Need arises"))
+  for key in ["left", "up"] { tab.press(key) }
+  expect tab.is_disabled("Undo")
+  for _ in 0..6 { tab.press("right") }
+  for _ in 0..2 { tab.press("left") }
+  expect tab.value("Lane") == "2"
+}
+
+test "the arrow keys step through a replay, and Escape ends it" {
+  tab = open_tab("/")
+  tab.click("Replay fault 1")
+  for key in ["right", "right", "left", "t"] { tab.press(key) }
+  expect tab.is_visible("2 of 9") and tab.count(css(".step")) == 13
+  tab.press("escape")
+  expect tab.is_visible("Walk through it")
+}
+
+test "a select and the tabs keep their own keys" {
+  tab = open_tab("/")
+  tab.click(step("Approved?"))
+  tab.press_in("Lane", "t")
+  expect tab.count(css(".step")) == 13
+
+  tab.click("Replay fault 1")
+  open_topic(tab, "Faults")
+  tab.press("right")
+  expect tab.is_visible("1 of 9")
+}
+
+test "the help says what each shape does" {
+  tab = open_tab("/")
+  tab.press("?")
+  expect tab.has_text(role(:dialog), "Waits for a counter on every arrow in")
+  tab.click("Close")
+  expect not tab.is_visible(role(:dialog))
+}

@@ -1,0 +1,33 @@
+import icons
+import widgets/dialog { Dialog }
+import widgets/shortcuts
+import ../rules/net { Kind }
+import ../state/commands
+import ../words/names { kind_meaning, kind_name }
+import ./icon_button { IconButton }
+import ./symbol { Symbol }
+
+pub view Help(on.close) {
+  <Dialog class="help" aria-label="How it works" on.close={on.close()}>
+    <header>
+      <h2>"How it works"</h2>
+      <IconButton label="Close" icon={icons.x} on.click={on.close()}/>
+    </header>
+    <p>
+      "A counter is a piece of work on its way along an arrow, and a state is one arrangement of "
+      "the counters. After each change, the checker tries every choice and every order of steps, "
+      "until it has seen every state or has hit its limit."
+    </p>
+    <ul>
+      for kind in Kind.all {
+        <li><Symbol kind={kind}/><strong>{kind_name(kind)}</strong>{kind_meaning(kind)}</li>
+      }
+    </ul>
+    <p>
+      "A start or a task with several arrows out starts them all. Move a step by dragging it "
+      "or with the arrow keys, and drag the knob at its side to draw an arrow. Drop a step at a "
+      "lane's right edge to widen the lane."
+    </p>
+    <shortcuts.Sheet class="keys" commands={commands.listed}/>
+  </Dialog>
+}
