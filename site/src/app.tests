@@ -1,5 +1,7 @@
+import json
 import test_tabs { css, open_tab }
-import ./driving { lanes, open_map, step }
+import ./chart/charts { largest }
+import ./driving { lanes, open_map, step, verdict }
 
 with test_tabs
 
@@ -18,4 +20,17 @@ test "the map that was open is still open after a reload" {
   open_map(tab, "Refund")
   tab.reload()
   expect lanes(tab) == ["Finance", "Support", "Warehouse"]
+}
+
+test "a map with the most steps can be checked and renamed, and takes no more" {
+  set_time_limit(120s)
+  tab = open_tab("/")
+  tab.add_file("map.json", "application/json", json.encode(largest()).bytes)
+  tab.type("Map file", "map.json")
+  tab.click(step("Split"))
+  tab.type("Name", "Everything at once")
+  tab.click("Add task")
+  expect tab.is_visible("A map has room for 100 steps and 150 arrows.")
+  tab.type("Explore up to", "50,000 states")
+  expect verdict(tab) == "Undecided"
 }

@@ -78,6 +78,15 @@ pub fn Chart.net(self) -> Net {
   }
 }
 
+pub fn Chart.without_words(self) -> Chart {
+  Chart {
+    title: "",
+    lanes: @lanes.map(lane => Lane { ..lane, name: "" }),
+    steps: @steps.map(step => Step { ..step, name: "" }),
+    arrows: @arrows.map(arrow => Arrow { ..arrow, label: "" }),
+  }
+}
+
 pub fn Chart.step_at(self, place: Place) -> Size? { @steps.find_where(step => step.place == place) }
 
 pub fn Chart.add_step(edit self, step: Step) -> ignorable Size {

@@ -1,5 +1,5 @@
 // Small maps for tests, and ways to read one back.
-import ./chart { Chart }
+import ./chart { Chart, Row, Step }
 import ./sketch { sketch, step }
 
 pub fn letter() -> Chart {
@@ -22,4 +22,25 @@ pub fn arrows_of(chart: Chart) -> List<Text> {
 // Each step's lane, column and row.
 pub fn places_of(chart: Chart) -> List<Text> {
   chart.steps.map(it => "{chart.lanes[it.place.lane].name} {it.place.column} {it.place.row}")
+}
+
+// Twelve branches of eight tasks run at once, and each zigzags across the lanes.
+pub fn largest() -> Chart {
+  var steps: List<Step> = [
+    step(:start, "Begin", 5, 0),
+    step(:parallel, "Split", 5, 1),
+    step(:parallel, "Join", 5, 18),
+    step(:end, "End", 5, 19),
+  ]
+  var paths: List<Text> = ["Begin > Split", "Join > End"]
+  for branch in 0..12 {
+    names = List.filled_by(8, at => "Task {branch}.{at}")
+    for at, name in names {
+      steps.push(step(:task, name, (branch + at * 2) % 12, Row(at * 2 + 2)))
+    }
+
+    paths.push("Split > {names.join(" > ")} > Join")
+  }
+
+  sketch("Largest", ["A", "B", "C", "D", "E", "F", "G", "H", "I", "J", "K", "L"], steps, paths)
 }

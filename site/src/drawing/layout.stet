@@ -2,7 +2,6 @@
 import ../chart/chart { Chart }
 import ./geometry { Area, Point, Route }
 import ./grid { Grid }
-import ./routes { route_arrows }
 
 // Words aren't measured, so these are estimates for the caption's font.
 const letter_width = 7.0
@@ -19,9 +18,8 @@ pub data Layout { grid: Grid, routes: List<Route>, captions: List<Caption> }
 // A point that a caption may touch, and the way that the caption spreads from it.
 data Anchor { point: Point, dx: F64, dy: F64 }
 
-pub fn Layout.new(chart: Chart) -> Layout {
+pub fn Layout.new(chart: Chart, routes: [Route]) -> Layout {
   grid = Grid(chart)
-  routes = route_arrows(chart, grid)
   var taken = obstacles(chart, grid, routes), captions = List<Caption>()
   for at, arrow in chart.arrows {
     if arrow.label.is_blank() { continue }

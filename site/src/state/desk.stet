@@ -4,7 +4,9 @@ import extra/undo { History }
 import widgets/toasts
 import ../chart/chart { Chart, Refusal }
 import ../chart/shelf { Shelf }
+import ../drawing/grid { Grid }
 import ../drawing/layout { Layout }
+import ../drawing/routes { route_arrows }
 import ../words/names { chart_name }
 import ./editor
 import ./gesture
@@ -19,10 +21,14 @@ var last_field: Text? = none
 
 pub live shelf: Shelf = @saved.value
 pub live chart: Chart = @shelf.current()
-pub live layout = Layout(@chart)
 pub live can_undo = @history.can_undo()
 pub live can_redo = @history.can_redo()
 pub live is_unreadable = @saved.is_unreadable
+
+// Routing is slow on a large map, so it isn't done again for each letter of a name.
+live shapes = @chart.without_words()
+live routes = route_arrows(@shapes, Grid(@shapes))
+pub live layout = Layout(@chart, @routes)
 
 pub fn open(position: Size) {
   var next = copy @shelf
