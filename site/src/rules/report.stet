@@ -92,7 +92,7 @@ fn idle_steps_of(space: Space) -> List<Size> {
   List.filled_by(space.net.kinds.size, step => Size(step)).filter(step => not busy.has(step))
 }
 
-spec fn never_goes_wrong(net: Net) -> Bool {
+pub spec fn never_goes_wrong(net: Net) -> Bool {
   every run: Run {
     if run.net == net {
       can_stop(net, run.last()) and every fault: Fault { not shows(net, run.last(), fault) }

@@ -1,6 +1,6 @@
 // What's selected on the map, and the edits that act on it.
 import ../chart/adding { Spot, add_step, spot_after }
-import ../chart/chart { Place }
+import ../chart/chart { Chart, Place }
 import ../chart/editing { delete_step }
 import ../drawing/tracks { Heading }
 import ../rules/net { Kind }
@@ -79,6 +79,11 @@ pub fn connect_to_place(from: Size, place: Place) {
   }) {
     name_new_step()
   }
+}
+
+pub fn replace_chart(replacement: Chart) {
+  @selection = :nothing
+  desk.change(chart => chart = replacement)
 }
 
 pub fn add_lane() {

@@ -7,6 +7,7 @@ import ../state/replay
 import ../words/explain { explain_finding }
 import ../words/names { listed }
 import ./player { MoveList }
+import ./repairs { Repairs }
 
 pub view Findings() {
   report = checker.report
@@ -22,6 +23,7 @@ pub view Findings() {
   for at, finding in report.findings key finding.fault {
     <FindingCard number={at + 1} finding={finding}/>
   }
+  if report.verdict == :faulty { <Repairs chart={desk.chart} report={report}/> }
   if not idle.is_empty() {
     <article class="idle">
       <h3>"{idle.size.with_noun("step never happens", "steps never happen")}"</h3>

@@ -1,6 +1,7 @@
 // Puts the checker's answers into an analyst's words.
 import ../chart/chart { Chart }
-import ../rules/net { State }
+import ../chart/repairs { Change }
+import ../rules/net { Kind, State }
 import ../rules/report { Finding, Report }
 import ./names { listed, quoted }
 
@@ -47,6 +48,22 @@ pub fn explain_finding(chart: Chart, finding: Finding) -> Explanation {
   }
 
   Explanation { headline, detail }
+}
+
+pub fn explain_change(chart: Chart, change: Change) -> Text {
+  match change {
+    :set_kind(step, kind) => "Make {quoted(chart, step)} a {diamond_name(kind)}."
+    :add_ending(step) => "Add an ending after {quoted(chart, step)}."
+    :gather(first, second, kind) => {
+      sources = listed(chart, [chart.arrows[first].from, chart.arrows[second].from])
+      target = quoted(chart, chart.arrows[first].to)
+      "Bring {sources} together at a new {diamond_name(kind)}, before {target}."
+    }
+  }
+}
+
+fn diamond_name(kind: Kind) -> Str {
+  if kind == :choice { "choice" } else { "parallel diamond" }
 }
 
 // The steps that a counter is waiting at.

@@ -1,0 +1,47 @@
+import icons { Icon }
+import worker
+import ../chart/chart { Chart }
+import ../chart/repairs { Repair, find_repairs }
+import ../rules/report { Report }
+import ../state/editor
+import ../words/explain { explain_change }
+
+// An answer is kept with its question, and is shown only while that's still the question.
+data Answer { chart: Chart, limit: Size, repairs: List<Repair> }
+
+pub view Repairs(chart: Chart, report: Report) {
+  var answer: Answer? = none
+
+  fn look(asked: Chart, known: Report) {
+    repairs = await worker.run(() => find_repairs(asked, known)) else find_repairs(asked, known)
+    @answer = Answer { chart: asked, limit: known.limit, repairs }
+  }
+
+  <div class="repairs" aria-live="polite">
+    if @answer is some(found) and found.chart == chart and found.limit == report.limit {
+      <RepairList chart={chart} repairs={found.repairs}/>
+    } else {
+      <button on.click={await look(chart, report)}>
+        <Icon name={icons.wrench}/>"Suggest a repair"
+      </button>
+    }
+  </div>
+}
+
+view RepairList(chart: Chart, repairs: [Repair]) {
+  for at, repair in repairs key at {
+    <div class="repair">
+      <p>{explain_change(chart, repair.change)}</p>
+      <button aria-label="Apply repair {at + 1}" on.click={editor.replace_chart(repair.mended)}>
+        "Apply"
+      </button>
+    </div>
+  }
+  <p class="muted">
+    if repairs.is_empty() {
+      "None of the small changes that were tried makes this map sound."
+    } else {
+      "A repair makes the map sound. Only you can tell if it's what you meant."
+    }
+  </p>
+}
