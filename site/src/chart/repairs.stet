@@ -2,7 +2,7 @@
 import ../rules/net { Kind }
 import ../rules/report { Report, check, never_goes_wrong }
 import ./adding { add_step }
-import ./chart { Chart, Step }
+import ./chart { Chart, Place, Step }
 
 // Each try is a whole search.
 const most_tries = 40
@@ -85,6 +85,12 @@ fn gather(edit chart: Chart, first: Size, second: Size, kind: Kind) {
   for number in [second, first] {
     arrow = chart.disconnect(number)
     chart.connect(arrow.from, diamond, arrow.label)
+
+    // A step that fed it from the same row stays level with the diamond.
+    source = chart.steps[arrow.from].place
+    if source.row == place.row + 1 {
+      chart.move_step(arrow.from, Place { ..source, row: place.row })
+    }
   }
 
   chart.connect(diamond, target)
