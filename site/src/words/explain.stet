@@ -10,7 +10,7 @@ pub data Explanation { headline: Text, detail: Text }
 pub fn explain_verdict(report: Report) -> Explanation {
   states = "{report.state_count.with_commas()} states"
   (headline, detail) = match report.verdict {
-    :sound => ("Sound", "Every run ends cleanly. All {states} were explored.")
+    :sound => ("Sound", "All {states} were explored, and no run goes wrong.")
     :faulty if report.hit_limit() => (
       "At least {report.findings.size.with_noun("fault", "faults")}",
       "The search stopped at its limit of {states}, so there may be more.",
