@@ -13,7 +13,7 @@ const side_by_side = [
   Pane { label: "Report", size: 380, least: 300 },
 ]
 
-const stacked = [Pane { label: "Map", least: 200 }, Pane { label: "Report", size: 260, least: 80 }]
+const stacked = [Pane { label: "Map", least: 200 }, Pane { label: "Report", size: 280, least: 80 }]
 const narrow_window = "(max-width: 760px)"
 
 var is_narrow = Window.matches_media(narrow_window)

@@ -1,5 +1,5 @@
 import json
-import test_tabs { css, open_tab }
+import test_tabs { css, open_blank_tab, open_tab }
 import ./chart/charts { largest }
 import ./driving { lanes, open_map, step, verdict }
 
@@ -33,4 +33,25 @@ test "a map with the most steps can be checked and renamed, and takes no more" {
   expect tab.is_visible("A map has room for 100 steps and 150 arrows.")
   tab.type("Explore up to", "50,000 states")
   expect verdict(tab) == "Undecided"
+}
+
+test "on a phone, the controls fit and a replay scrolls to its fault" {
+  tab = open_blank_tab()
+  tab.add_touch_screen()
+  tab.resize(375, 740)
+  tab.visit("/")
+  tab.tap(step("Write the request"))
+  expect not tab.overflows_horizontally(css("html, .dock, aside"))
+
+  tab.click("Replay fault 1")
+  tab.type("Place in the run", "9")
+  expect not tab.overflows_horizontally(css("html, .dock, aside"))
+  expect tab.bounding_box(step("Ready to pay")).overlaps(tab.bounding_box(css("#board")))
+}
+
+test "random use breaks nothing" {
+  set_time_limit(120s)
+  tab = open_tab("/")
+  tab.click(each([step("Price right?"), "Replay fault 1", css("[role=tab]", showing: "Lanes")]))
+  tab.run_random_steps(80)
 }

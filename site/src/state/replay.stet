@@ -100,8 +100,15 @@ pub live offers: Map<Size, List<Move>> = if @playback is some(shown) and not @is
   Map()
 }
 
-task keep_in_sight {
-  restart on @active_step
+// The end of a replay is about the step at fault, which may not have made the last move.
+live watched_step: Size? = if @fault is some(found) and @playback?.is_at_end() == true {
+  found.step
+} else {
+  @active_step
+}
 
-  if @active_step is some(step) { Window.scroll_into_view("step-{step}") }
+task keep_in_sight {
+  restart on @watched_step
+
+  if @watched_step is some(step) { Window.scroll_into_view("step-{step}") }
 }

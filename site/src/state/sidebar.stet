@@ -17,7 +17,7 @@ pub live handoffs = handoffs_in(desk.chart)
 
 pub live lit_arrows: List<Size> = if @topic != :handoffs {
   []
-} else if @pointed_arrow is some(arrow) {
+} else if @pointed_arrow is some(arrow) and @handoffs.any(handoff => handoff.arrow == arrow) {
   [arrow]
 } else {
   @handoffs.map(handoff => handoff.arrow)

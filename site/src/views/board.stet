@@ -17,7 +17,7 @@ pub view Board() {
   (chart, layout) = (desk.chart, desk.layout)
   grid = layout.grid
 
-  <section id="board" aria-label="Map">
+  <section key={desk.shelf.position} id="board" aria-label="Map">
     <div class="sheet" style.--width={grid.width()} style.--height={grid.height()}>
       <LaneHeads chart={chart} grid={grid}/>
       <div id="map" on.touchmove={if gesture.grip is not none { event.prevent_default() }}>

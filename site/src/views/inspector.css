@@ -3,3 +3,11 @@ input { flex: 1; min-width: 6rem }
 select { width: auto; min-width: 0; max-width: 9rem }
 strong { overflow: hidden; margin-right: 0.4rem; text-overflow: ellipsis; white-space: nowrap }
 .target { justify-content: space-between; gap: 1rem }
+
+@container (max-width: 32rem) {
+  .of-step { display: grid; grid-template-columns: 1fr 1fr 5.5rem auto }
+  .of-step input { grid-column: span 3 }
+  .of-step select { width: 100%; max-width: none }
+  .of-step .delete { grid-area: 1 / 4 }
+  .arrow-menu { grid-column: span 2 }
+}

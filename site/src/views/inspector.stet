@@ -13,7 +13,7 @@ import ./lane_tag { LaneTag }
 pub view StepFields(chart: Chart, number: Size) {
   step = chart.steps.get(number) else return
 
-  <div class="fields">
+  <div class="fields of-step">
     <input
       id="name"
       aria-label="Name"
@@ -39,7 +39,12 @@ pub view StepFields(chart: Chart, number: Size) {
       for lane in 0..chart.lanes.size { <option value={lane}>{lane_name(chart, lane)}</option> }
     </select>
     <ArrowMenu chart={chart} from={number}/>
-    <IconButton label="Delete step" icon={icons.trash} on.click={editor.delete_selected()}/>
+    <IconButton
+      class="delete"
+      label="Delete step"
+      icon={icons.trash}
+      on.click={editor.delete_selected()}
+    />
   </div>
 }
 
@@ -47,7 +52,7 @@ view ArrowMenu(chart: Chart, from: Size) {
   steps = List.filled_by(chart.steps.size, step => Size(step))
   targets = steps.filter(to => chart.why_not_connect(from, to) is none)
 
-  <menus.Menu disabled={targets.is_empty()}>
+  <menus.Menu class="arrow-menu" disabled={targets.is_empty()}>
     view label() { <Icon name={icons.move_right}/>"Arrow to…" }
     for to in targets.sorted_by(step => chart.steps[step].place.row) {
       <menus.MenuItem class="target" on.click={editor.connect(from, to)}>

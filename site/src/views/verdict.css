@@ -26,3 +26,8 @@ h2 { margin: 0; color: var(--tone); font-size: 1.25rem }
 p { margin: 0 }
 label { display: flex; grid-column: 2; align-items: center; gap: 0.5rem; font-weight: 400 }
 select { width: auto }
+
+@media (max-width: 760px) {
+  .verdict { gap: 0.2rem 0.8rem; padding-block: 0.5rem }
+  p, label { font-size: 0.875rem }
+}
