@@ -11,12 +11,13 @@
   --good: light-dark(#15803d, #6ee7a0);
   --unsure: light-dark(#a15c07, #fbbf24);
   --handoff: light-dark(#7c3aed, #c4a7ff);
+  --counter: light-dark(#1d4ed8, #8ab4ff);
   --trail: light-dark(#d97706, #fbbf24);
 }
 
 .fault-number {
   min-width: 1.25rem;
-  border-radius: 1rem;
+  border-radius: 0.3rem;
   background: var(--fault);
   color: var(--paper);
   font-size: 0.75rem;

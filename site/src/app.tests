@@ -1,6 +1,7 @@
 import json
-import test_tabs { css, open_blank_tab, open_tab }
+import test_tabs { BoundingBox, css, open_blank_tab, open_tab }
 import ./chart/charts { largest }
+import ./chart/examples { purchase }
 import ./driving { lanes, open_map, step, verdict }
 
 with test_tabs
@@ -13,6 +14,30 @@ test "the first visit shows the purchase, with each step in its lane" {
   purchasing = tab.bounding_boxes(css(".lanes > div"))[2]
   expect tab.bounding_box(step("Place the order")).overlaps(purchasing)
   expect not tab.bounding_box(step("Check the invoice")).overlaps(purchasing)
+}
+
+fn grown(box: BoundingBox, margin: F64) -> BoundingBox {
+  BoundingBox {
+    x: box.x - margin,
+    y: box.y - margin,
+    width: box.width + margin * 2.0,
+    height: box.height + margin * 2.0,
+  }
+}
+
+test "each arrow is drawn from its step to the next, and stuck counters lie beside their join" {
+  (tab, chart) = (open_tab("/"), purchase())
+  steps = tab.bounding_boxes(css(".step"))
+  (arrows, heads) = (tab.bounding_boxes(css(".arrow")), tab.bounding_boxes(css(".arrow .head")))
+  for at, arrow in chart.arrows {
+    expect grown(arrows[at], 2.0).overlaps(steps[arrow.from])
+    expect grown(heads[at], 2.0).overlaps(steps[arrow.to])
+  }
+
+  tab.click("Replay fault 1")
+  tab.type("Place in the run", "9")
+  join = grown(tab.bounding_box(step("Ready to pay")), 15.0)
+  expect tab.bounding_boxes(css(".counter, .awaited")).count(box => box.overlaps(join)) == 3
 }
 
 test "the map that was open is still open after a reload" {

@@ -11,15 +11,17 @@ pub view Counters(playback: Playback, routes: [Route]) {
 
   for at, counter in counters_of(playback, routes, replay.progress) key at {
     step = playback.run.net.links[counter.arrow].to
-    is_at_fault = @faults.any(fault => fault.trouble == :left_behind or fault.step == step)
+    is_at_fault =
+      is_still and @faults.any(fault => fault.trouble == :left_behind or fault.step == step)
 
     <g
       class="counter"
-      class.at-fault={is_still and is_at_fault}
+      class.at-fault={is_at_fault}
       data-arrow={counter.arrow}
       transform="translate({counter.point.x} {counter.point.y}) scale({counter.scale})"
     >
-      <circle r="9"/>
+      if is_at_fault { <circle r="12.5"/> }
+      <circle class="disc" r="9"/>
       if counter.count > 1 { <text>"{counter.count}"</text> }
     </g>
   }

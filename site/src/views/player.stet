@@ -10,6 +10,7 @@ import ./lane_tag { LaneTag }
 
 pub view Player(playback: Playback) {
   length = playback.run.moves.size
+  has_gone_round = replay.fault?.trouble == :endless and playback.is_at_end()
 
   <div class="controls">
     <IconButton
@@ -41,8 +42,10 @@ pub view Player(playback: Playback) {
     <span class="place muted">"{playback.position} of {length}"</span>
     <button on.click={replay.stop()}>"Done"</button>
   </div>
-  <p class="story" class.danger={not playback.faults().is_empty()} role="status">
-    if narrate_state(desk.chart, playback) is some(story) {
+  <p class="story" class.danger={has_gone_round or not playback.faults().is_empty()} role="status">
+    if has_gone_round {
+      "The counters have been here before, and can never reach an ending."
+    } else if narrate_state(desk.chart, playback) is some(story) {
       {story}
     } else if playback.last_move() is some(move) {
       {narrate_move(desk.chart, move)}

@@ -1,6 +1,6 @@
-import test_tabs { css, open_tab, wait }
+import test_tabs { css, open_tab, role, wait }
 import ../chart/examples { new_hire, purchase, refund }
-import ../driving { arrows_with, open_map, story }
+import ../driving { arrows_with, open_map, step, story }
 
 with test_tabs
 
@@ -74,4 +74,19 @@ test "opening another map ends a replay that's in full swing" {
   open_map(tab, "New hire")
   wait(1s)
   expect tab.count(css(".counter")) == 0 and not tab.is_visible("Done")
+}
+
+test "an endless loop is replayed for one lap, and an edit ends the replay" {
+  tab = open_tab("/")
+  open_map(tab, "Expense claim")
+  tab.click(step("Settled"))
+  tab.type("Kind", "Task")
+  tab.click("Arrow to…")
+  tab.click(role(:menuitem, "Pay it back Finance"))
+  tab.click("Replay fault 1")
+  wait(15s)
+  expect story(tab) == "The counters have been here before, and can never reach an ending."
+
+  tab.type("Title", "Expenses")
+  expect tab.count(css(".counter")) == 0
 }
