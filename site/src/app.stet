@@ -1,7 +1,9 @@
+import uploads { DropZone }
 import extra/panes { Pane, Panes }
 import widgets/toasts
 import widgets/tooltips
 import ./state/commands
+import ./state/files
 import ./views/board { Board }
 import ./views/dock { Dock }
 import ./views/help { Help }
@@ -35,7 +37,7 @@ view Page() {
         is_stacked={@is_narrow}
       >
         view pane(index) {
-          if index == 0 { <div class="bench"><Board/><Dock/></div> } else { <Panel/> }
+          if index == 0 { <Bench/> } else { <Panel/> }
         }
       </Panes>
     </main>
@@ -43,4 +45,10 @@ view Page() {
     <toasts.ToastList/>
     <tooltips.Tooltips/>
   </div>
+}
+
+view Bench() {
+  <DropZone class="bench" on.files={for file in value { files.open(file) }}>
+    <Board/><Dock/>
+  </DropZone>
 }

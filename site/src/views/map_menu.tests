@@ -66,6 +66,13 @@ test "a downloaded map opens in another browser" {
   expect other.value("Title") == "Purchase 3" and faults(other) == ["“Matched” waits forever"]
 }
 
+test "a file that's dropped on the map is opened" {
+  tab = open_tab("/")
+  tab.add_file("map.json", "application/json", json.encode(letter()).bytes)
+  tab.drop_files(css("#board"), ["map.json"])
+  expect tab.value("Title") == "Letter"
+}
+
 test "a file that breaks a map's rules is refused" {
   (good, bad) = each([
     ("\{", "["),
