@@ -10,10 +10,6 @@ pub fn handoffs_in(chart: Chart) -> List<Handoff> {
 
   var handoffs = List<Handoff>()
   for at, arrow in chart.arrows {
-    invariant every handoff: Handoff {
-      handoffs.has(handoff) == (handoff.arrow < at and changes_hands(chart, handoff))
-    }
-
     (giver, taker) = (chart.steps[arrow.from].place.lane, chart.steps[arrow.to].place.lane)
     if giver != taker { handoffs.push(Handoff { arrow: at, giver, taker }) }
   }

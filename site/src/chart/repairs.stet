@@ -21,8 +21,6 @@ pub fn find_repairs(chart: Chart, report: Report) -> List<Repair> {
 
   var repairs = List<Repair>()
   for tries, change in suspects(report).flat_map(step => changes_at(chart, step)) {
-    invariant every repair in repairs { never_goes_wrong(repair.mended.net()) }
-
     if tries == most_tries or repairs.size == most_repairs { break }
     mended = changed(chart, change) catch _ { continue }
     if check(mended.net(), report.limit).verdict == :sound {

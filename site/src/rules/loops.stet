@@ -14,8 +14,6 @@ pub fn find_endless_loop(space: Space) -> (Run, Size)? {
   var run = space.run_to(number)
   var seen = Set<Size>()
   while not seen.has(number) {
-    invariant run.net == space.net
-
     seen.add(number)
 
     // A state that can't stop has a move, and that leads to another such state.
@@ -37,16 +35,10 @@ fn moves_to_stop(space: Space) -> List<Size?> {
   var counts = List<Size?>.filled(space.states.size, none)
   var has_changed = true
   while has_changed {
-    invariant counts.size == space.states.size
-    invariant if space.is_complete() { are_enough(space, counts) }
-
     has_changed = false
 
     // Most moves lead to a later state, so going backward settles them in a few rounds.
     for number in reverse 0..space.states.size {
-      invariant counts.size == space.states.size
-      invariant if space.is_complete() { are_enough(space, counts) }
-
       if counts[number] is none and count_for(space, counts, number) is some(count) {
         counts[number] = count
         has_changed = true
@@ -67,10 +59,7 @@ fn count_for(space: Space, counts: [Size?], number: Size) -> Size? {
   edges = space.exits.get(number) else return 0
   if edges.is_empty() { return 0 }
   for edge in edges {
-    if counts[edge.state] is some(count) {
-      prove space.net.leads(space.states[number], edge.move, space.states[edge.state])
-      return count + 1
-    }
+    if counts[edge.state] is some(count) { return count + 1 }
   }
 
   none

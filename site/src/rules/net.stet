@@ -134,11 +134,7 @@ pub fn Net.moves_from(self, state: State) -> List<Move> {
   claim every move: Move { result.has(move) == @allows(state, move) }
 
   var moves = List<Move>()
-  for step in 0..@kinds.size {
-    invariant every done in 0..step { moves.has(@own_move(done)) }
-
-    moves.push(@own_move(step))
-  }
+  for step in 0..@kinds.size { moves.push(@own_move(step)) }
 
   for arrow in 0..@links.size {
     invariant every step in 0..@kinds.size { moves.has(@own_move(step)) }

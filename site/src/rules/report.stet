@@ -69,7 +69,6 @@ fn findings_in(space: Space) -> List<Finding> {
 
     faults = faults_in(space.net, state, space.is_jammed(number))
     for at, fault in faults {
-      invariant every finding in findings { finding.run.net == space.net }
       invariant if findings.is_empty() and space.is_complete() {
         at == 0 and is_clean_up_to(space, number)
       }

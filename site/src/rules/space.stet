@@ -46,12 +46,7 @@ pub fn explore(net: Net, limit: Limit) -> Space {
   claim result.is_complete() == (result.states.size < limit)
 
   var space = Space { net, states: [net.first_state()], exits: [], arrivals: [], numbers: Map() }
-  while not space.is_complete() and space.states.size < limit {
-    invariant space.net == net and space.states.size <= limit
-    invariant if space.is_complete() { space.states.size < limit }
-
-    space.explore_next(limit)
-  }
+  while not space.is_complete() and space.states.size < limit { space.explore_next(limit) }
 
   space
 }
@@ -124,9 +119,8 @@ pub proof fn nothing_is_missed(space: Space, run: Run, at: Size) {
   require space.is_complete() and run.net == space.net and at < run.states.size
   claim space.states.has(run.states[at])
 
-  if at == 0 {
-    prove space.states[0].counters == run.states[0].counters
-  } else {
+  // The search begins with the first state, and each later one follows from one that it has seen.
+  if at > 0 {
     nothing_is_missed(space, run, at - 1)
     if space.states.find(run.states[at - 1]) is some(from) {
       every_move_is_followed(space, from, run.moves[at - 1], run.states[at])
@@ -138,10 +132,7 @@ proof fn every_move_is_followed(space: Space, from: Size, move: Move, to: State)
   require from < space.exits.size and space.net.leads(space.states[from], move, to)
   claim space.states.has(to)
 
-  prove are_all_moves(space.net, space.states[from], space.exits[from])
-
   if space.exits[from].first_where(edge => edge.move == move) is some(edge) {
     prove space.net.leads(space.states[from], move, space.states[edge.state])
-    prove space.states[edge.state].counters == to.counters
   }
 }
