@@ -37,3 +37,8 @@ pub fn open_topic(tab: BrowserTab, label: Str) { tab.click(css("[role=tab]", sho
 pub fn point_at_cell(tab: BrowserTab, column: Int, row: Int) {
   tab.point_at(css("#arrows"), (F64(column) + 0.5) * cell_width, (F64(row) + 0.5) * cell_height)
 }
+
+pub fn steps_with(tab: BrowserTab, chart: Chart, mark: Str) -> List<Text> {
+  names = chart.steps.map(it => it.name)
+  names.filter(name => tab.count(css(".step.{mark}[aria-label=\"{name}\"]")) > 0)
+}

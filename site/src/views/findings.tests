@@ -1,5 +1,6 @@
 import test_tabs { css, open_tab }
-import ../driving { faults, open_map, step }
+import ../chart/examples { purchase }
+import ../driving { faults, open_map, step, steps_with }
 
 with test_tabs
 
@@ -11,6 +12,13 @@ test "the purchase's join is reported, with the arrow that it waits for" {
     .overlaps(tab.bounding_box(step("Ready to pay")))
 }
 
+test "the steps that a jam cuts off are listed, and drawn faintly" {
+  tab = open_tab("/")
+  expect tab.texts(css("article.idle"))
+    == ["2 steps never happen No run gets through “Pay the supplier” or “Paid”."]
+  expect steps_with(tab, purchase(), "idle") == ["Ready to pay", "Pay the supplier", "Paid"]
+}
+
 test "doubled tasks and early endings are reported, and numbered alike on the map" {
   tab = open_tab("/")
   open_map(tab, "New hire")
@@ -20,6 +28,7 @@ test "doubled tasks and early endings are reported, and numbered alike on the ma
     "“Send the welcome pack” happens twice",
   ]
   expect tab.texts(css("#map .fault-number")) == ["1", "3", "2"]
+  expect tab.texts(css(".finding small")) == ["8 steps", "8 steps", "10 steps"]
 
   open_map(tab, "Refund")
   expect faults(tab) == ["“Refused” leaves work behind"]

@@ -1,6 +1,6 @@
 import test_tabs { css, open_tab, role, wait }
 import ../chart/examples { new_hire, purchase, refund }
-import ../driving { arrows_with, open_map, step, story }
+import ../driving { arrows_with, open_map, step, steps_with, story }
 
 with test_tabs
 
@@ -49,6 +49,8 @@ test "a replay can be paused, stepped and scrubbed" {
     == ["Order placed → Receive the goods", "Order placed → Check the invoice"]
   tab.click(css(".moves button", showing: "Approved?"))
   expect tab.is_visible("4 of 9") and story(tab) == "Approved? → Yes"
+  expect tab.texts(css(".moves [aria-current=true]")) == ["Approved? → Yes Manager"]
+  expect steps_with(tab, purchase(), "active") == ["Approved?"]
 }
 
 test "a doubled task has two counters, and an early ending leaves one" {

@@ -26,6 +26,7 @@ test "a join refuses to fire by hand until each arrow holds a counter" {
   tab.click("In order? → Yes")
   click_steps(tab, ["Pay it back", "Settled"])
   expect story(tab) == "The case has ended cleanly." and tab.count(css(".walk li")) == 9
+  expect tab.texts(css(".walk li"))[5] == "Both checked (joins 2 branches) Manager"
 }
 
 test "a step that's clicked twice happens once" {
