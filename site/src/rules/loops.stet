@@ -2,6 +2,7 @@
 import ./net { Move, Net, State }
 import ./run { Run }
 import ./space { Space }
+import ./traps { find_trap }
 
 // Returns a run that goes once round such a loop, and the step where that lap begins.
 pub fn find_endless_loop(space: Space) -> (Run, Size)? {
@@ -10,20 +11,15 @@ pub fn find_endless_loop(space: Space) -> (Run, Size)? {
     every state in space.states { can_stop(space.net, state) }
   }
 
-  var number = try moves_to_stop(space).find_where(count => count is none)
-  var run = space.run_to(number)
-  var seen = Set<Size>()
-  while not seen.has(number) {
-    seen.add(number)
-
-    // A state that can't stop has a move, and that leads to another such state.
-    edge = space.exits[number][0]
-    run.play(edge.move)
-    number = edge.state
+  var doomed = Set<Size>()
+  for number, count in moves_to_stop(space) {
+    if count is none { doomed.add(number) }
   }
 
-  step = space.net.step_of(space.exits[number][0].move) else panic("a legal move has a step")
-  (run, step)
+  if doomed.is_empty() { return none }
+  trap = find_trap(space, doomed)
+  step = space.net.step_of(space.exits[trap.home][0].move) else panic("a legal move has a step")
+  (trap.lap(space), step)
 }
 
 // For each state, a number of moves that's enough to bring it to a stop, or none if it can't stop.

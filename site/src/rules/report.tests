@@ -39,6 +39,36 @@ test "a loop for rework is sound, and one with no way out is endless" {
   expect found(check(trap, 100)) == [(:endless, 4, [0, 1, 3, 4, 3])]
 }
 
+// Steps 1 and 2 are rework, and so are 3 and 4. The trap is 5 and 6.
+test "the run to an endless loop passes through the loops that can be left" {
+  net = net_of(
+    [:start, :task, :choice, :task, :choice, :task, :task],
+    [(0, 1), (1, 2), (2, 1), (2, 3), (3, 4), (4, 3), (4, 5), (5, 6), (6, 5)],
+  )
+
+  expect found(check(net, 100)) == [(:endless, 6, [0, 1, 2, 3, 4, 5, 6, 5])]
+}
+
+// One branch has rework at 1 and 2, and then waits at the dead end 3. The other is trapped.
+test "rework beside an endless loop isn't blamed for it" {
+  net = net_of(
+    [:start, :task, :choice, :task, :task, :task],
+    [(0, 1), (1, 2), (2, 1), (2, 3), (0, 4), (4, 5), (5, 4)],
+  )
+
+  expect check(net, 100).findings.map(it => it.fault) == [Fault { trouble: :endless, step: 5 }]
+}
+
+test "a loop is endless if every side of its choice comes back" {
+  net = net_of([:start, :task, :choice, :task], [(0, 1), (1, 2), (2, 3), (3, 1), (2, 1)])
+  expect found(check(net, 100)) == [(:endless, 2, [0, 1, 2, 3, 1])]
+}
+
+test "the lap of an endless loop isn't caught by rework inside it" {
+  net = net_of([:start, :task, :task, :choice], [(0, 1), (1, 2), (2, 3), (3, 2), (3, 1)])
+  expect found(check(net, 100)) == [(:endless, 2, [0, 1, 2, 3, 1])]
+}
+
 test "several starts are alternatives" {
   net = net_of([:start, :start, :parallel, :end], [(0, 2), (1, 2), (2, 3)])
   expect found(check(net, 100)) == [(:jam, 2, [0])]
