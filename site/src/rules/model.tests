@@ -1,10 +1,9 @@
 // Compares the checker with a slow, plain one that shares none of its code. Here a state is the
 // sorted list of the arrows that have counters.
-import random
-import ./faults { Trouble }
-import ./net { Kind, Link, Net }
-import ./nets { net_of }
-import ./report { Verdict, check }
+import ./faults { Fault, Trouble }
+import ./net { Link, Net, State }
+import ./nets { nested_net, random_net }
+import ./report { Finding, Report, Verdict, check }
 import ./space { Limit }
 
 data Plain { is_begun: Bool = true, ending: Size? = none, counters: List<Size> = [] }
@@ -46,89 +45,155 @@ fn next_states(net: Net, state: Plain) -> List<Plain> {
   states
 }
 
-fn reachable(net: Net, from: Plain, limit: Size) -> List<Plain> {
-  var states: List<Plain> = [from], done = 0
-  while done < states.size and states.size < limit {
-    for next in next_states(net, states[done]) {
-      if not states.has(next) { states.push(next) }
+// The states that can follow `from`, each with the fewest moves to it. If there are more than
+// `limit`, these are the nearest.
+fn reachable(net: Net, from: Plain, limit: Size) -> Map<Plain, Int> {
+  var distances = Map.of_pairs([(from, 0)]), latest: List<Plain> = [from]
+  while not latest.is_empty() and distances.size < limit {
+    for state in replace(edit latest, []) {
+      for next in next_states(net, state) {
+        if distances.has(next) { continue }
+        distances[next] = distances[state] + 1
+        latest.push(next)
+      }
     }
-
-    done += 1
   }
 
-  states
+  distances
 }
 
-fn plain_faults(net: Net, states: [Plain]) -> Set<(Trouble, Size)> {
-  var faults = Set<(Trouble, Size)>()
-  for state in states {
-    waiting_at = state.counters.map(arrow => net.links[arrow].to)
-    for step in waiting_at {
-      if state.ending is some(ending) {
-        faults.add((:left_behind, ending))
-        continue
-      }
+fn is_stopped(net: Net, state: Plain) -> Bool { next_states(net, state).is_empty() }
 
-      if next_states(net, state).is_empty() { faults.add((:jam, step)) }
-      if net.kinds[step] == :task and waiting_at.count(other => other == step) > 1 {
-        faults.add((:twice, step))
-      }
+// Crosses out the states that can come to a stop, and sees whether any are left.
+fn has_endless_loop(net: Net, states: [Plain]) -> Bool {
+  var left = Map.of(states, state => (state, next_states(net, state)))
+  loop {
+    kept = left.filter((_, nexts) => not nexts.is_empty() and nexts.all(next => left.has(next)))
+    if kept.size == left.size { return not left.is_empty() }
+    left = kept
+  }
+}
+
+fn plain_faults(net: Net, state: Plain) -> List<Fault> {
+  var faults = List<Fault>()
+  waiting_at = state.counters.map(arrow => net.links[arrow].to)
+  for step in waiting_at {
+    if state.ending is some(ending) { return [Fault { trouble: :left_behind, step: ending }] }
+    if is_stopped(net, state) { faults.push(Fault { trouble: :jam, step }) }
+    if net.kinds[step] == :task and waiting_at.count(other => other == step) > 1 {
+      faults.push(Fault { trouble: :twice, step })
     }
   }
 
   faults
 }
 
-// Returns the verdict, so that a test can see that every kind has been tried.
-fn compare(net: Net, limit: Limit) -> Verdict {
+fn as_plain(state: State) -> Plain {
+  var plain = Plain { is_begun: state.phase != :unstarted }
+  if state.phase is :ended(step) { plain.ending = step }
+  for arrow, count in state.counters { plain.counters.grow_by(count, arrow) }
+  plain
+}
+
+fn expect_real(net: Net, finding: Finding, distances: Map<Plain, Int>, limit: Limit) {
+  (states, steps) = (finding.run.states.map(as_plain), finding.run.steps())
+  expect states[0] == Plain { is_begun: false } and states.size == steps.size + 1
+  for at, step in steps { expect results_of(net, states[at], step).has(states[at + 1]) }
+
+  last = states[steps.size]
+  if finding.fault.trouble != :endless {
+    expect plain_faults(net, last).has(finding.fault)
+    expect steps.size
+      == distances
+        .filter_map((state, distance) => {
+          if plain_faults(net, state).has(finding.fault) { distance } else { none }
+        })
+        .min()
+    return
+  }
+
+  // The run ends with just one lap, which begins at the step that's named.
+  expect states.count(state => state == last) == 2
+  expect steps[states.find(last) else panic("it was just counted")] == finding.fault.step
+
+  // Whatever happens next, the counters can come back to where they are.
+  later = reachable(net, last, limit)
+  expect later.size < limit
+  for state, _ in later { expect reachable(net, state, limit).has(last) }
+}
+
+fn compare(net: Net, limit: Limit) -> ignorable Report {
   report = check(net, limit)
-  states = reachable(net, Plain { is_begun: false }, limit)
-  expect report.hit_limit() == (states.size >= limit)
+  distances = reachable(net, Plain { is_begun: false }, limit)
+  found = report.findings.map(finding => finding.fault)
+  expect report.state_count == min(distances.size, limit)
+  expect report.hit_limit() == (distances.size >= limit)
+  expect Set.of(found).size == found.size
+  for finding in report.findings { expect_real(net, finding, distances, limit) }
   if report.hit_limit() {
-    expect report.verdict is :faulty | :undecided
-    return report.verdict
+    expect report.verdict == if found.is_empty() { Verdict.undecided } else { Verdict.faulty }
+    expect report.idle_steps.is_empty()
+    return report
   }
 
-  faults = plain_faults(net, states)
-  is_endless =
-    states.any(from => reachable(net, from, limit).all(to => next_states(net, to).size > 0))
-  is_all_used = every step in 0..net.kinds.size {
-    states.any(state => results_of(net, state, step).size > 0)
+  states = distances.keys()
+  faults = Set.of(states.flat_map(state => plain_faults(net, state)))
+  idle_steps = List
+    .filled_by(net.kinds.size, step => Size(step))
+    .filter(step => states.all(state => results_of(net, state, step).is_empty()))
+
+  expect Set.of(found.filter(fault => fault.trouble != :endless)) == faults
+  expect found.count(fault => fault.trouble == :endless) == Int(has_endless_loop(net, states))
+  expect report.idle_steps == idle_steps
+  expect report.verdict == match (found.is_empty(), idle_steps.is_empty()) {
+    (false, _) => Verdict.faulty
+    (true, false) => Verdict.unfinished
+    (true, true) => Verdict.sound
   }
 
-  found = report.findings.map(finding => (finding.fault.trouble, finding.fault.step))
-  expect report.state_count == states.size
-  expect Set.of(found.filter(fault => fault.0 != :endless)) == faults
-  expect found.any(fault => fault.0 == :endless) == is_endless
-  expect (report.verdict == :sound) == (faults.size == 0 and not is_endless and is_all_used)
-  report.verdict
+  report
 }
 
-// Most steps have an arrow from one just before them, and a few more arrows go anywhere.
-fn random_net(seed: u64) -> Net {
-  var dice = random.new(seed), kinds: List<Kind> = [:start], links = List<(Size, Size)>()
-  likely: List<Kind> = [:task, :task, :task, :choice, :choice, :parallel, :parallel, :end, :start]
-  for _ in 0..dice.below(6) { kinds.push(likely[dice.below(likely.size)]) }
-  kinds.push(:end)
-  for step in 1..kinds.size {
-    links.push((Size(max(0, step - 1 - dice.below(5) / 4)), step))
+// Maps that are all alike would agree too, and show little.
+fn expect_variety(reports: [Report]) {
+  for verdict in Verdict.all { expect reports.count(it => it.verdict == verdict) >= 5 }
+  for trouble in Trouble.all {
+    troubled = reports.filter(it => it.findings.any(finding => finding.fault.trouble == trouble))
+    expect troubled.count(it => it.hit_limit()) >= 5
+    expect troubled.count(it => not it.hit_limit()) >= 5
   }
-
-  for _ in 0..dice.below(4) {
-    links.push((Size(dice.below(kinds.size)), Size(dice.below(kinds.size))))
-  }
-
-  net_of(kinds, links)
 }
 
-test "the checker agrees with a plain model on random maps" {
+test "the checker agrees with a plain model on small random maps, wherever it's cut off" {
   set_time_limit(120s)
-  var verdicts = Set<Verdict>()
-  for seed in 0..600 {
-    net = random_net(u64(seed))
-    verdicts.add(compare(net, 60))
-    verdicts.add(compare(net, 6))
+  var reports = List<Report>()
+  for seed in 0..1000 {
+    net = if seed < 600 { random_net(u64(seed)) } else { nested_net(u64(seed), 6 + seed % 8) }
+    whole = compare(net, 60)
+    for limit in 1..=whole.state_count + 1 { reports.push(compare(net, Limit(limit))) }
   }
 
-  expect verdicts == Set.of(Verdict.all)
+  expect_variety(reports)
+}
+
+test "the checker agrees with a plain model on maps of up to 100 steps" {
+  set_time_limit(240s)
+  var reports = List<Report>()
+  for seed in 0..300 {
+    net = nested_net(u64(seed), if seed % 20 == 0 { 100 } else { 9 + seed % 24 })
+    whole = compare(net, 300)
+
+    // A search that's cut off has seen only part of some loops.
+    count = whole.state_count
+    reports.extend([whole, compare(net, Limit(count)), compare(net, Limit(count.ceil_div(2)))])
+  }
+
+  expect_variety(reports)
+  expect reports.any(it => it.net.kinds.size == 100 and not it.hit_limit())
+}
+
+// `stet test --for` goes on to new maps here.
+test "the checker agrees with a plain model on generated maps" (seed: u64, spare: u8) {
+  compare(random_net(seed), Limit(1 + Int(spare) % 30))
+  compare(nested_net(seed, 16), Limit(1 + Int(spare)))
 }

@@ -1,4 +1,5 @@
-// Small nets for the tests of the rules.
+// Nets for the tests of the rules.
+import random
 import ./net { Kind, Link, Net }
 
 pub fn net_of(kinds: List<Kind>, links: List<(Size, Size)>) -> Net {
@@ -11,4 +12,63 @@ pub fn two_branches(split: Kind, meet: Kind) -> Net {
     [:start, split, :task, :task, meet, :task, :end],
     [(0, 1), (1, 2), (1, 3), (2, 4), (3, 4), (4, 5), (5, 6)],
   )
+}
+
+// Most steps have an arrow from one just before them, and a few more arrows go anywhere.
+pub fn random_net(seed: u64) -> Net {
+  var dice = random.new(seed), kinds: List<Kind> = [:start], links = List<(Size, Size)>()
+  likely: List<Kind> = [:task, :task, :task, :choice, :choice, :parallel, :parallel, :end, :start]
+  for _ in 0..dice.below(6) { kinds.push(likely[dice.below(likely.size)]) }
+  kinds.push(:end)
+  for step in 1..kinds.size {
+    links.push((Size(max(0, step - 1 - dice.below(5) / 4)), step))
+  }
+
+  for _ in 0..dice.below(4) {
+    links.push((Size(dice.below(kinds.size)), Size(dice.below(kinds.size))))
+  }
+
+  net_of(kinds, links)
+}
+
+// A large map that's wholly random jams at once. So this one is built of sound pieces, each put
+// on an arrow of another, and is then given up to two mistakes.
+pub fn nested_net(seed: u64, size: Int) -> Net {
+  branches: List<(Size, Size)> = [(0, 1), (0, 2), (1, 3), (2, 3)]
+  var pieces: List<Net> = [
+    net_of([:task], []),
+    net_of([:task, :choice], [(0, 1), (1, 0)]),
+    net_of([:choice, :task, :task, :choice], branches),
+    net_of([:parallel, :task, :task, :parallel], branches),
+  ]
+
+  // Mistakes seldom make a trap beside a way that works, so some maps get a piece that does.
+  var dice = random.new(seed)
+  if dice.below(4) == 0 {
+    pieces.push(net_of([:choice, :task, :task, :task], [(0, 1), (1, 2), (2, 1), (0, 3)]))
+  }
+
+  var kinds: List<Kind> = [:start, :end], links: List<(Size, Size)> = [(0, 1)]
+  while kinds.size < size {
+    (piece, first) = (pieces[dice.below(pieces.size)], Size(kinds.size))
+    if first + piece.kinds.size > size { continue }
+    (from, to) = links.swap_remove(dice.below(links.size))
+    kinds.extend(piece.kinds)
+    links.extend([(from, first), (Size(kinds.size - 1), to)])
+    for link in piece.links { links.push((Size(first + link.from), Size(first + link.to))) }
+  }
+
+  for _ in 0..dice.below(3) {
+    (step, arrow) = (Size(dice.below(size)), dice.below(links.size))
+    match dice.below(5) {
+      0 => kinds[step] = Kind.all[dice.below(Kind.all.size)]
+      1 => links.push((links[arrow].0, step))
+      2 => _ = links.swap_remove(arrow)
+      else => links[arrow].1 = step
+    }
+  }
+
+  // The checker tries the arrows in the order that they were drawn.
+  dice.shuffle(edit links)
+  net_of(kinds, links)
 }
