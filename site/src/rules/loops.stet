@@ -2,22 +2,23 @@
 import ./net { Move, Net, State }
 import ./run { Run }
 import ./space { Space }
-import ./traps { find_trap }
+import ./traps { a_trap_has_no_way_out, always_comes_back, find_trap, is_closed }
 
 // Returns a run that goes once round such a loop, and the step where that lap begins.
 pub fn find_endless_loop(space: Space) -> (Run, Size)? {
-  claim if result is some((run, _)) { run.net == space.net }
+  claim if result is some((run, step)) { run.net == space.net and repeats_forever(run, step) }
   claim if result is none and space.is_complete() {
     every state in space.states { can_stop(space.net, state) }
   }
 
-  var doomed = Set<Size>()
-  for number, count in moves_to_stop(space) {
-    if count is none { doomed.add(number) }
-  }
-
+  doomed = uncounted(moves_to_stop(space))
   if doomed.is_empty() { return none }
   trap = find_trap(space, doomed)
+  proof a_trap_has_no_way_out(space, trap)
+  prove every count: Size { not stops_within(space.net, space.states[trap.home], count) } by {
+    never_stops(space, doomed, trap.home, count)
+  }
+
   step = space.net.step_of(space.exits[trap.home][0].move) else panic("a legal move has a step")
   (trap.lap(space), step)
 }
@@ -27,14 +28,19 @@ pub fn find_endless_loop(space: Space) -> (Run, Size)? {
 fn moves_to_stop(space: Space) -> List<Size?> {
   claim result.size == space.states.size
   claim if space.is_complete() { are_enough(space, result) }
+  claim is_settled_from(space, result, 0)
 
   var counts = List<Size?>.filled(space.states.size, none)
   var has_changed = true
   while has_changed {
+    invariant has_changed or is_settled_from(space, counts, 0)
+
     has_changed = false
 
     // Most moves lead to a later state, so going backward settles them in a few rounds.
     for number in reverse 0..space.states.size {
+      invariant has_changed or is_settled_from(space, counts, number)
+
       if counts[number] is none and count_for(space, counts, number) is some(count) {
         counts[number] = count
         has_changed = true
@@ -61,6 +67,32 @@ fn count_for(space: Space, counts: [Size?], number: Size) -> Size? {
   none
 }
 
+fn uncounted(counts: [Size?]) -> Set<Size> {
+  claim every number: Size {
+    result.has(number) == (number < counts.size and counts[number] is none)
+  }
+
+  var numbers = Set<Size>()
+  for at, count in counts {
+    invariant every number: Size {
+      numbers.has(number) == (number < at and counts[number] is none)
+    }
+
+    if count is none { numbers.add(at) }
+  }
+
+  numbers
+}
+
+// The run ends with a lap that begins at this step, of a loop that it can never stop in or leave.
+pub spec fn repeats_forever(run: Run, step: Size) -> Bool {
+  not can_stop(run.net, run.last())
+    and always_comes_back(run.net, run.last())
+    and any at, move in run.moves {
+      run.states[at] == run.last() and run.net.step_of(move) == step
+    }
+}
+
 pub spec fn can_stop(net: Net, state: State) -> Bool {
   any count: Size { stops_within(net, state, count) }
 }
@@ -81,6 +113,41 @@ spec fn are_enough(space: Space, counts: [Size?]) -> Bool {
   every number, state in space.states {
     if number < counts.size and counts[number] is some(count) {
       stops_within(space.net, state, count)
+    }
+  }
+}
+
+// A state is left without a count only if it has moves, and they all lead to others like it.
+spec fn is_settled_from(space: Space, counts: [Size?], first: Int) -> Bool {
+  every number, count in counts {
+    if number >= first and count is none {
+      number < space.exits.size
+        and not space.exits[number].is_empty()
+        and every edge in space.exits[number] {
+          edge.state < counts.size and counts[edge.state] is none
+        }
+    }
+  }
+}
+
+proof fn never_stops(space: Space, doomed: Set<Size>, from: Size, count: Int) {
+  require is_closed(space, doomed) and doomed.has(from)
+  claim not stops_within(space.net, space.states[from], count)
+  decreases max(count, 0)
+
+  prove space.net.allows(space.states[from], space.exits[from][0].move)
+
+  if count <= 0 { return }
+  prove every move: Move {
+    every next: State {
+      if space.net.leads(space.states[from], move, next) {
+        not stops_within(space.net, next, count - 1)
+      }
+    }
+  } by {
+    if space.exits[from].first_where(edge => edge.move == move) is some(edge) {
+      prove next == space.states[edge.state]
+      never_stops(space, doomed, edge.state, count - 1)
     }
   }
 }

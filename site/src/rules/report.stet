@@ -1,6 +1,6 @@
 // The checker's answer: the faults that it found, each with a run that reaches it, and a verdict.
 import ./faults { Fault, faults_in, is_stuck, shows }
-import ./loops { can_stop, find_endless_loop }
+import ./loops { can_stop, find_endless_loop, repeats_forever }
 import ./net { Net }
 import ./run { Run }
 import ./space { Limit, Space, explore, nothing_is_missed }
@@ -9,6 +9,7 @@ pub type Finding { pub readonly fault: Fault, pub readonly run: Run }
   // Every reported jam comes with a legal sequence of steps that reaches it.
   claim if @fault.trouble == :jam { is_stuck(@run.net, @run.last()) }
   claim @fault.trouble == :endless or shows(@run.net, @run.last(), @fault)
+  claim if @fault.trouble == :endless { repeats_forever(@run, @fault.step) }
 
 // A map is `unfinished` if no run goes wrong, but it has no start or has steps that never happen.
 pub type Verdict = sound | faulty | undecided | unfinished

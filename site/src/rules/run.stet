@@ -22,6 +22,7 @@ pub fn Run.last(self) -> read State { @states[@moves.size] }
 pub fn Run.play(edit self, move: Move) -> ignorable Bool {
   claim result == old @net.allows(@last(), move)
   claim @net == old @net
+  claim every at, state in old @states { @states[at] == state }
   claim if result {
     @moves == old @moves + [move] and @net.leads(old @last(), move, @last())
   }
