@@ -1,0 +1,100 @@
+// What each shape does to the counters, as README.md says it. Every proof of a legal run rests on
+// `Net.leads`, so these say just when that holds, in words that the code doesn't share.
+import ./net { Kind, Move, Net, State }
+
+// A start begins the case, and puts a counter on every arrow out.
+pub proof fn what_a_start_does(net: Net, step: Size, from: State, move: Move, to: State) {
+  require net.kinds.get(step) == Kind.start and fits(net, from) and fits(net, to)
+
+  claim happens(net, step, from, move, to)
+    == (move == :begin(step)
+      and from.phase == :unstarted
+      and to.phase == :running
+      and has_arrow_out(net, step)
+      and every arrow, link in net.links {
+        to.counters[arrow] == from.counters[arrow] + Int(link.from == step)
+      })
+}
+
+// A task takes one counter, without waiting for others, and puts one on every arrow out.
+pub proof fn what_a_task_does(net: Net, step: Size, from: State, move: Move, to: State) {
+  require net.kinds.get(step) == Kind.task and fits(net, from) and fits(net, to)
+
+  claim happens(net, step, from, move, to)
+    == (move is :work(taken)
+      and brings_counter(net, from, taken, step)
+      and to.phase == :running
+      and has_arrow_out(net, step)
+      and every arrow, link in net.links {
+        to.counters[arrow] == from.counters[arrow] - Int(arrow == taken) + Int(link.from == step)
+      })
+}
+
+// A choice takes one counter, and puts it on any one arrow out.
+pub proof fn what_a_choice_does(net: Net, step: Size, from: State, move: Move, to: State) {
+  require net.kinds.get(step) == Kind.choice and fits(net, from) and fits(net, to)
+
+  claim happens(net, step, from, move, to)
+    == (move is :choose(taken, onward)
+      and brings_counter(net, from, taken, step)
+      and to.phase == :running
+      and net.links.get(onward)?.from == step
+      and every arrow in 0..net.links.size {
+        to.counters[arrow] == from.counters[arrow] - Int(arrow == taken) + Int(arrow == onward)
+      })
+}
+
+// A parallel diamond takes a counter from every arrow in, and puts one on every arrow out.
+pub proof fn what_a_parallel_does(net: Net, step: Size, from: State, move: Move, to: State) {
+  require net.kinds.get(step) == Kind.parallel and fits(net, from) and fits(net, to)
+
+  claim happens(net, step, from, move, to)
+    == (move == :join(step)
+      and (any link in net.links { link.to == step })
+      and to.phase == :running
+      and has_arrow_out(net, step)
+      and every arrow, link in net.links {
+        (link.to != step or brings_counter(net, from, arrow, step))
+          and to.counters[arrow]
+            == from.counters[arrow] - Int(link.to == step) + Int(link.from == step)
+      })
+}
+
+// An ending takes one counter and closes the case. Any others stay where they are.
+pub proof fn what_an_ending_does(net: Net, step: Size, from: State, move: Move, to: State) {
+  require net.kinds.get(step) == Kind.end and fits(net, from) and fits(net, to)
+
+  claim happens(net, step, from, move, to)
+    == (move is :finish(taken)
+      and brings_counter(net, from, taken, step)
+      and to.phase == :ended(step)
+      and every arrow in 0..net.links.size {
+        to.counters[arrow] == from.counters[arrow] - Int(arrow == taken)
+      })
+}
+
+// So the five above cover every move, and there's none after an ending.
+pub proof fn only_steps_move(net: Net, from: State, move: Move, to: State) {
+  require net.leads(from, move, to)
+
+  claim net.step_of(move) is some(step) and step < net.kinds.size
+  claim fits(net, to) and from.phase is not :ended(_)
+}
+
+spec fn happens(net: Net, step: Size, from: State, move: Move, to: State) -> Bool {
+  net.leads(from, move, to) and net.step_of(move) == step
+}
+
+spec fn fits(net: Net, state: State) -> Bool { state.counters.size == net.links.size }
+
+spec fn has_arrow_out(net: Net, step: Size) -> Bool {
+  any link in net.links { link.from == step }
+}
+
+// Whether the case is under way, and this arrow leads to the step and has a counter on it.
+spec fn brings_counter(net: Net, state: State, arrow: Size, step: Size) -> Bool {
+  state.phase == :running
+    and net.links.get(arrow)?.to == step
+    and arrow < state.counters.size
+    and state.counters[arrow] >= 1
+}
