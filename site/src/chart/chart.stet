@@ -1,6 +1,7 @@
 // A process map as it's drawn and saved. The code calls it a chart, since Map is taken.
 import json { Json }
 import ../rules/net { Kind, Link, Net }
+import ./chart_v1 { ChartV1, merge_repeats }
 
 // These keep a map, or a file that claims to be one, small enough to check after every edit.
 pub const max_steps = 100
@@ -57,8 +58,24 @@ pub type Chart {
   claim every arrow in @arrows {
     @steps[arrow.from].kind != :end and @steps[arrow.to].kind != :start
   }
+  // There's at most one arrow from one step to another.
+  // allow(slow-guard): the first claim keeps the lists short.
+  claim every i, a in @arrows {
+    every j, b in @arrows { i == j or a.from != b.from or a.to != b.to }
+  }
 
-pub Chart is Json
+// Only the browser's saved maps have a version. A file has to keep today's rules.
+pub Chart is Json {
+  version = 2
+  fn upgrade(take saved: ChartV1) -> Chart {
+    Chart {
+      title: saved.title,
+      lanes: saved.lanes,
+      steps: saved.steps,
+      arrows: merge_repeats(saved.arrows),
+    }
+  }
+}
 
 pub fn Chart.new(title: Str, first_lane: Str) -> Chart {
   Chart { title, lanes: [Lane { id: 0, name: first_lane }], steps: [], arrows: [] }

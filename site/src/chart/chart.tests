@@ -38,9 +38,16 @@ test "a file that breaks a rule isn't read" {
   expect json.try_decode<Chart>(saved) == letter()
   (good, bad) = each(
     (`"to":3`, `"to":4`),
+    (`"from":0,"to":1`, `"from":2,"to":3`),
     (`"lane":2`, `"lane":3`),
     (`"row":3`, `"row":2`),
     (`"row":3`, `"row":100`),
   )
   expect json.try_decode<Chart>(saved.replace(good, bad)) is none
+}
+
+test "an arrow and one that leads straight back aren't repeats" {
+  var chart = letter()
+  chart.connect(2, 1)
+  expect json.try_decode<Chart>(json.encode(chart)) == chart
 }

@@ -6,7 +6,7 @@ import ./examples
 pub type Shelf { pub readonly charts: List<Chart>, pub readonly position: Size }
   claim @position < @charts.size
 
-pub Shelf is Json
+pub Shelf is Json { is_saved = true }
 
 pub fn Shelf.new() -> Shelf { Shelf { charts: examples.all(), position: 0 } }
 

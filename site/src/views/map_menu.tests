@@ -79,6 +79,7 @@ test "a file that breaks a map's rules is refused" {
     ("\"to\":3", "\"to\":4"),
     ("\"to\":3", "\"to\":0"),
     ("\"from\":0", "\"from\":3"),
+    ("\"from\":0,\"to\":1", "\"from\":1,\"to\":2"),
     ("\"lane\":2", "\"lane\":3"),
     ("\"row\":1", "\"row\":0"),
   ])
@@ -88,6 +89,43 @@ test "a file that breaks a map's rules is refused" {
   tab.type("Map file", "map.json")
   expect tab.is_visible("That file isn't a map that was downloaded from this page.")
   expect tab.value("Title") == "Purchase"
+}
+
+// A map as the first version of the page wrote it. `more_arrows` go after its two.
+fn first_version(title: Str, more_arrows: Str = "") -> Text {
+  `{"title":"`
+    + title
+    + `","lanes":[{"id":0,"name":"Sales"}],"steps":[`
+    + `{"kind":"start","name":"Begin","place":{"lane":0,"column":0,"row":0}},`
+    + `{"kind":"choice","name":"OK?","place":{"lane":0,"column":0,"row":1}},`
+    + `{"kind":"end","name":"Sent","place":{"lane":0,"column":0,"row":2}}],`
+    + `"arrows":[{"from":1,"to":2,"label":"Yes"},{"from":0,"to":1,"label":""}`
+    + more_arrows
+    + `]}`
+}
+
+test "a file that the first version downloaded still opens" {
+  tab = open_tab("/")
+  tab.add_file("map.json", "application/json", first_version("Offer").bytes)
+  tab.type("Map file", "map.json")
+  expect tab.value("Title") == "Offer" and verdict(tab) == "Sound"
+}
+
+test "a repeated arrow that was saved earlier is merged, and no map is lost" {
+  repeated = first_version("Repeated", more_arrows: `,{"from":1,"to":2,"label":"No"}`)
+  tab = open_tab("/")
+  tab.store(
+    :local,
+    "maps",
+    `{"charts":[` + "{first_version("Offer")},{repeated}" + `],"position":1}`,
+  )
+  tab.reload()
+  expect tab.value("Title") == "Repeated" and tab.count(css(".arrow")) == 2
+  expect tab.is_visible("Yes / No")
+
+  open_map(tab, "Offer")
+  tab.reload()
+  expect tab.value("Title") == "Offer" and tab.is_visible("Yes")
 }
 
 test "the page says so if what was saved can't be read" {
