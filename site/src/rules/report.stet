@@ -1,5 +1,6 @@
 // The checker's answer: the faults that it found, each with a run that reaches it, and a verdict.
 import ./faults { Fault, faults_in, is_stuck, shows }
+import ./idle { can_happen, idle_steps_of }
 import ./loops { can_stop, find_endless_loop, repeats_forever }
 import ./net { Net }
 import ./run { Run }
@@ -37,6 +38,12 @@ pub fn check(net: Net, limit: Limit) -> Report {
   // Nobody is told that a map is sound if any run of it, however long, comes to a fault, or
   // gets to where it can never stop.
   claim if result.verdict == :sound { never_goes_wrong(net) }
+
+  // A step is said never to happen just if the search finished, and no run can get through it.
+  claim every step: Size {
+    result.idle_steps.has(step)
+      == (not result.hit_limit() and step < net.kinds.size and not can_happen(net, step))
+  }
 
   space = explore(net, limit)
   var findings = findings_in(space)
@@ -81,15 +88,6 @@ fn findings_in(space: Space) -> List<Finding> {
   }
 
   findings
-}
-
-fn idle_steps_of(space: Space) -> List<Size> {
-  var busy = Set<Size>()
-  for edges in space.exits {
-    for edge in edges { busy.add(space.net.step_of(edge.move) else continue) }
-  }
-
-  List.filled_by(space.net.kinds.size, step => Size(step)).filter(step => not busy.has(step))
 }
 
 pub spec fn never_goes_wrong(net: Net) -> Bool {

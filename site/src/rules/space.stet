@@ -15,7 +15,7 @@ pub type Space {
   pub readonly net: Net,
   pub readonly states: List<State>,
   pub readonly exits: List<List<Edge>>,
-  arrivals: List<Edge>,
+  pub readonly arrivals: List<Edge>,
   numbers: Map<State, Size>,
 }
   claim @states.size == @arrivals.size + 1 and @exits.size <= @states.size
@@ -114,6 +114,15 @@ pub fn Space.run_to(self, number: Size) -> Run {
   run
 }
 
+// How many moves the search took to come to this state.
+pub spec fn Space.depth_of(self, number: Size) -> Size {
+  require number < @states.size
+  claim result <= number
+  decreases number
+
+  if number == 0 { 0 } else { @depth_of(@arrivals[number - 1].state) + 1 }
+}
+
 // A search that's complete has seen every state of every run, however long.
 pub proof fn nothing_is_missed(space: Space, run: Run, at: Size) {
   require space.is_complete() and run.net == space.net and at < run.states.size
@@ -128,7 +137,7 @@ pub proof fn nothing_is_missed(space: Space, run: Run, at: Size) {
   }
 }
 
-proof fn every_move_is_followed(space: Space, from: Size, move: Move, to: State) {
+pub proof fn every_move_is_followed(space: Space, from: Size, move: Move, to: State) {
   require from < space.exits.size and space.net.leads(space.states[from], move, to)
   claim space.states.has(to)
 

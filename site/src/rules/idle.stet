@@ -1,0 +1,105 @@
+// Finds the steps that never happen.
+import ./net { Move, Net, State }
+import ./space { Space, every_move_is_followed }
+
+pub spec fn can_happen(net: Net, step: Size) -> Bool {
+  any count: Size {
+    any state: State {
+      comes_after(net, count, state) and is_ready(net, state, step)
+    }
+  }
+}
+
+// Whether this many legal moves can lead to the state, from the very beginning.
+spec fn comes_after(net: Net, count: Int, state: State) -> Bool {
+  if count <= 0 { return net.is_first(state) }
+
+  any move: Move {
+    any earlier: State {
+      comes_after(net, count - 1, earlier) and net.leads(earlier, move, state)
+    }
+  }
+}
+
+spec fn is_ready(net: Net, state: State, step: Size) -> Bool {
+  any move: Move { net.allows(state, move) and net.step_of(move) == step }
+}
+
+pub fn idle_steps_of(space: Space) -> List<Size> {
+  proved require space.is_complete()
+  claim every step: Size {
+    result.has(step) == (step < space.net.kinds.size and not can_happen(space.net, step))
+  }
+
+  busy = busy_steps(space)
+  prove every step: Size { busy.has(step) == can_happen(space.net, step) } by {
+    the_search_sees_what_can_happen(space, step)
+  }
+
+  List.filled_by(space.net.kinds.size, step => Size(step)).filter(step => not busy.has(step))
+}
+
+fn busy_steps(space: Space) -> Set<Size> {
+  claim every step: Size { result.has(step) == was_seen(space, step) }
+
+  var busy = Set<Size>()
+  for edges in space.exits {
+    for edge in edges { busy.add(space.net.step_of(edge.move) else continue) }
+  }
+
+  busy
+}
+
+spec fn was_seen(space: Space, step: Size) -> Bool {
+  any edges in space.exits {
+    any edge in edges { space.net.step_of(edge.move) == step }
+  }
+}
+
+proof fn the_search_sees_what_can_happen(space: Space, step: Size) {
+  require space.is_complete()
+  claim was_seen(space, step) == can_happen(space.net, step)
+
+  net = space.net
+  prove every from, edges in space.exits {
+    every edge in edges {
+      if net.step_of(edge.move) == step { can_happen(net, step) }
+    }
+  } by {
+    each_state_comes(space, from)
+    prove is_ready(net, space.states[from], step)
+  }
+
+  prove every count: Size {
+    every state: State {
+      if comes_after(net, count, state) { space.states.has(state) }
+    }
+  } by {
+    no_other_state_comes(space, count, state)
+  }
+}
+
+proof fn each_state_comes(space: Space, number: Size) {
+  require number < space.states.size
+  claim comes_after(space.net, space.depth_of(number), space.states[number])
+  decreases number
+
+  if number > 0 { each_state_comes(space, space.arrivals[number - 1].state) }
+}
+
+proof fn no_other_state_comes(space: Space, count: Size, state: State) {
+  require space.is_complete() and comes_after(space.net, count, state)
+  claim space.states.has(state)
+
+  if count == 0 { return }
+  prove every move: Move {
+    every earlier: State {
+      if comes_after(space.net, count - 1, earlier) and space.net.leads(earlier, move, state) {
+        space.states.has(state)
+      }
+    }
+  } by {
+    no_other_state_comes(space, count - 1, earlier)
+    if space.states.find(earlier) is some(from) { every_move_is_followed(space, from, move, state) }
+  }
+}
