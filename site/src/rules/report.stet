@@ -39,6 +39,13 @@ pub fn check(net: Net, limit: Limit) -> Report {
   // gets to where it can never stop.
   claim if result.verdict == :sound { never_goes_wrong(net) }
 
+  // Nor is a good map blamed, and a search that finishes leaves no doubt either way.
+  claim if result.verdict == :faulty { not never_goes_wrong(net) }
+  claim if not result.hit_limit() { lists_every_fault(net, result.findings) }
+  claim if not result.hit_limit() {
+    (result.verdict == :sound) == (never_goes_wrong(net) and is_finished(net))
+  }
+
   // A step is said never to happen just if the search finished, and no run can get through it.
   claim every step: Size {
     result.idle_steps.has(step)
@@ -51,7 +58,13 @@ pub fn check(net: Net, limit: Limit) -> Report {
     findings.push(Finding { fault: Fault { trouble: :endless, step }, run })
   }
 
-  proof if findings.is_empty() and space.is_complete() { no_run_goes_wrong(space) }
+  prove every run: Run {
+    if space.is_complete() and run.net == net { space.states.has(run.last()) }
+  } by {
+    nothing_is_missed(space, run, run.moves.size)
+  }
+
+  prove if findings.size > 0 { goes_wrong(findings[0].run) }
   idle_steps = if space.is_complete() { idle_steps_of(space) } else { [] }
   is_drawn = idle_steps.is_empty() and net.kinds.has(:start)
   verdict = judge(not findings.is_empty(), space.is_complete(), is_drawn)
@@ -68,18 +81,17 @@ table judge(has_faults: Bool, is_complete: Bool, is_drawn: Bool) -> Verdict {
 // The states are in order of distance, so each fault gets its shortest run.
 fn findings_in(space: Space) -> List<Finding> {
   claim every finding in result { finding.run.net == space.net }
-  claim if result.is_empty() and space.is_complete() { is_clean_up_to(space, space.states.size) }
+  claim lists_faults_up_to(space, result, space.states.size)
 
   var findings = List<Finding>()
   for number, state in space.states {
     invariant every finding in findings { finding.run.net == space.net }
-    invariant if findings.is_empty() and space.is_complete() { is_clean_up_to(space, number) }
+    invariant lists_faults_up_to(space, findings, number)
 
     faults = faults_in(space.net, state, space.is_jammed(number))
     for at, fault in faults {
-      invariant if findings.is_empty() and space.is_complete() {
-        at == 0 and is_clean_up_to(space, number)
-      }
+      invariant lists_faults_up_to(space, findings, number)
+      invariant every done in 0..at { is_listed(findings, faults[done]) }
 
       if findings.all(finding => finding.fault != fault) {
         findings.push(Finding { fault, run: space.run_to(number) })
@@ -98,22 +110,36 @@ pub spec fn never_goes_wrong(net: Net) -> Bool {
   }
 }
 
-spec fn is_clean_up_to(space: Space, count: Size) -> Bool {
-  every number, state in space.states {
-    every fault: Fault {
-      if number < count { not shows(space.net, state, fault) }
+spec fn goes_wrong(run: Run) -> Bool {
+  not can_stop(run.net, run.last()) or any fault: Fault { shows(run.net, run.last(), fault) }
+}
+
+spec fn is_finished(net: Net) -> Bool {
+  net.kinds.has(:start) and every step in 0..net.kinds.size { can_happen(net, step) }
+}
+
+// One endless loop stands for them all.
+spec fn lists_every_fault(net: Net, findings: [Finding]) -> Bool {
+  every run: Run {
+    if run.net == net {
+      (can_stop(net, run.last()) or findings.any(finding => finding.fault.trouble == :endless))
+        and every fault: Fault {
+          not shows(net, run.last(), fault) or is_listed(findings, fault)
+        }
     }
   }
 }
 
-proof fn no_run_goes_wrong(space: Space) {
-  require space.is_complete() and is_clean_up_to(space, space.states.size)
-  require every state in space.states { can_stop(space.net, state) }
-  claim never_goes_wrong(space.net)
+spec fn is_listed(findings: [Finding], fault: Fault) -> Bool {
+  any finding in findings { finding.fault == fault }
+}
 
-  prove every run: Run {
-    if run.net == space.net { space.states.has(run.last()) }
-  } by {
-    nothing_is_missed(space, run, run.moves.size)
+// A jam is only seen in a state that has been explored.
+spec fn lists_faults_up_to(space: Space, findings: [Finding], count: Size) -> Bool {
+  every number, state in space.states {
+    every fault: Fault {
+      is_seen = number < count and (fault.trouble != :jam or number < space.exits.size)
+      if is_seen and shows(space.net, state, fault) { is_listed(findings, fault) }
+    }
   }
 }
