@@ -39,7 +39,10 @@ pub spec fn shows(net: Net, state: State, fault: Fault) -> Bool {
 // A fault may be listed more than once.
 pub fn faults_in(net: Net, state: State, is_jammed: Bool) -> List<Fault> {
   proved require if is_jammed { is_stuck(net, state) }
-  claim every fault in result { shows(net, state, fault) }
+  claim every fault in result {
+    shows(net, state, fault) and (is_jammed or fault.trouble != :jam)
+  }
+
   claim every fault: Fault {
     if shows(net, state, fault) and (is_jammed or fault.trouble != :jam) { result.has(fault) }
   }

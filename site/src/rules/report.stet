@@ -4,13 +4,14 @@ import ./idle { can_happen, idle_steps_of }
 import ./loops { can_stop, find_endless_loop, repeats_forever }
 import ./net { Net }
 import ./run { Run }
-import ./space { Limit, Space, explore, nothing_is_missed }
+import ./space { Limit, Space, explore, nothing_is_missed, shorter_runs_end_earlier }
 
 pub type Finding { pub readonly fault: Fault, pub readonly run: Run }
   // Every reported jam comes with a legal sequence of steps that reaches it.
   claim if @fault.trouble == :jam { is_stuck(@run.net, @run.last()) }
   claim @fault.trouble == :endless or shows(@run.net, @run.last(), @fault)
   claim if @fault.trouble == :endless { repeats_forever(@run, @fault.step) }
+  claim @fault.trouble == :endless or takes_at_least(@run.net, @fault, @run.moves.size)
 
 // A map is `unfinished` if no run goes wrong, but it has no start or has steps that never happen.
 pub type Verdict = sound | faulty | undecided | unfinished
@@ -94,6 +95,7 @@ fn findings_in(space: Space) -> List<Finding> {
       invariant every done in 0..at { is_listed(findings, faults[done]) }
 
       if findings.all(finding => finding.fault != fault) {
+        proof the_first_is_nearest(space, fault, number)
         findings.push(Finding { fault, run: space.run_to(number) })
       }
     }
@@ -141,5 +143,25 @@ spec fn lists_faults_up_to(space: Space, findings: [Finding], count: Size) -> Bo
       is_seen = number < count and (fault.trouble != :jam or number < space.exits.size)
       if is_seen and shows(space.net, state, fault) { is_listed(findings, fault) }
     }
+  }
+}
+
+spec fn takes_at_least(net: Net, fault: Fault, moves: Size) -> Bool {
+  every run: Run {
+    if run.net == net and shows(net, run.last(), fault) { run.moves.size >= moves }
+  }
+}
+
+proof fn the_first_is_nearest(space: Space, fault: Fault, number: Size) {
+  require number < space.states.size
+  require every earlier in 0..number { not shows(space.net, space.states[earlier], fault) }
+  claim takes_at_least(space.net, fault, space.depth_of(number))
+
+  prove every run: Run {
+    if run.net == space.net and run.moves.size < space.depth_of(number) {
+      not shows(space.net, run.last(), fault)
+    }
+  } by {
+    shorter_runs_end_earlier(space, number, run, run.moves.size)
   }
 }

@@ -26,6 +26,13 @@ pub type Space {
   }
   claim every from, edges in @exits { are_legal(@net, @states, @states[from], edges) }
   claim every from, edges in @exits { are_all_moves(@net, @states[from], edges) }
+  // Nearest first: all that one state leads to comes before anything that's found from a later one.
+  claim every arrival in @arrivals { arrival.state <= @exits.size }
+  claim every at, arrival in @arrivals {
+    every from, edges in @exits {
+      from >= arrival.state or every edge in edges { edge.state <= at }
+    }
+  }
 
 spec fn are_legal(net: Net, states: [State], from: State, edges: [Edge]) -> Bool {
   every edge in edges {
@@ -86,7 +93,7 @@ fn Space.explore_next(edit self, limit: Limit) {
 
 // Returns the number of the state that a move leads to, and adds that state if it's new.
 fn Space.follow(edit self, from: Size, move: Move) -> Size {
-  proved require from < @states.size and @net.allows(@states[from], move)
+  proved require from == @exits.size and from < @states.size and @net.allows(@states[from], move)
   claim @net == old @net and @exits == old @exits
   claim old @states.size <= @states.size <= old @states.size + 1
   claim every number, state in old @states { @states[number] == state }
@@ -106,6 +113,7 @@ fn Space.follow(edit self, from: Size, move: Move) -> Size {
 pub fn Space.run_to(self, number: Size) -> Run {
   require number < @states.size
   claim result.net == @net and result.last() == @states[number]
+  claim result.moves.size == @depth_of(number)
 
   if number == 0 { return Run(@net) }
   arrival = @arrivals[number - 1]
@@ -143,5 +151,30 @@ pub proof fn every_move_is_followed(space: Space, from: Size, move: Move, to: St
 
   if space.exits[from].first_where(edge => edge.move == move) is some(edge) {
     prove space.net.leads(space.states[from], move, space.states[edge.state])
+  }
+}
+
+// A run that's shorter than the search's way to a state ends in an earlier state.
+pub proof fn shorter_runs_end_earlier(space: Space, number: Size, run: Run, at: Size) {
+  require number < space.states.size and run.net == space.net
+  require at < run.states.size and at < space.depth_of(number)
+  claim any earlier in 0..number { space.states[earlier] == run.states[at] }
+  decreases at
+
+  if at == 0 {
+    prove space.states[0] == run.states[0]
+    return
+  }
+
+  parent = space.arrivals[number - 1].state
+  shorter_runs_end_earlier(space, parent, run, at - 1)
+  prove every from in 0..parent {
+    if space.states[from] == run.states[at - 1] {
+      any earlier in 0..number { space.states[earlier] == run.states[at] }
+    }
+  } by {
+    if space.exits[from].first_where(edge => edge.move == run.moves[at - 1]) is some(edge) {
+      prove edge.state < number and space.states[edge.state] == run.states[at]
+    }
   }
 }
