@@ -14,6 +14,16 @@ pub fn has_counter(net: Net, state: State, step: Size) -> Bool {
   any arrow, link in net.links { link.to == step and state.holds(arrow) }
 }
 
+// They may be on one arrow, or on two.
+spec fn has_two_counters(net: Net, state: State, step: Size) -> Bool {
+  any first, a in net.links {
+    any second, b in net.links {
+      a.to == step and b.to == step and state.count_on(first) >= 1
+        and state.count_on(second) >= (if second == first { 2 } else { 1 })
+    }
+  }
+}
+
 // Whether another counter waits at the same step as one that's on this arrow.
 fn has_company(net: Net, state: State, arrow: Size, step: Size) -> Bool {
   state.count_on(arrow) > 1
@@ -28,9 +38,7 @@ pub spec fn shows(net: Net, state: State, fault: Fault) -> Bool {
     :jam => is_stuck(net, state) and has_counter(net, state, step)
     :twice => state.phase == :running
       and net.is_kind(step, :task)
-      and any arrow, link in net.links {
-        link.to == step and state.holds(arrow) and has_company(net, state, arrow, step)
-      }
+      and has_two_counters(net, state, step)
     :left_behind => state.phase == :ended(step) and any count in state.counters { count > 0 }
     :endless => false
   }

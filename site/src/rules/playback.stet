@@ -1,4 +1,4 @@
-import ./faults { Fault, faults_in }
+import ./faults { Fault, faults_in, shows }
 import ./net { Move, State }
 import ./run { Run }
 
@@ -24,6 +24,8 @@ pub fn Playback.next_moves(self) -> List<Move> { @run.net.moves_from(@state()) }
 
 // What has gone wrong at this moment.
 pub fn Playback.faults(self) -> List<Fault> {
+  claim every fault: Fault { result.has(fault) == shows(@run.net, @state(), fault) }
+
   is_jammed = @state().phase == :running and @next_moves().is_empty()
   faults_in(@run.net, @state(), is_jammed)
 }

@@ -1,4 +1,5 @@
-import ./nets { two_branches }
+import ./net { Kind }
+import ./nets { net_of, two_branches }
 import ./report { check }
 
 test "a jam shows only at the end of its run, with the arrow that stays empty" {
@@ -24,4 +25,13 @@ test "a branch replaces the rest of the run, and an illegal one changes nothing"
 
   playback.branch(:choose(0, 2))
   expect playback.is_at_end() and playback.run.moves == [:begin(0), :choose(0, 2)]
+}
+
+test "a step with counters on two arrows offers the moves of just the first" {
+  kind = each(Kind.task, Kind.choice)
+  net = net_of([:start, :task, kind, :end, :end], [(0, 1), (0, 2), (1, 2), (2, 3), (2, 4)])
+  var playback = Playback(Run(net))
+  expect playback.branch(:begin(0)) and playback.branch(:work(0))
+  expected: List<Move> = if kind == :task { [:work(1)] } else { [:choose(1, 3), :choose(1, 4)] }
+  expect playback.offers()[2] == expected
 }
