@@ -19,3 +19,16 @@ test "steps after a diamond are branches, side by side" {
   expect places_of(chart) == ["Lane 0 0", "Lane 0 1", "Lane 1 1"]
   expect chart.arrows.map(arrow => (arrow.from, arrow.to)) == [(0, 1), (0, 2)]
 }
+
+test "a step is refused if it would go, or push another, below the last row" {
+  var chart = letter()
+  chart.move_step(2, Place { lane: 2, row: 99 })
+  expect add_step(edit chart, :on(each(0, 2)), :task) fails Refusal.no_room
+}
+
+test "a seventh branch doesn't fit in a lane" {
+  var chart = Chart("", "Lane")
+  add_step(edit chart, :anywhere, :choice)
+  for _ in 0..6 { add_step(edit chart, :after(0), :task) }
+  expect add_step(edit chart, :after(0), :task) fails Refusal.no_room
+}

@@ -95,6 +95,13 @@ pub fn Chart.net(self) -> Net {
   }
 }
 
+// Tidying a map mustn't change what it means.
+spec fn is_same_process(a: Chart, b: Chart) -> Bool {
+  a.arrows == b.arrows and a.steps.size == b.steps.size and every at, step in a.steps {
+    step.kind == b.steps[at].kind and step.name == b.steps[at].name
+  }
+}
+
 pub fn Chart.without_words(self) -> Chart {
   Chart {
     title: "",
@@ -130,6 +137,7 @@ pub fn Chart.remove_step(edit self, step: Size) {
 // A step that's already there swaps places with it.
 pub fn Chart.move_step(edit self, step: Size, place: Place) {
   require step < @steps.size and place.lane < @lanes.size
+  claim is_same_process(self, old self)
 
   if @step_at(place) is some(other) { @steps[other].place = @steps[step].place }
   @steps[step].place = place
@@ -137,6 +145,8 @@ pub fn Chart.move_step(edit self, step: Size, place: Place) {
 
 // Makes an empty row, by moving down the steps that are in it or below it.
 pub fn Chart.open_row(edit self, row: Int) {
+  claim is_same_process(self, old self)
+
   if @steps.any(step => step.place.row == max_rows - 1) { fail Refusal.no_room }
   for edit step in @steps {
     if step.place.row >= row { step.place.row += 1 }
@@ -179,6 +189,8 @@ pub fn Chart.add_lane(edit self, name: Str) {
 pub fn Chart.rename_lane(edit self, lane: Size, name: Str) { @lanes[lane].name = name }
 
 pub fn Chart.remove_lane(edit self, lane: Size) {
+  claim is_same_process(self, old self)
+
   if @steps.any(step => step.place.lane == lane) { fail Refusal.lane_in_use }
   if @lanes.size == 1 { fail Refusal.last_lane }
   _ = @lanes.remove(lane)
@@ -187,6 +199,8 @@ pub fn Chart.remove_lane(edit self, lane: Size) {
 
 // Its steps go with it.
 pub fn Chart.move_lane(edit self, from: Size, to: Size) {
+  claim is_same_process(self, old self)
+
   for lane in from..to { @swap_with_next_lane(lane) }
   for lane in reverse to..from { @swap_with_next_lane(lane) }
 }

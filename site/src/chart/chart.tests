@@ -1,4 +1,4 @@
-import ./charts { arrows_of, letter, places_of }
+import ./charts { arrows_of, largest, letter, places_of }
 
 test "removing a step removes its arrows, and leaves the others on their steps" {
   var chart = letter()
@@ -31,6 +31,21 @@ test "steps stay with their department when lanes are moved or removed" {
   chart.remove_lane(chart.lanes.find_where(lane => lane.name == "Legal") else panic("no Legal"))
   expect places_of(chart) == places_of(letter())
   expect chart.remove_lane(0) fails Refusal.lane_in_use
+}
+
+test "a map has from one lane to twelve" {
+  var chart = Chart("", "Only")
+  expect chart.remove_lane(0) fails Refusal.last_lane
+  for _ in 1..12 { chart.add_lane("") }
+  expect chart.add_lane("") fails Refusal.too_many_lanes
+}
+
+test "a map takes 150 arrows, and no more" {
+  var chart = largest()
+  for step in 4..44 { chart.connect(step, 3) }
+  expect chart.arrows.size == 150
+  expect chart.connect(44, 3) fails Refusal.too_large
+  expect json.try_decode<Chart>(json.encode(chart)) == chart
 }
 
 test "a file that breaks a rule isn't read" {

@@ -5,6 +5,9 @@ import ./chart { Chart, Column, Place, Refusal, Row, max_columns }
 pub fn delete_step(edit chart: Chart, step: Size) {
   ways_in = chart.arrows.filter(arrow => arrow.to == step)
   ways_out = chart.arrows.filter(arrow => arrow.from == step)
+
+  // This makes room for the new arrow, if the map is full.
+  if chart.arrows.find_where(arrow => arrow.to == step) is some(number) { chart.disconnect(number) }
   if ways_in is [way_in]
       and ways_out is [way_out]
       and chart.why_not_connect(way_in.from, way_out.to) is none {

@@ -1,4 +1,4 @@
-import ./charts { arrows_of, letter, places_of }
+import ./charts { arrows_of, largest, letter, places_of }
 
 test "deleting a step in a chain joins its neighbors, but not one where arrows meet" {
   var chart = letter()
@@ -9,6 +9,14 @@ test "deleting a step in a chain joins its neighbors, but not one where arrows m
   chart.connect(0, 2)
   delete_step(edit chart, 2)
   expect arrows_of(chart) == ["Begin > Write"]
+}
+
+test "the neighbors are joined even on a map that has all the arrows it can take" {
+  var chart = largest()
+  for step in 20..60 { chart.connect(step, 3) }
+  expect chart.arrows.size == 150
+  delete_step(edit chart, 5)
+  expect arrows_of(chart).has("Task 0.0 > Task 0.2")
 }
 
 test "a step that changes lanes keeps its row, and goes beside one that's there" {
