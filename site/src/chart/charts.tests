@@ -13,6 +13,21 @@ pub fn letter() -> Chart {
   sketch("Letter", ["Sales", "Legal", "Mail"], steps, ["Begin > Write > urgent: Post > Sent"])
 }
 
+// Yes leaves the rework, and leads to a loop that has no way out.
+pub fn chase(is_rework_drawn_first: Bool = true) -> Chart {
+  steps = [
+    step(:start, "Begin", 0, 0),
+    step(:task, "Draft", 0, 1),
+    step(:choice, "OK?", 0, 2),
+    step(:task, "Chase", 0, 3),
+    step(:task, "Wait", 0, 4),
+  ]
+
+  (no, yes) = ("OK? > No: Draft", "OK? > Yes: Chase > Wait > Chase")
+  (first, second) = if is_rework_drawn_first { (no, yes) } else { (yes, no) }
+  sketch("Chase", ["Sales"], steps, ["Begin > Draft > OK?", first, second])
+}
+
 pub fn arrows_of(chart: Chart) -> List<Text> {
   chart.arrows.map(
     arrow => "{chart.steps[arrow.from].name} {arrow.label}> {chart.steps[arrow.to].name}"

@@ -1,4 +1,5 @@
 import ./faults { Trouble }
+import ./net { Kind }
 import ./nets { net_of, two_branches }
 
 // Each fault, with its step and the steps of its run.
@@ -67,6 +68,29 @@ test "a loop is endless if every side of its choice comes back" {
 test "the lap of an endless loop isn't caught by rework inside it" {
   net = net_of([:start, :task, :task, :choice], [(0, 1), (1, 2), (2, 3), (3, 2), (3, 1)])
   expect found(check(net, 100)) == [(:endless, 2, [0, 1, 2, 3, 1])]
+}
+
+// Four branches run at once. Each has four rounds of rework, and then a loop with no way out.
+fn many_doomed_states() -> Net {
+  var kinds: List<Kind> = [:start], links = List<(Size, Size)>()
+  for _ in 0..4 {
+    var last: Size = 0
+    for round in 0..5 {
+      (task, next) = (Size(kinds.size), Size(kinds.size + 1))
+      kinds.extend([:task, if round < 4 { Kind.choice } else { Kind.task }])
+      links.extend([(last, task), (task, next), (next, task)])
+      last = next
+    }
+  }
+
+  net_of(kinds, links)
+}
+
+// Each of the four counters can be on 15 arrows, and there's one state before the start.
+test "a trap is found behind 50,000 states of rework" {
+  report = check(many_doomed_states(), 60_000)
+  expect report.state_count == 15 * 15 * 15 * 15 + 1
+  expect report.findings.map(it => it.fault) == [Fault { trouble: :endless, step: 10 }]
 }
 
 test "several starts are alternatives" {

@@ -1,6 +1,8 @@
+import json
 import test_tabs { css, open_tab, role, wait }
+import ../chart/charts { chase }
 import ../chart/examples { new_hire, purchase, refund }
-import ../driving { arrows_with, open_map, step, steps_with, story }
+import ../driving { arrows_with, faults, open_map, step, steps_with, story }
 
 with test_tabs
 
@@ -91,4 +93,24 @@ test "an endless loop is replayed for one lap, and an edit ends the replay" {
 
   tab.type("Title", "Expenses")
   expect tab.count(css(".counter")) == 0
+}
+
+test "the replay of an endless loop leaves the rework, and goes round the trap" {
+  tab = open_tab("/")
+  tab.add_file("map.json", "application/json", json.encode(chase()).bytes)
+  tab.type("Map file", "map.json")
+  expect faults(tab) == ["“Wait” repeats forever"]
+
+  tab.click("Replay fault 1")
+  expect tab.texts(css(".moves li")) == [
+    "Begin Sales",
+    "Draft Sales",
+    "OK? → Yes Sales",
+    "Chase Sales",
+    "Wait Sales",
+    "Chase Sales",
+  ]
+
+  tab.type("Place in the run", "6")
+  expect arrows_with(tab, chase(), "counter") == ["Chase → Wait"]
 }

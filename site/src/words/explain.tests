@@ -1,3 +1,4 @@
+import ../chart/charts { chase }
 import ../chart/sketch { sketch, step }
 import ../rules/report { check }
 
@@ -32,16 +33,6 @@ test "a dead end and an endless loop are told apart from a join" {
 }
 
 test "the loop that's named is the trap, and not the rework that comes before it" {
-  steps = [
-    step(:start, "Begin", 0, 0),
-    step(:task, "Draft", 0, 1),
-    step(:choice, "OK?", 0, 2),
-    step(:task, "Chase", 0, 3),
-    step(:task, "Wait", 0, 4),
-  ]
-
-  (no, yes) = ("OK? > No: Draft", "OK? > Yes: Chase > Wait > Chase")
-  (first, second) = each((no, yes), (yes, no))
-  expect faults_of(sketch("", ["Lane"], steps, ["Begin > Draft > OK?", first, second]))
+  expect faults_of(chase(is_rework_drawn_first: each(true, false)))
     == ["“Wait” repeats forever. Once work is in this loop, it has no way out."]
 }
