@@ -18,7 +18,9 @@ pub fn has_counter(net: Net, state: State, step: Size) -> Bool {
 spec fn has_two_counters(net: Net, state: State, step: Size) -> Bool {
   any first, a in net.links {
     any second, b in net.links {
-      a.to == step and b.to == step and state.count_on(first) >= 1
+      a.to == step
+        and b.to == step
+        and state.count_on(first) >= 1
         and state.count_on(second) >= (if second == first { 2 } else { 1 })
     }
   }
@@ -36,9 +38,8 @@ pub spec fn shows(net: Net, state: State, fault: Fault) -> Bool {
   step = fault.step
   match fault.trouble {
     :jam => is_stuck(net, state) and has_counter(net, state, step)
-    :twice => state.phase == :running
-      and net.is_kind(step, :task)
-      and has_two_counters(net, state, step)
+    :twice =>
+      state.phase == :running and net.is_kind(step, :task) and has_two_counters(net, state, step)
     :left_behind => state.phase == :ended(step) and any count in state.counters { count > 0 }
     :endless => false
   }

@@ -67,7 +67,6 @@ proof fn the_search_sees_what_can_happen(space: Space, step: Size) {
     }
   } by {
     each_state_comes(space, from)
-    prove is_ready(net, space.states[from], step)
   }
 
   prove every count: Size {

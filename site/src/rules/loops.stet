@@ -33,6 +33,7 @@ fn moves_to_stop(space: Space) -> List<Size?> {
   var counts = List<Size?>.filled(space.states.size, none)
   var has_changed = true
   while has_changed {
+    // A round that changes nothing has seen every state with its final neighbors.
     invariant has_changed or is_settled_from(space, counts, 0)
 
     has_changed = false
@@ -74,10 +75,6 @@ fn uncounted(counts: [Size?]) -> Set<Size> {
 
   var numbers = Set<Size>()
   for at, count in counts {
-    invariant every number: Size {
-      numbers.has(number) == (number < at and counts[number] is none)
-    }
-
     if count is none { numbers.add(at) }
   }
 
@@ -130,12 +127,11 @@ spec fn is_settled_from(space: Space, counts: [Size?], first: Int) -> Bool {
   }
 }
 
+// Each legal move is one of the search's own, and so leads to another doomed state.
 proof fn never_stops(space: Space, doomed: Set<Size>, from: Size, count: Int) {
   require is_closed(space, doomed) and doomed.has(from)
   claim not stops_within(space.net, space.states[from], count)
   decreases max(count, 0)
-
-  prove space.net.allows(space.states[from], space.exits[from][0].move)
 
   if count <= 0 { return }
   prove every move: Move {

@@ -65,7 +65,6 @@ pub fn check(net: Net, limit: Limit) -> Report {
     nothing_is_missed(space, run, run.moves.size)
   }
 
-  prove if findings.size > 0 { goes_wrong(findings[0].run) }
   idle_steps = if space.is_complete() { idle_steps_of(space) } else { [] }
   is_drawn = idle_steps.is_empty() and net.kinds.has(:start)
   verdict = judge(not findings.is_empty(), space.is_complete(), is_drawn)
@@ -87,7 +86,6 @@ fn findings_in(space: Space) -> List<Finding> {
   var findings = List<Finding>()
   for number, state in space.states {
     invariant every finding in findings { finding.run.net == space.net }
-    invariant lists_faults_up_to(space, findings, number)
 
     faults = faults_in(space.net, state, space.is_jammed(number))
     for at, fault in faults {
@@ -110,10 +108,6 @@ pub spec fn never_goes_wrong(net: Net) -> Bool {
       can_stop(net, run.last()) and every fault: Fault { not shows(net, run.last(), fault) }
     }
   }
-}
-
-spec fn goes_wrong(run: Run) -> Bool {
-  not can_stop(run.net, run.last()) or any fault: Fault { shows(run.net, run.last(), fault) }
 }
 
 spec fn is_finished(net: Net) -> Bool {

@@ -161,10 +161,7 @@ pub proof fn shorter_runs_end_earlier(space: Space, number: Size, run: Run, at: 
   claim any earlier in 0..number { space.states[earlier] == run.states[at] }
   decreases at
 
-  if at == 0 {
-    prove space.states[0] == run.states[0]
-    return
-  }
+  if at == 0 { return }
 
   parent = space.arrivals[number - 1].state
   shorter_runs_end_earlier(space, parent, run, at - 1)

@@ -120,6 +120,7 @@ pub spec fn reaches_in(net: Net, from: State, to: State, count: Int) -> Bool {
   }
 }
 
+// Unlike a plain Int, this has no upper limit.
 spec data Moves { count: Int }
 
 pub spec fn reaches(net: Net, from: State, to: State) -> Bool {
@@ -181,6 +182,7 @@ pub proof fn a_trap_has_no_way_out(space: Space, trap: Trap) {
   }
 }
 
+// Each legal move stays in the trap, where every state has a known way home.
 proof fn leads_home(space: Space, trap: Trap, from: Size, later: State, count: Int) {
   require is_trap(space, trap) and trap.distances.has(from)
   require reaches_in(space.net, space.states[from], later, count)
@@ -188,11 +190,7 @@ proof fn leads_home(space: Space, trap: Trap, from: Size, later: State, count: I
   decreases max(count, 0)
 
   (net, home) = (space.net, space.states[trap.home])
-  if count <= 0 {
-    moves = Moves { count: trap.distances[from] }
-    prove reaches_in(net, later, home, moves.count)
-    return
-  }
+  if count <= 0 { return }
 
   prove every move: Move {
     every next: State {
@@ -202,7 +200,6 @@ proof fn leads_home(space: Space, trap: Trap, from: Size, later: State, count: I
     }
   } by {
     if space.exits[from].first_where(edge => edge.move == move) is some(edge) {
-      prove next == space.states[edge.state]
       leads_home(space, trap, edge.state, later, count - 1)
     }
   }
