@@ -1,4 +1,5 @@
 // Steps and questions that the page tests share.
+import json
 import test_tabs { BrowserTab, css, role }
 import ./chart/chart { Chart }
 import ./drawing/grid { cell_height, cell_width }
@@ -7,6 +8,11 @@ import ./words/names { arrow_name }
 pub fn open_map(tab: BrowserTab, title: Str) {
   tab.click("Maps")
   tab.click(role(:menuitemradio, title))
+}
+
+pub fn open_file(tab: BrowserTab, chart: Chart) {
+  tab.add_file("map.json", "application/json", json.encode(chart).bytes)
+  tab.type("Map file", "map.json")
 }
 
 pub fn step(name: Str) -> Text { css(".step[aria-label=\"{name}\"]") }

@@ -1,6 +1,7 @@
 import test_tabs { css, open_tab }
+import ../chart/charts { odometer }
 import ../chart/examples { purchase }
-import ../driving { faults, open_map, step, steps_with }
+import ../driving { faults, open_file, open_map, step, steps_with }
 
 with test_tabs
 
@@ -33,4 +34,14 @@ test "doubled tasks and early endings are reported, and numbered alike on the ma
   open_map(tab, "Refund")
   expect faults(tab) == ["“Refused” leaves work behind"]
   expect tab.has_text(css(".finding"), "work still waits at “Prepare the refund”.")
+}
+
+// It takes 38 steps to set the digits up, five for each of 4,095 counts, and two more to jam.
+test "a fault is reported even if the run to it has tens of thousands of steps" {
+  set_time_limit(120s)
+  tab = open_tab("/")
+  open_file(tab, odometer(12))
+  tab.type("Explore up to", "50,000 states")
+  expect faults(tab).last() == "“Far” is a dead end"
+  expect tab.texts(css(".finding small")).last() == "20,515 steps"
 }
