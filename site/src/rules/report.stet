@@ -53,6 +53,10 @@ pub fn check(net: Net, limit: Limit) -> Report {
       == (not result.hit_limit() and step < net.kinds.size and not can_happen(net, step))
   }
 
+  // No map makes it crash, however long its runs. These two add one to a count, which isn't proved
+  // to stay below 2^56.
+  claim never panics except [Net.state_after, loops.count_for]
+
   space = explore(net, limit)
   var findings = findings_in(space)
   if find_endless_loop(space) is some((run, step)) {
