@@ -115,10 +115,27 @@ pub fn Space.run_to(self, number: Size) -> Run {
   claim result.net == @net and result.last() == @states[number]
   claim result.moves.size == @depth_of(number)
 
-  if number == 0 { return Run(@net) }
-  arrival = @arrivals[number - 1]
-  var run = @run_to(arrival.state)
-  run.play(arrival.move)
+  // The states on the way, from the last back to the first.
+  var way: List<Size> = [number], earliest = number
+  while earliest > 0 {
+    invariant way.size > 0 and way[0] == number and way[way.size - 1] == earliest
+    invariant every state in way { state < @states.size }
+    invariant every at in 1..way.size {
+      way[at - 1] > 0 and way[at] == @arrivals[way[at - 1] - 1].state
+    }
+
+    earliest = @arrivals[earliest - 1].state
+    way.push(earliest)
+  }
+
+  var run = Run(@net)
+  for at in reverse 0..way.size - 1 {
+    invariant run.net == @net and run.last() == @states[way[at]]
+    invariant run.moves.size == @depth_of(way[at])
+
+    run.play(@arrivals[way[at] - 1].move)
+  }
+
   run
 }
 

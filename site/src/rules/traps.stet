@@ -43,6 +43,7 @@ pub fn Trap.lap(self, space: Space) -> Run {
 
     run.play(edge.move)
     if edge.state == @home { return run }
+    prove every exit in space.exits[edge.state] { @distances.has(exit.state) }
     edge = space.exits[edge.state].min_by(exit => @distances[exit.state])
       else panic("a trapped state has a move")
   }
@@ -74,6 +75,10 @@ fn distances_to(
   var distances = Map<Size, Size>(), done = 0
   distances[home] = 0
   while done < distances.size {
+    invariant every number, distance in distances {
+      number < sources.size and distance < distances.size
+    }
+
     (number, distance) = (distances.key_at(done), distances.value_at(done))
     for source in sources[number] {
       if among.has(source) and not distances.has(source) { distances[source] = distance + 1 }
