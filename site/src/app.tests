@@ -1,8 +1,8 @@
 import json
 import test_tabs { BoundingBox, css, open_blank_tab, open_tab }
-import ./chart/charts { largest }
+import ./chart/charts { largest, scattered }
 import ./chart/examples { purchase }
-import ./driving { lanes, open_map, step, verdict }
+import ./driving { lanes, open_file, open_map, step, verdict }
 
 with test_tabs
 
@@ -58,6 +58,13 @@ test "a map with the most steps can be checked and renamed, and takes no more" {
   expect tab.is_visible("A map has room for 100 steps and 150 arrows.")
   tab.type("Explore up to", "50,000 states")
   expect verdict(tab) == "Undecided"
+}
+
+test "a map with long arrows all over it doesn't freeze the page" {
+  set_time_limit(60s)
+  tab = open_tab("/")
+  open_file(tab, scattered(1, lanes: 12, columns: 6, rows: 100))
+  expect tab.count(css(".arrow")) == 150
 }
 
 test "on a phone, the controls fit and a replay scrolls to its fault" {

@@ -1,5 +1,6 @@
 // Small maps for tests, and ways to read one back.
-import ./chart { Chart, Row, Step }
+import random
+import ./chart { Chart, Column, Row, Step, max_arrows, max_steps }
 import ./sketch { sketch, step }
 
 pub fn letter() -> Chart {
@@ -92,4 +93,23 @@ pub fn odometer(digits: Int) -> Chart {
   }
 
   sketch("Odometer", ["A", "B", "C", "D", "E"], steps, paths)
+}
+
+// As many steps and arrows as a map takes, thrown anywhere in a space of this size.
+pub fn scattered(seed: u64, lanes: Int, columns: Int, rows: Int) -> Chart {
+  require lanes * columns * rows >= max_steps
+
+  var dice = random.new(seed), chart = Chart("Scattered", "")
+  for _ in 1..lanes { chart.add_lane("") }
+  while chart.steps.size < max_steps {
+    (row, column) = (Row(dice.below(rows)), Column(dice.below(columns)))
+    next = step(if dice.below(3) == 0 { :choice } else { :task }, "", dice.below(lanes), row, column)
+    _ = chart.add_step(next) catch _ { continue }
+  }
+
+  while chart.arrows.size < max_arrows {
+    chart.connect(dice.below(max_steps), dice.below(max_steps)) catch _ { continue }
+  }
+
+  chart
 }
