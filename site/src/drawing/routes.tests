@@ -1,6 +1,6 @@
 import random
 import ../chart/chart { Place }
-import ../chart/charts { letter }
+import ../chart/charts { letter, scattered }
 import ../chart/examples
 import ../rules/net { Kind }
 import ./geometry { Area }
@@ -49,4 +49,11 @@ test "arrows find a way through crowded maps" {
   }
 
   expect_tidy(chart)
+}
+
+// The time limit is part of the test, since the page waits for the routes at each edit.
+test "a full map's arrows are routed in good time, whatever its shape" {
+  set_time_limit(30s)
+  (lanes, columns, rows) = each((1, 1, 100), (12, 6, 2), (10, 1, 10), (12, 1, 100), (12, 6, 100))
+  expect_tidy(scattered(u64(each(0..2)), lanes, columns, rows))
 }
