@@ -10,6 +10,13 @@ const crossing_cost = 5
 const sharing_cost = 40
 const side_port_cost = 8
 
+// The best way for a long arrow across many others can take a search of the whole map, and the page
+// waits for that at each edit. So the arrows share this many tries, and one that has used up its
+// share starts again in more haste, until at last no toll can turn it aside.
+const tries_to_share = 200_000
+const hastes = [1, 2, 4]
+const most_haste = 64
+
 pub fn route_arrows(chart: Chart, grid: Grid) -> List<Route> {
   ends = chart.arrows.map(arrow => (chart.steps[arrow.from], chart.steps[arrow.to]))
 
@@ -20,7 +27,8 @@ pub fn route_arrows(chart: Chart, grid: Grid) -> List<Route> {
   var mesh = Mesh(chart, grid), routes = List.filled(ends.size, Route { points: [] })
   for arrow in order {
     (from, to) = ends[arrow]
-    way = mesh.search(ports_of(grid, from), ports_of(grid, to), middle(grid, to))
+    trip = Trip { exits: ports_of(grid, from), entries: ports_of(grid, to), goal: middle(grid, to) }
+    way = mesh.find_way(trip, most_tries: tries_to_share / ends.size + spans[arrow])
     mesh.occupy(way)
     routes[arrow] = way.route()
   }
@@ -124,16 +132,27 @@ data Trial {
 
 fn is_better(a: Trial, b: Trial) -> Bool { (a.estimate, -a.cost) < (b.estimate, -b.cost) }
 
-// An A* search. The tracks between the cells are never covered, so there's always a way.
-fn Mesh.search(self, exits: [Port], entries: [Port], goal: Junction) -> Way {
+data Trip { exits: List<Port>, entries: List<Port>, goal: Junction }
+
+fn Mesh.find_way(self, trip: Trip, most_tries: Int) -> Way {
+  for haste in hastes {
+    if @search(trip, haste, most_tries) is some(way) { return way }
+  }
+
+  @search(trip, most_haste, Int.max_value()) else panic("the tracks between cells are always open")
+}
+
+// An A* search. Each track that's left to the goal counts `haste` times, so only 1 is sure to find
+// the best way.
+fn Mesh.search(self, trip: Trip, haste: Int, most_tries: Int) -> Way? {
   var waiting = Heap<Trial>(), extended = List<Trial>(), seen = Set<Int>()
-  for exit in exits.filter(port => @is_open(port.junction)) {
+  for exit in trip.exits.filter(port => @is_open(port.junction)) {
     stop = Stop { junction: exit.junction, heading: exit.side }
     waiting.push(Trial { stop, exit, cost: 0, estimate: 0 }, is_better)
   }
 
-  loop {
-    trial = waiting.pop(is_better) else panic("the tracks between cells are always open")
+  while extended.size < most_tries {
+    trial = try waiting.pop(is_better)
     if trial.entry is some(entry) {
       return Way { exit: trial.exit, stops: stops_of(trial, extended), entry }
     }
@@ -141,18 +160,14 @@ fn Mesh.search(self, exits: [Port], entries: [Port], goal: Junction) -> Way {
     stop_number = @index_of(trial.stop.junction) * 4 + Int(trial.stop.heading)
     if seen.has(stop_number) { continue }
     seen.add(stop_number)
-    for next in @next_trials(trial, extended.size, entries, goal) { waiting.push(next, is_better) }
+    for next in @next_trials(trial, extended.size, trip, haste) { waiting.push(next, is_better) }
     extended.push(trial)
   }
+
+  none
 }
 
-fn Mesh.next_trials(
-  self,
-  trial: Trial,
-  position: Size,
-  entries: [Port],
-  goal: Junction,
-) -> List<Trial> {
+fn Mesh.next_trials(self, trial: Trial, position: Size, trip: Trip, haste: Int) -> List<Trial> {
   stop = trial.stop
   var trials = List<Trial>()
   for heading in Heading.all {
@@ -160,8 +175,9 @@ fn Mesh.next_trials(
     leaving = if trial.previous is none { port_cost(trial.exit, heading) } else { 0 }
     cost = trial.cost + 1 + @toll(stop, heading) + leaving
     junction = stop.junction.ahead(heading)
+    still_to_go = span(junction, trip.goal) * haste
     if @is_open(junction) {
-      estimate = cost + span(junction, goal)
+      estimate = cost + still_to_go
       trials.push(Trial {
         stop: Stop { junction, heading },
         exit: trial.exit,
@@ -169,10 +185,10 @@ fn Mesh.next_trials(
         estimate,
         previous: position,
       })
-    } else if entries.first_where(
+    } else if trip.entries.first_where(
       port => port.junction == stop.junction and port.side == heading.opposite()
     ) is some(entry) {
-      estimate = cost + span(junction, goal) + port_cost(entry, stop.heading)
+      estimate = cost + still_to_go + port_cost(entry, stop.heading)
       trials.push(Trial { ..trial, cost: estimate, estimate, entry })
     }
   }
