@@ -2,7 +2,8 @@ import json
 import test_tabs { css, open_tab, role, wait }
 import ../chart/charts { chase }
 import ../chart/examples { new_hire, purchase, refund }
-import ../driving { arrows_with, faults, open_map, step, steps_with, story }
+import ../chart/sketch
+import ../driving { arrows_with, faults, open_file, open_map, step, steps_with, story }
 
 with test_tabs
 
@@ -69,6 +70,25 @@ test "a doubled task has two counters, and an early ending leaves one" {
   tab.type("Place in the run", "7")
   expect arrows_with(tab, refund(), "counter.at-fault") == ["Case opened → Prepare the refund"]
   expect story(tab) == "The case has ended, and work is left at “Prepare the refund”."
+}
+
+test "a replay names its own doubled task, when another is doubled at the same moment" {
+  steps = [
+    sketch.step(:start, "Begin", 0, 0),
+    sketch.step(:task, "Check", 1, 0),
+    sketch.step(:task, "Order", 0, 1),
+    sketch.step(:task, "Pay", 0, 2),
+    sketch.step(:task, "Ship", 1, 2),
+    sketch.step(:end, "End", 0, 3),
+  ]
+
+  paths: List<Text> = ["Begin > Order > Pay > End", "Begin > Check > Order > Ship > End"]
+  tab = open_tab("/")
+  open_file(tab, sketch.sketch("Order", ["Sales", "Store"], steps, paths))
+  expect faults(tab)[3] == "“Ship” happens twice"
+  tab.click("Replay fault 4")
+  wait(4s)
+  expect story(tab) == "“Pay” and “Ship” now have to be done twice."
 }
 
 test "opening another map ends a replay that's in full swing" {
