@@ -1,5 +1,6 @@
 // Small maps for tests, and ways to read one back.
 import random
+import ../rules/net { Net }
 import ./chart { Chart, Column, Row, Step, max_arrows, max_steps }
 import ./sketch { sketch, step }
 
@@ -111,5 +112,13 @@ pub fn scattered(seed: u64, lanes: Int, columns: Int, rows: Int) -> Chart {
     chart.connect(dice.below(max_steps), dice.below(max_steps)) catch _ { continue }
   }
 
+  chart
+}
+
+// Each step is named by its number. The arrows that a map may not have are left out.
+pub fn chart_of(net: Net) -> Chart {
+  steps = List.filled_by(net.kinds.size, at => step(net.kinds[at], "{at}", at % 3, Row(at)))
+  var chart = sketch("", ["A", "B", "C"], steps, [])
+  for link in net.links { chart.connect(link.from, link.to) catch _ { continue } }
   chart
 }
