@@ -45,3 +45,20 @@ test "the page says so when it finds no repair" {
   expect suggestions(tab).is_empty()
   expect tab.has_text(css(".repairs"), "None of the small changes")
 }
+
+test "a repair that's too large to check isn't said not to work" {
+  set_time_limit(120s)
+  tab = open_tab("/")
+  tab.type("Explore up to", "500 states")
+  open_map(tab, "Month-end close")
+  tab.click(step("Month ends"))
+  tab.click("Add choice")
+  tab.click("Add task")
+  expect suggestions(tab).is_empty()
+  expect tab.texts(css(".repairs")) == [
+    "No repair could be confirmed. A change that was tried may work, but its check hit the limit.",
+  ]
+
+  tab.type("Explore up to", "50,000 states")
+  expect suggestions(tab) == ["Add an ending after “Task 25”."]
+}
