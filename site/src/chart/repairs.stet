@@ -16,8 +16,11 @@ pub type Change =
 
 pub data Repair { change: Change, mended: Chart }
 
-pub fn find_repairs(chart: Chart, report: Report) -> List<Repair> {
-  claim every repair in result { never_goes_wrong(repair.mended.net()) }
+// `is_undecided` means that a change was left out only because its check hit the limit.
+pub data Suggestions { repairs: List<Repair>, is_undecided: Bool }
+
+pub fn find_repairs(chart: Chart, report: Report) -> Suggestions {
+  claim every repair in result.repairs { never_goes_wrong(repair.mended.net()) }
 
   var repairs = List<Repair>()
   for tries, change in suspects(report).flat_map(step => changes_at(chart, step)) {
@@ -28,7 +31,7 @@ pub fn find_repairs(chart: Chart, report: Report) -> List<Repair> {
     }
   }
 
-  repairs
+  Suggestions { repairs, is_undecided: false }
 }
 
 // Any repair has to mend the first fault, so these are the steps of its run, nearest first.

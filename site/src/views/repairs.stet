@@ -1,25 +1,25 @@
 import icons { Icon }
 import worker
 import ../chart/chart { Chart }
-import ../chart/repairs { Repair, find_repairs }
+import ../chart/repairs { Suggestions, find_repairs }
 import ../rules/report { Report }
 import ../state/editor
 import ../words/explain { explain_change }
 
 // An answer is kept with its question, and is shown only while that's still the question.
-data Answer { chart: Chart, limit: Size, repairs: List<Repair> }
+data Answer { chart: Chart, limit: Size, suggestions: Suggestions }
 
 pub view Repairs(chart: Chart, report: Report) {
   var answer: Answer? = none
 
   fn look(asked: Chart, known: Report) {
-    repairs = await worker.run(() => find_repairs(asked, known)) else find_repairs(asked, known)
-    @answer = Answer { chart: asked, limit: known.limit, repairs }
+    suggestions = await worker.run(() => find_repairs(asked, known)) else find_repairs(asked, known)
+    @answer = Answer { chart: asked, limit: known.limit, suggestions }
   }
 
   <div class="repairs" aria-live="polite">
     if @answer is some(found) and found.chart == chart and found.limit == report.limit {
-      <RepairList chart={chart} repairs={found.repairs}/>
+      <RepairList chart={chart} suggestions={found.suggestions}/>
     } else {
       <button on.click={await look(chart, report)}>
         <Icon name={icons.wrench}/>"Suggest a repair"
@@ -28,8 +28,8 @@ pub view Repairs(chart: Chart, report: Report) {
   </div>
 }
 
-view RepairList(chart: Chart, repairs: [Repair]) {
-  for at, repair in repairs key at {
+view RepairList(chart: Chart, suggestions: Suggestions) {
+  for at, repair in suggestions.repairs key at {
     <div class="repair">
       <p>{explain_change(chart, repair.change)}</p>
       <button aria-label="Apply repair {at + 1}" on.click={editor.replace_chart(repair.mended)}>
@@ -38,7 +38,7 @@ view RepairList(chart: Chart, repairs: [Repair]) {
     </div>
   }
   <p class="muted">
-    if repairs.is_empty() {
+    if suggestions.repairs.is_empty() {
       "None of the small changes that were tried makes this map sound."
     } else {
       "A repair makes the map sound. Only you can tell if it's what you meant."
