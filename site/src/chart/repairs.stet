@@ -22,16 +22,18 @@ pub data Suggestions { repairs: List<Repair>, is_undecided: Bool }
 pub fn find_repairs(chart: Chart, report: Report) -> Suggestions {
   claim every repair in result.repairs { never_goes_wrong(repair.mended.net()) }
 
-  var repairs = List<Repair>()
+  var repairs = List<Repair>(), is_undecided = false
   for tries, change in suspects(report).flat_map(step => changes_at(chart, step)) {
     if tries == most_tries or repairs.size == most_repairs { break }
     mended = changed(chart, change) catch _ { continue }
-    if check(mended.net(), report.limit).verdict == :sound {
-      repairs.push(Repair { change, mended })
+    match check(mended.net(), report.limit).verdict {
+      :sound => repairs.push(Repair { change, mended })
+      :undecided => is_undecided = true
+      :faulty | :unfinished => {}
     }
   }
 
-  Suggestions { repairs, is_undecided: false }
+  Suggestions { repairs, is_undecided }
 }
 
 // Any repair has to mend the first fault, so these are the steps of its run, nearest first.

@@ -38,10 +38,12 @@ view RepairList(chart: Chart, suggestions: Suggestions) {
     </div>
   }
   <p class="muted">
-    if suggestions.repairs.is_empty() {
-      "None of the small changes that were tried makes this map sound."
-    } else {
+    if not suggestions.repairs.is_empty() {
       "A repair makes the map sound. Only you can tell if it's what you meant."
+    } else if suggestions.is_undecided {
+      "No repair could be confirmed. A change that was tried may work, but its check hit the limit."
+    } else {
+      "None of the small changes that were tried makes this map sound."
     }
   </p>
 }
