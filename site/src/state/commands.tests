@@ -32,6 +32,15 @@ test "the arrow keys move the selected step, as far as the map's edge" {
   expect tab.value("Lane") == "2"
 }
 
+test "a step that's moved past another leaves that one in its department" {
+  tab = open_tab("/")
+  tab.click(step("Write the request"))
+  for _ in 0..3 { tab.press("right") }
+  expect tab.value("Lane") == "3"
+  tab.click(step("Review the request"))
+  expect tab.value("Lane") == "1"
+}
+
 test "the arrow keys step through a replay, and Escape ends it" {
   tab = open_tab("/")
   tab.click("Replay fault 1")
