@@ -104,7 +104,8 @@ pub fn scattered(seed: u64, lanes: Int, columns: Int, rows: Int) -> Chart {
   for _ in 1..lanes { chart.add_lane("") }
   while chart.steps.size < max_steps {
     (row, column) = (Row(dice.below(rows)), Column(dice.below(columns)))
-    next = step(if dice.below(3) == 0 { :choice } else { :task }, "", dice.below(lanes), row, column)
+    next =
+      step(if dice.below(3) == 0 { :choice } else { :task }, "", dice.below(lanes), row, column)
     _ = chart.add_step(next) catch _ { continue }
   }
 
@@ -119,6 +120,9 @@ pub fn scattered(seed: u64, lanes: Int, columns: Int, rows: Int) -> Chart {
 pub fn chart_of(net: Net) -> Chart {
   steps = List.filled_by(net.kinds.size, at => step(net.kinds[at], "{at}", at % 3, Row(at)))
   var chart = sketch("", ["A", "B", "C"], steps, [])
-  for link in net.links { chart.connect(link.from, link.to) catch _ { continue } }
+  for link in net.links {
+    chart.connect(link.from, link.to) catch _ { continue }
+  }
+
   chart
 }

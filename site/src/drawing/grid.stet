@@ -2,6 +2,7 @@
 import ../chart/chart { Chart, Column, Place, Row, Step, max_rows }
 import ../rules/net { Kind }
 import ./geometry { Area, Point }
+import ./tracks { Heading }
 
 pub const cell_width = 168.0
 pub const cell_height = 78.0
@@ -64,8 +65,16 @@ pub fn Grid.place_at(self, point: Point) -> Place? {
   none
 }
 
-pub fn Grid.next_place(self, place: Place, columns: Int, rows: Int) -> Place? {
-  @place_at(@center(place).shifted(F64(columns) * cell_width, F64(rows) * cell_height))
+// Where an arrow key takes a step.
+pub fn Grid.next_free_place(self, chart: Chart, from: Place, heading: Heading) -> Place? {
+  // No other step is pushed out of its place, and perhaps out of its department.
+  claim every step in chart.steps { result != step.place }
+
+  @next_place(from, heading)
+}
+
+fn Grid.next_place(self, place: Place, heading: Heading) -> Place? {
+  @place_at(@center(place).shifted(F64(heading.dx) * cell_width, F64(heading.dy) * cell_height))
 }
 
 // Like `place_at`, but it may give a column that the lane doesn't have yet.

@@ -46,8 +46,8 @@ pub fn move_step(step: Size, place: Place) {
 // Moves the selected step to the next place.
 pub fn nudge(heading: Heading) {
   :step(step) = @selection else return
-  if desk.layout.grid.next_place(desk.chart.steps[step].place, heading.dx, heading.dy)
-      is some(place) {
+  from = desk.chart.steps[step].place
+  if desk.layout.grid.next_free_place(desk.chart, from, heading) is some(place) {
     move_step(step, place)
   }
 }
