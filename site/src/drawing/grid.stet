@@ -70,7 +70,9 @@ pub fn Grid.next_free_place(self, chart: Chart, from: Place, heading: Heading) -
   // No other step is pushed out of its place, and perhaps out of its department.
   claim every step in chart.steps { result != step.place }
 
-  @next_place(from, heading)
+  var place = try @next_place(from, heading)
+  while chart.step_at(place) is not none { place = try @next_place(place, heading) }
+  place
 }
 
 fn Grid.next_place(self, place: Place, heading: Heading) -> Place? {

@@ -43,7 +43,7 @@ pub fn move_step(step: Size, place: Place) {
   show_step(step)
 }
 
-// Moves the selected step to the next place.
+// Moves the selected step to the next empty place.
 pub fn nudge(heading: Heading) {
   :step(step) = @selection else return
   from = desk.chart.steps[step].place
