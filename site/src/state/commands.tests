@@ -41,6 +41,15 @@ test "a step that's moved past another leaves that one in its department" {
   expect tab.value("Lane") == "1"
 }
 
+test "the keyboard can widen a lane, as a drop at its edge does, up to six columns" {
+  tab = open_tab("/")
+  tab.click(step("Need arises"))
+  for _ in 0..6 { tab.press("shift+right") }
+  expect tab.value("Lane") == "0" and tab.is_visible("There's no room for a step there.")
+  widths = tab.bounding_boxes(css(".lanes > div")).map(box => box.width)
+  expect (widths[0] / widths[1]).round() == 6.0
+}
+
 test "the arrow keys step through a replay, and Escape ends it" {
   tab = open_tab("/")
   tab.click("Replay fault 1")
