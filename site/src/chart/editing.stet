@@ -22,9 +22,14 @@ pub fn move_to_lane(edit chart: Chart, step: Size, lane: Size) {
   if lane != place.lane { chart.move_step(step, free_place(chart, lane, place.row)) }
 }
 
+pub fn move_right_in_lane(edit chart: Chart, step: Size) {
+  place = chart.steps[step].place
+  chart.move_step(step, free_place(chart, place.lane, place.row, first_column: place.column))
+}
+
 // This widens the lane if it has to.
-pub fn free_place(chart: Chart, lane: Size, row: Row) -> Place {
-  for column in 0..max_columns {
+pub fn free_place(chart: Chart, lane: Size, row: Row, first_column: Column = 0) -> Place {
+  for column in first_column..max_columns {
     place = Place { lane, column: Column(column), row }
     if chart.step_at(place) is none { return place }
   }

@@ -9,6 +9,7 @@ import ./replay
 pub type Action =
   | add(Kind)
   | nudge(Heading)
+  | nudge_in_lane
   | rename
   | delete
   | undo
@@ -25,6 +26,7 @@ pub const listed: List<Command<Action>> = [
   Command { id: :add(:choice), label: "Add a choice", keys: "c" },
   Command { id: :add(:parallel), label: "Add a parallel diamond", keys: "p" },
   Command { id: :add(:end), label: "Add an ending", keys: "e" },
+  Command { id: :nudge_in_lane, label: "Move right, widening the lane", keys: "shift+right" },
   Command { id: :rename, label: "Rename", keys: "f2" },
   Command { id: :delete, label: "Delete", keys: "delete" },
   Command { id: :undo, label: "Undo", keys: "mod+z" },
@@ -60,7 +62,7 @@ pub fn press(key: KeyEvent) {
 fn applies(chosen: Action) -> Bool {
   match chosen {
     :add(kind) => replay.playback is none and editor.spot.suits(kind)
-    :nudge(_) => editor.selection is :step(_)
+    :nudge(_) | :nudge_in_lane => editor.selection is :step(_)
     :back | :forward => replay.playback is not none
     else => true
   }
@@ -70,6 +72,7 @@ fn perform(chosen: Action) {
   match chosen {
     :add(kind) => editor.add(kind)
     :nudge(heading) => editor.nudge(heading)
+    :nudge_in_lane => editor.nudge_in_lane()
     :rename => Window.focus("name")
     :delete => editor.delete_selected()
     :undo => desk.undo_change()

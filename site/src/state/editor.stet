@@ -1,7 +1,7 @@
 // What's selected on the map, and the edits that act on it.
 import ../chart/adding { Spot, add_step, spot_after }
 import ../chart/chart { Chart, Place }
-import ../chart/editing { delete_step }
+import ../chart/editing { delete_step, move_right_in_lane }
 import ../drawing/tracks { Heading }
 import ../rules/net { Kind }
 import ./desk
@@ -50,6 +50,11 @@ pub fn nudge(heading: Heading) {
   if desk.layout.grid.next_free_place(desk.chart, from, heading) is some(place) {
     move_step(step, place)
   }
+}
+
+pub fn nudge_in_lane() {
+  :step(step) = @selection else return
+  if desk.change(chart => move_right_in_lane(edit chart, step)) { show_step(step) }
 }
 
 pub fn delete_selected() {
