@@ -71,6 +71,14 @@ test "a select and the tabs keep their own keys" {
   expect tab.is_visible("1 of 9")
 }
 
+test "Backspace, to correct the letters typed in “Arrow to…”, doesn't delete the step" {
+  tab = open_tab("/")
+  tab.click(step("Need arises"))
+  tab.click("Arrow to…")
+  for key in ["p", "s", "backspace"] { tab.press(key) }
+  expect tab.count(css(".step")) == 13
+}
+
 test "the help says what each shape does" {
   tab = open_tab("/")
   tab.press("?")
