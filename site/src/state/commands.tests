@@ -79,6 +79,19 @@ test "Backspace, to correct the letters typed in “Arrow to…”, doesn't dele
   expect tab.count(css(".step")) == 13
 }
 
+test "no shortcut reaches the map from inside a menu" {
+  set_time_limit(120s)
+  tab = open_tab("/")
+  tab.click(step("Receive the goods"))
+  menu = each(["Maps", "Arrow to…"])
+  for command in (listed + unlisted).filter(it => it.id != :finish) {
+    tab.click(menu)
+    tab.press(command.keys.replace("mod", "ctrl"))
+    tab.press("escape")
+    expect tab.is_disabled("Undo") and tab.value("Name") == "Receive the goods"
+  }
+}
+
 test "the help says what each shape does" {
   tab = open_tab("/")
   tab.press("?")
