@@ -55,6 +55,9 @@ pub var shows_help = false
 pub fn show_help(is_shown: Bool) { @shows_help = is_shown }
 
 pub fn press(key: KeyEvent) {
+  // An open menu passes on the keys that it has no use for, but they weren't meant for the map.
+  if not Window.find("[role=menu]:focus, [role=menu] :focus", "role").is_empty() { return }
+
   usable = (listed + unlisted).filter(command => applies(command.id))
   if @listener.press(key, usable) is some(chosen) { perform(chosen) }
 }
