@@ -36,3 +36,10 @@ test "a lane that's moved takes its steps along" {
   tab.click(step("Write the request"))
   expect tab.value("Lane") == "2"
 }
+
+test "lanes that have no names yet are told apart by their handles" {
+  tab = open_tab("/")
+  open_topic(tab, "Lanes")
+  for _ in 0..2 { tab.click("Add a lane") }
+  expect tab.is_visible("Move Lane 5") and tab.is_visible("Move Lane 6")
+}
