@@ -11,7 +11,7 @@ pub view Lanes(chart: Chart) {
   <Sortable
     items={chart.lanes}
     id={lane => lane.id}
-    name={lane => lane.name}
+    name={lane => chart.lanes.find(lane).map(at => lane_name(chart, at)) else lane.name}
     label="Lanes"
     by_handle_only={true}
     on.move={editor.move_lane(value.from.index, value.to.index)}
