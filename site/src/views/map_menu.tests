@@ -66,10 +66,10 @@ test "a downloaded map opens in another browser" {
   expect other.value("Title") == "Purchase 3" and faults(other) == ["“Matched” waits forever"]
 }
 
-test "a file that's dropped on the map is opened" {
+test "a file that's dropped anywhere on the page is opened" {
   tab = open_tab("/")
   tab.add_file("map.json", "application/json", json.encode(letter()).bytes)
-  tab.drop_files(css("#board"), ["map.json"])
+  tab.drop_files(css(each(["#board", ".dock", "aside", "h1"])), ["map.json"])
   expect tab.value("Title") == "Letter"
 }
 
