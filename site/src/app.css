@@ -1,3 +1,3 @@
-.app { display: flex; flex-direction: column; height: 100dvh }
+.frame { display: flex; flex-direction: column; height: 100dvh }
 main { flex: 1; min-height: 0 }
 .bench { display: flex; flex-direction: column; height: 100% }

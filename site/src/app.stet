@@ -28,19 +28,21 @@ task follow_window {
 }
 
 view Page() {
-  <div class="app" on.keydown={commands.press(event)}>
-    <TopBar/>
-    <main>
-      <Panes
-        key={@is_narrow}
-        panes={if @is_narrow { stacked } else { side_by_side }}
-        is_stacked={@is_narrow}
-      >
-        view pane(index) {
-          if index == 0 { <Bench/> } else { <Panel/> }
-        }
-      </Panes>
-    </main>
+  <div on.keydown={commands.press(event)}>
+    <DropZone class="frame" on.files={for file in value { files.open(file) }}>
+      <TopBar/>
+      <main>
+        <Panes
+          key={@is_narrow}
+          panes={if @is_narrow { stacked } else { side_by_side }}
+          is_stacked={@is_narrow}
+        >
+          view pane(index) {
+            if index == 0 { <Bench/> } else { <Panel/> }
+          }
+        </Panes>
+      </main>
+    </DropZone>
     if commands.shows_help { <Help on.close={commands.show_help(false)}/> }
     <toasts.ToastList/>
     <tooltips.Tooltips/>
@@ -48,7 +50,5 @@ view Page() {
 }
 
 view Bench() {
-  <DropZone class="bench" on.files={for file in value { files.open(file) }}>
-    <Board/><Dock/>
-  </DropZone>
+  <div class="bench"><Board/><Dock/></div>
 }
