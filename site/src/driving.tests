@@ -5,10 +5,12 @@ import ./chart/chart { Chart }
 import ./drawing/grid { cell_height, cell_width }
 import ./words/names { arrow_name }
 
-pub fn open_map(tab: BrowserTab, title: Str) {
+pub fn pick(tab: BrowserTab, item: Str) {
   tab.click("Maps")
-  tab.click(role(:menuitemradio, title))
+  tab.click(item)
 }
+
+pub fn open_map(tab: BrowserTab, title: Str) { pick(tab, role(:menuitemradio, title)) }
 
 pub fn open_file(tab: BrowserTab, chart: Chart) {
   tab.add_file("map.json", "application/json", json.encode(chart).bytes)

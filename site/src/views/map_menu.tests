@@ -1,14 +1,9 @@
 import json
-import test_tabs { BrowserTab, css, open_tab, role }
+import test_tabs { css, open_tab, role }
 import ../chart/charts { letter }
-import ../driving { faults, lanes, open_map, open_topic, step, story, verdict }
+import ../driving { faults, lanes, open_map, open_topic, pick, step, story, verdict }
 
 with test_tabs
-
-fn pick(tab: BrowserTab, item: Str) {
-  tab.click("Maps")
-  tab.click(item)
-}
 
 test "a new map is drawn from nothing until it's sound, and is kept" {
   tab = open_tab("/")
