@@ -3,6 +3,7 @@ import extra/panes { Pane, Panes }
 import widgets/toasts
 import widgets/tooltips
 import ./state/commands
+import ./state/desk
 import ./state/files
 import ./views/board { Board }
 import ./views/dock { Dock }
@@ -28,7 +29,7 @@ task follow_window {
 }
 
 view Page() {
-  <div on.keydown={commands.press(event)}>
+  <div on.keydown={commands.press(event)} on.focusin={desk.end_typing()}>
     <DropZone class="frame" on.files={for file in value { files.open(file) }}>
       <TopBar/>
       <main>

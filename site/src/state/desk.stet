@@ -16,7 +16,8 @@ live saved = storage.slot("maps", Shelf(), on.outside_change: forget_history())
 
 var history = History<Shelf>.new(max_steps: 200)
 
-// The field that made the last change, if one did. More typing there is part of the same change.
+// The field that made the last change, if one did. Until the focus moves, more typing there is part
+// of the same change.
 var last_field: Text? = none
 
 pub live shelf: Shelf = @saved.value
@@ -65,6 +66,8 @@ pub fn change(make_change: fn(edit Chart) fails Refusal, field: Str? = none) -> 
   @saved.set(next)
   true
 }
+
+pub fn end_typing() { @last_field = none }
 
 pub fn undo_change() {
   var next = copy @shelf
