@@ -1,5 +1,5 @@
 import test_tabs { open_tab }
-import ../driving { open_topic, step }
+import ../driving { open_map, open_topic, step }
 
 with test_tabs
 
@@ -28,4 +28,13 @@ test "in every field, each visit is one step of Undo" {
   expect tab.screen().contains("First try")
   tab.click("Undo")
   expect tab.is_disabled("Undo") and not tab.screen().contains("First try")
+}
+
+test "Redo shows the map that it changes" {
+  tab = open_tab("/")
+  tab.type("Title", "Buying")
+  open_map(tab, "Refund")
+  tab.click("Undo")
+  tab.click("Redo")
+  expect tab.value("Title") == "Buying"
 }
