@@ -1,7 +1,15 @@
-import test_tabs { open_tab }
+import json
+import random
+import test_tabs { BrowserTab, open_tab }
+import ../chart/shelf { Shelf }
 import ../driving { open_map, open_topic, step }
 
 with test_tabs
+
+fn saved_shelf(tab: BrowserTab) -> Shelf {
+  text = tab.stored(:local, "maps") else return Shelf()
+  json.try_decode<Shelf>(text) else panic("the page saved what it can't read")
+}
 
 test "Undo brings back a name that was typed earlier, and then typed over" {
   tab = open_tab("/")
@@ -37,4 +45,22 @@ test "Redo shows the map that it changes" {
   tab.click("Undo")
   tab.click("Redo")
   expect tab.value("Title") == "Buying"
+}
+
+test "no mix of edits, Undo and Redo changes a map that's out of sight" {
+  set_time_limit(120s)
+  tab = open_tab("/")
+  var dice = random.new(u64(each(0..3)))
+  for turn in 0..25 {
+    before = saved_shelf(tab)
+    match dice.below(5) {
+      0 | 1 if tab.is_enabled("Redo") => tab.click("Redo")
+      1 | 2 if tab.is_enabled("Undo") => tab.click("Undo")
+      3 | 4 => open_map(tab, before.charts[dice.below(3)].title)
+      else => tab.type("Title", "{turn}")
+    }
+
+    after = saved_shelf(tab)
+    for at, kept in before.charts { expect at == after.position or after.charts[at] == kept }
+  }
 }
