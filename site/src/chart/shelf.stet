@@ -16,6 +16,13 @@ pub fn Shelf.open(edit self, position: Size) {
   if position < @charts.size { @position = position }
 }
 
+// Opens the first map that isn't as it was, if there is one.
+pub fn Shelf.open_changed(edit self, before: Shelf) {
+  for at in 0..@charts.size {
+    if before.charts.get(at) != @charts[at] { return @open(at) }
+  }
+}
+
 // The new map is opened.
 pub fn Shelf.add(edit self, take chart: Chart) {
   chart.title = @unused_title(chart.title)

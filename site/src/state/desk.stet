@@ -71,12 +71,18 @@ pub fn end_typing() { @last_field = none }
 
 pub fn undo_change() {
   var next = copy @shelf
-  if @history.undo(edit next) { switch_to(next) }
+  if @history.undo(edit next) { show_change(next) }
 }
 
 pub fn redo_change() {
   var next = copy @shelf
-  if @history.redo(edit next) { switch_to(next) }
+  if @history.redo(edit next) { show_change(next) }
+}
+
+// A step of the history has whichever map was open then, which may not be the one that it changes.
+fn show_change(take next: Shelf) {
+  next.open_changed(@shelf)
+  switch_to(next)
 }
 
 fn switch_to(next: Shelf) {
