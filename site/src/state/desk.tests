@@ -2,7 +2,7 @@ import json
 import random
 import test_tabs { BrowserTab, open_tab }
 import ../chart/shelf { Shelf }
-import ../driving { open_map, open_topic, step }
+import ../driving { open_map, open_topic, pick, step }
 
 with test_tabs
 
@@ -63,4 +63,12 @@ test "no mix of edits, Undo and Redo changes a map that's out of sight" {
     after = saved_shelf(tab)
     for at, kept in before.charts { expect at == after.position or after.charts[at] == kept }
   }
+}
+
+test "a deleted map can still be brought back after another tab has only looked at a map" {
+  (first, second) = (open_tab("/"), open_tab("/"))
+  pick(first, "Delete this map")
+  open_map(second, "Refund")
+  first.click("Undo")
+  expect first.value("Title") == "Purchase"
 }
