@@ -1,6 +1,6 @@
 import json
 import random
-import test_tabs { BrowserTab, open_tab }
+import test_tabs { BrowserTab, open_tab, role }
 import ../chart/shelf { Shelf }
 import ../driving { open_map, open_topic, pick, step }
 
@@ -71,4 +71,14 @@ test "a deleted map can still be brought back after another tab has only looked 
   open_map(second, "Refund")
   first.click("Undo")
   expect first.value("Title") == "Purchase"
+}
+
+test "Undo is cleared just when another tab changes the maps" {
+  (first, second) = (open_tab("/"), open_tab("/"))
+  pick(first, "Copy this map")
+  before = saved_shelf(first).charts
+  pick(second, each([
+    role(:menuitemradio, "New hire"), "Download this map", "New map", "Delete this map",
+  ]))
+  expect first.is_enabled("Undo") == (saved_shelf(first).charts == before)
 }
