@@ -12,9 +12,12 @@ import ./editor
 import ./gesture
 import ./replay
 
-live saved = storage.slot("maps", Shelf(), on.outside_change: forget_history())
+live saved = storage.slot("maps", Shelf(), on.outside_change: follow_other_tab())
 
 var history = History<Shelf>.new(max_steps: 200)
+
+// The maps as this tab left them, which is where its history leads.
+var last_saved = List<Chart>()
 
 // The field that made the last change, if one did. Until the focus moves, more typing there is part
 // of the same change.
@@ -63,7 +66,7 @@ pub fn change(make_change: fn(edit Chart) fails Refusal, field: Str? = none) -> 
   @last_field = field
   gesture.cancel()
   replay.stop()
-  @saved.set(next)
+  save(next)
   true
 }
 
@@ -87,12 +90,17 @@ fn show_change(take next: Shelf) {
 
 fn switch_to(next: Shelf) {
   let_go()
-  @saved.set(next)
+  save(next)
 }
 
-// Undo would otherwise erase what another tab has done.
-fn forget_history() {
-  @history.clear()
+fn save(next: Shelf) {
+  @saved.set(next)
+  @last_saved = next.charts
+}
+
+fn follow_other_tab() {
+  // Undo would otherwise erase what that tab has done.
+  if @shelf.charts != @last_saved { @history.clear() }
   let_go()
 }
 
