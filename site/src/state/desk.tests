@@ -1,6 +1,7 @@
 import json
 import random
 import test_tabs { BrowserTab, open_tab, role }
+import ../chart/charts { letter }
 import ../chart/shelf { Shelf }
 import ../driving { open_map, open_topic, pick, step }
 
@@ -81,4 +82,20 @@ test "Undo is cleared just when another tab changes the maps" {
     role(:menuitemradio, "New hire"), "Download this map", "New map", "Delete this map",
   ]))
   expect first.is_enabled("Undo") == (saved_shelf(first).charts == before)
+}
+
+// A tab that the browser has frozen doesn't hear what another one saves.
+fn add_letter_unheard(tab: BrowserTab) {
+  var maps = saved_shelf(tab)
+  maps.add(letter())
+  tab.store(:local, "maps", json.encode(maps), is_heard: false)
+}
+
+test "a tab that has slept doesn't erase a map that was made meanwhile" {
+  tab = open_tab("/")
+  add_letter_unheard(tab)
+  open_map(tab, "Refund")
+  tab.reload()
+  open_map(tab, "Letter")
+  expect tab.is_visible(step("Post"))
 }
