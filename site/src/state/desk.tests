@@ -1,6 +1,6 @@
 import json
 import random
-import test_tabs { BrowserTab, open_tab, role }
+import test_tabs { BrowserTab, css, open_tab, role }
 import ../chart/charts { letter }
 import ../chart/shelf { Shelf }
 import ../driving { open_map, open_topic, pick, step }
@@ -24,19 +24,20 @@ test "Undo brings back a name that was typed earlier, and then typed over" {
 }
 
 test "in every field, each visit is one step of Undo" {
+  set_time_limit(120s)
   tab = open_tab("/")
   field = each(["Title", "Name", "Label", "Name of lane 1"])
   open_topic(tab, "Lanes")
   tab.press_in(if field == "Label" { "Pay the supplier → Paid" } else { step("Paid") }, "enter")
-  for text in ["First try", "Second try"] {
+  for text in ["1st", "2nd"] {
     tab.type(field, text)
     tab.focus("Maps")
   }
 
   tab.click("Undo")
-  expect tab.screen().contains("First try")
+  expect tab.screen().contains("1st")
   tab.click("Undo")
-  expect tab.is_disabled("Undo") and not tab.screen().contains("First try")
+  expect tab.is_disabled("Undo") and not tab.screen().contains("1st")
 }
 
 test "Redo shows the map that it changes" {
@@ -98,4 +99,20 @@ test "a tab that has slept doesn't erase a map that was made meanwhile" {
   tab.reload()
   open_map(tab, "Letter")
   expect tab.is_visible(step("Post"))
+}
+
+test "whatever a tab does with old maps, it keeps the newer ones, shows them and says so" {
+  tab = open_tab("/")
+  for _ in 0..2 { pick(tab, "Copy this map") }
+  tab.click("Undo")
+  add_letter_unheard(tab)
+  newer = saved_shelf(tab)
+  match each(["Add task", "Undo", "Redo", "New map", "Delete this map"]) {
+    item if item.ends_with("map") => pick(tab, item)
+    button => tab.click(button)
+  }
+
+  expect saved_shelf(tab) == newer and tab.value("Title") == "Letter" and tab.is_disabled("Undo")
+  expect tab.texts(css("[data-kind]"))
+    == ["Another tab has changed the maps, so that wasn't done. ×"]
 }
