@@ -37,6 +37,13 @@ pub fn Shelf.remove_current(edit self) {
   @position = min(@position, @charts.size - 1)
 }
 
+// `known` has the maps that `next` was made from.
+pub fn Shelf.replace_if_unchanged(edit self, known: [Chart], next: Shelf) -> Bool {
+  if @charts != known { return false }
+  self = next
+  true
+}
+
 fn Shelf.unused_title(self, wanted: Str) -> Text {
   var title: Text = wanted, number = 1
   while @charts.any(chart => chart.title == title) {

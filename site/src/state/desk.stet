@@ -47,10 +47,10 @@ pub fn add_chart(added: Chart) {
 }
 
 pub fn delete_chart() {
-  toasts.show("“{chart_name(@chart)}” was deleted. Undo brings it back.")
+  name = chart_name(@chart)
   var next = copy @shelf
   @history.change(edit next, it => it.remove_current())
-  switch_to(next)
+  if switch_to(next) { toasts.show("“{name}” was deleted. Undo brings it back.") }
 }
 
 // Changes the open map. If any part of the change is refused, this says why and returns false.
@@ -67,7 +67,6 @@ pub fn change(make_change: fn(edit Chart) fails Refusal, field: Str? = none) -> 
   gesture.cancel()
   replay.stop()
   save(next)
-  true
 }
 
 pub fn end_typing() { @last_field = none }
@@ -88,14 +87,23 @@ fn show_change(take next: Shelf) {
   switch_to(next)
 }
 
-fn switch_to(next: Shelf) {
+fn switch_to(next: Shelf) -> ignorable Bool {
   let_go()
   save(next)
 }
 
-fn save(next: Shelf) {
-  @saved.set(next)
-  @last_saved = next.charts
+// A tab that was frozen may have missed another's save. It then takes those maps, and returns
+// false.
+fn save(next: Shelf) -> Bool {
+  known = copy @shelf.charts
+  is_saved = @saved.change(newest => newest.replace_if_unchanged(known, next))
+  if is_saved {
+    @last_saved = next.charts
+  } else {
+    toasts.show("Another tab has changed the maps, so that wasn't done.", kind: :warning)
+  }
+
+  is_saved
 }
 
 fn follow_other_tab() {
