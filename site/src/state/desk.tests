@@ -116,3 +116,18 @@ test "whatever a tab does with old maps, it keeps the newer ones, shows them and
   expect tab.texts(css("[data-kind]"))
     == ["Another tab has changed the maps, so that wasn't done. ×"]
 }
+
+test "the browser asks before the page is left, just while there's work that couldn't be saved" {
+  tab = open_tab("/")
+  pick(tab, "New map")
+  tab.set_storage_full(true)
+  for button in ["Add start", "Add task"] { tab.click(button) }
+
+  is_still_full = each(true, false)
+  tab.set_storage_full(is_still_full)
+  tab.click("Add end")
+  expect tab.count(css(".step")) == 3
+  tab.reload()
+  expect tab.browser_messages().has("Leave site?") == is_still_full
+  expect tab.count(css(".step")) == if is_still_full { 0 } else { 3 }
+}
