@@ -1,4 +1,5 @@
 // The saved maps, the one that's open, and the way back through their changes.
+import router
 import storage
 import extra/undo { History }
 import widgets/toasts
@@ -33,6 +34,12 @@ pub live is_unreadable = @saved.is_unreadable
 live shapes = @chart.without_words()
 live routes = route_arrows(@shapes, Grid(@shapes))
 pub live layout = Layout(@chart, @routes)
+
+task guard_unsaved_work {
+  run while @saved.has_failed
+
+  await router.ask_before_leaving("Your changes couldn't be saved. Leave anyway?")
+}
 
 pub fn open(position: Size) {
   var next = copy @shelf
