@@ -1,6 +1,6 @@
 import json
 import random
-import test_tabs { BrowserTab, css, open_tab, role }
+import test_tabs { BrowserTab, css, open_blank_tab, open_tab, role }
 import ../chart/charts { letter }
 import ../chart/shelf { Shelf }
 import ../driving { open_map, open_topic, pick, step }
@@ -130,4 +130,17 @@ test "the browser asks before the page is left, just while there's work that cou
   tab.reload()
   expect tab.browser_messages().has("Leave site?") == is_still_full
   expect tab.count(css(".step")) == if is_still_full { 0 } else { 3 }
+}
+
+test "maps are kept in the area that outlasts a crash, along with those that an older build saved" {
+  var older = Shelf()
+  older.add(letter())
+  tab = open_blank_tab()
+  tab.store(:local, "maps", json.encode(older))
+  tab.visit("/")
+  tab.type("Title", "Memo")
+  tab.reload()
+  expect tab.value("Title") == "Memo" and tab.is_visible(step("Post"))
+  expect (tab.stored(:unsent, "maps") else "").contains("Memo")
+  expect tab.stored(:local, "maps") == json.encode(older)
 }
