@@ -13,7 +13,11 @@ import ./editor
 import ./gesture
 import ./replay
 
-live saved = storage.slot("maps", Shelf(), on.outside_change: follow_other_tab())
+// Only :unsent outlasts a crash. Until something is saved there, the maps are an older build's.
+live saved_before = storage.slot("maps", Shelf(), on.outside_change: follow_other_tab())
+
+live saved =
+  storage.slot("maps", @saved_before.value, area: :unsent, on.outside_change: follow_other_tab())
 
 var history = History<Shelf>.new(max_steps: 200)
 
@@ -28,7 +32,9 @@ pub live shelf: Shelf = @saved.value
 pub live chart: Chart = @shelf.current()
 pub live can_undo = @history.can_undo()
 pub live can_redo = @history.can_redo()
-pub live is_unreadable = @saved.is_unreadable
+
+pub live is_unreadable =
+  @saved.is_unreadable or (@saved.found is none and @saved_before.is_unreadable)
 
 // Routing is slow on a large map, so it isn't done again for each letter of a name.
 live shapes = @chart.without_words()

@@ -8,7 +8,7 @@ import ../driving { open_map, open_topic, pick, step }
 with test_tabs
 
 fn saved_shelf(tab: BrowserTab) -> Shelf {
-  text = tab.stored(:local, "maps") else return Shelf()
+  text = tab.stored(:unsent, "maps") else return Shelf()
   json.try_decode<Shelf>(text) else panic("the page saved what it can't read")
 }
 
@@ -89,7 +89,7 @@ test "Undo is cleared just when another tab changes the maps" {
 fn add_letter_unheard(tab: BrowserTab) {
   var maps = saved_shelf(tab)
   maps.add(letter())
-  tab.store(:local, "maps", json.encode(maps), is_heard: false)
+  tab.store(:unsent, "maps", json.encode(maps), is_heard: false)
 }
 
 test "a tab that has slept doesn't erase a map that was made meanwhile" {
