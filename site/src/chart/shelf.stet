@@ -12,6 +12,16 @@ pub fn Shelf.new() -> Shelf { Shelf { charts: examples.all(), position: 0 } }
 
 pub fn Shelf.current(self) -> edit Chart { @charts[@position] }
 
+// A number may have been put after its title as it was added.
+pub fn Shelf.has(self, take chart: Chart) -> Bool {
+  for other in @charts.filter(it => it.title.starts_with(chart.title)) {
+    chart.title = other.title
+    if chart == other { return true }
+  }
+
+  false
+}
+
 pub fn Shelf.open(edit self, position: Size) {
   if position < @charts.size { @position = position }
 }
@@ -52,4 +62,14 @@ fn Shelf.unused_title(self, wanted: Str) -> Text {
   }
 
   title
+}
+
+// Reads each of a saved shelf's maps as if it were the only one, so that a damaged one spoils no
+// other.
+pub fn readable_charts(saved: Str) -> List<Chart> {
+  document = json.parse(saved) catch _ { return [] }
+  charts = document.at("charts").as_list() else return []
+  charts.filter_map(
+    chart => json.try_decode<Shelf>(`{"position":0,"charts":[` + chart.json() + `]}`)?.current()
+  )
 }

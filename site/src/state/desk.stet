@@ -33,9 +33,6 @@ pub live chart: Chart = @shelf.current()
 pub live can_undo = @history.can_undo()
 pub live can_redo = @history.can_redo()
 
-pub live is_unreadable =
-  @saved.is_unreadable or (@saved.found is none and @saved_before.is_unreadable)
-
 // Routing is slow on a large map, so it isn't done again for each letter of a name.
 live shapes = @chart.without_words()
 live routes = route_arrows(@shapes, Grid(@shapes))

@@ -127,7 +127,7 @@ test "the page says so if what was saved can't be read" {
   tab = open_tab("/")
   tab.store(:local, "maps", "nonsense")
   tab.reload()
-  expect tab.is_visible("Your saved maps couldn't be read, so these are the examples.")
+  expect tab.is_visible("Some saved maps couldn't be read, and have been set aside.")
 }
 
 test "a map can still be changed and checked when nothing can be saved" {

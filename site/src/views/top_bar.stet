@@ -3,6 +3,7 @@ import ../state/commands
 import ../state/desk
 import ./icon_button { IconButton }
 import ./map_menu { MapMenu }
+import ./set_aside { SetAsideNotice }
 
 pub view TopBar() {
   <header>
@@ -38,9 +39,5 @@ pub view TopBar() {
       on.click={commands.show_help(true)}
     />
   </header>
-  if desk.is_unreadable {
-    <p class="alert warning" role="alert">
-      "Your saved maps couldn't be read, so these are the examples."
-    </p>
-  }
+  <SetAsideNotice/>
 }
