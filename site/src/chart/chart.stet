@@ -102,6 +102,13 @@ spec fn is_same_process(a: Chart, b: Chart) -> Bool {
   }
 }
 
+// Nor who does the work, on which the handoffs depend.
+spec fn has_same_departments(a: Chart, b: Chart) -> Bool {
+  a.steps.size == b.steps.size and every at, step in a.steps {
+    a.lanes.get(step.place.lane) == b.lanes.get(b.steps[at].place.lane)
+  }
+}
+
 pub fn Chart.without_words(self) -> Chart {
   Chart {
     title: "",
@@ -137,7 +144,12 @@ pub fn Chart.remove_step(edit self, step: Size) {
 // A step that's already there swaps places with it.
 pub fn Chart.move_step(edit self, step: Size, place: Place) {
   require step < @steps.size and place.lane < @lanes.size
-  claim is_same_process(self, old self)
+  claim is_same_process(self, old self) and @lanes == old @lanes and @steps[step].place == place
+  claim every at, other in old @steps {
+    at == step
+      or @steps[at].place
+        == if other.place == place { (old @steps)[step].place } else { other.place }
+  }
 
   if @step_at(place) is some(other) { @steps[other].place = @steps[step].place }
   @steps[step].place = place
@@ -145,7 +157,7 @@ pub fn Chart.move_step(edit self, step: Size, place: Place) {
 
 // Makes an empty row, by moving down the steps that are in it or below it.
 pub fn Chart.open_row(edit self, row: Int) {
-  claim is_same_process(self, old self)
+  claim is_same_process(self, old self) and has_same_departments(self, old self)
 
   if @steps.any(step => step.place.row == max_rows - 1) { fail Refusal.no_room }
   for edit step in @steps {
@@ -189,7 +201,7 @@ pub fn Chart.add_lane(edit self, name: Str) {
 pub fn Chart.rename_lane(edit self, lane: Size, name: Str) { @lanes[lane].name = name }
 
 pub fn Chart.remove_lane(edit self, lane: Size) {
-  claim is_same_process(self, old self)
+  claim is_same_process(self, old self) and has_same_departments(self, old self)
 
   if @steps.any(step => step.place.lane == lane) { fail Refusal.lane_in_use }
   if @lanes.size == 1 { fail Refusal.last_lane }
@@ -199,7 +211,7 @@ pub fn Chart.remove_lane(edit self, lane: Size) {
 
 // Its steps go with it.
 pub fn Chart.move_lane(edit self, from: Size, to: Size) {
-  claim is_same_process(self, old self)
+  claim is_same_process(self, old self) and has_same_departments(self, old self)
 
   for lane in from..to { @swap_with_next_lane(lane) }
   for lane in reverse to..from { @swap_with_next_lane(lane) }
