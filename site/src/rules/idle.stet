@@ -11,7 +11,7 @@ pub spec fn can_happen(net: Net, step: Size) -> Bool {
 }
 
 // Whether this many legal moves can lead to the state, from the very beginning.
-spec fn comes_after(net: Net, count: Int, state: State) -> Bool {
+pub spec fn comes_after(net: Net, count: Int, state: State) -> Bool {
   if count <= 0 { return net.is_first(state) }
 
   any move: Move {
@@ -78,7 +78,7 @@ proof fn the_search_sees_what_can_happen(space: Space, step: Size) {
   }
 }
 
-proof fn each_state_comes(space: Space, number: Size) {
+pub proof fn each_state_comes(space: Space, number: Size) {
   require number < space.states.size
   claim comes_after(space.net, space.depth_of(number), space.states[number])
   decreases number
@@ -86,7 +86,7 @@ proof fn each_state_comes(space: Space, number: Size) {
   if number > 0 { each_state_comes(space, space.arrivals[number - 1].state) }
 }
 
-proof fn no_other_state_comes(space: Space, count: Size, state: State) {
+pub proof fn no_other_state_comes(space: Space, count: Size, state: State) {
   require space.is_complete() and comes_after(space.net, count, state)
   claim space.states.has(state)
 

@@ -1,4 +1,5 @@
 // The checker's answer: the faults that it found, each with a run that reaches it, and a verdict.
+import ./count { has_states, the_count_is_right }
 import ./faults { Fault, faults_in, is_stuck, shows }
 import ./idle { can_happen, idle_steps_of }
 import ./loops { can_stop, find_endless_loop, repeats_forever }
@@ -53,11 +54,17 @@ pub fn check(net: Net, limit: Limit) -> Report {
       == (not result.hit_limit() and step < net.kinds.size and not can_happen(net, step))
   }
 
+  // The limit is only hit by a map that really has that many states.
+  claim has_states(net, result.state_count, result.state_count < limit)
+  claim result.hit_limit() == (result.state_count >= limit)
+  claim (result.verdict == :undecided) == (result.hit_limit() and result.findings.is_empty())
+
   // No map makes it crash, however long its runs. These two add one to a count, which isn't proved
   // to stay below 2^56.
   claim never panics except [Net.state_after, loops.count_for]
 
   space = explore(net, limit)
+  proof the_count_is_right(space)
   var findings = findings_in(space)
   if find_endless_loop(space) is some((run, step)) {
     findings.push(Finding { fault: Fault { trouble: :endless, step }, run })
@@ -114,7 +121,7 @@ pub spec fn never_goes_wrong(net: Net) -> Bool {
   }
 }
 
-spec fn is_finished(net: Net) -> Bool {
+pub spec fn is_finished(net: Net) -> Bool {
   net.kinds.has(:start) and every step in 0..net.kinds.size { can_happen(net, step) }
 }
 

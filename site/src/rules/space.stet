@@ -21,6 +21,7 @@ pub type Space {
   claim @states.size == @arrivals.size + 1 and @exits.size <= @states.size
   claim @net.is_first(@states[0])
   claim every state, number in @numbers { number < @states.size and @states[number] == state }
+  claim every number, state in @states { @numbers.get(state) == number }
   claim every at, edge in @arrivals {
     edge.state <= at and @net.leads(@states[edge.state], edge.move, @states[at + 1])
   }
@@ -52,7 +53,11 @@ pub fn explore(net: Net, limit: Limit) -> Space {
   claim result.net == net and result.states.size <= limit
   claim result.is_complete() == (result.states.size < limit)
 
-  var space = Space { net, states: [net.first_state()], exits: [], arrivals: [], numbers: Map() }
+  var numbers = Map<State, Size>()
+  first = net.first_state()
+  numbers[first] = 0
+
+  var space = Space { net, states: [first], exits: [], arrivals: [], numbers }
   while not space.is_complete() and space.states.size < limit { space.explore_next(limit) }
 
   space
