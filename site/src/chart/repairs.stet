@@ -1,6 +1,6 @@
 // Looks for a small change that makes a faulty map sound, by trying likely ones on the checker.
 import ../rules/net { Kind }
-import ../rules/report { Report, check, never_goes_wrong }
+import ../rules/report { Report, check, is_finished, never_goes_wrong }
 import ./adding { add_step }
 import ./chart { Chart, Place, Step }
 
@@ -20,7 +20,12 @@ pub data Repair { change: Change, mended: Chart }
 pub data Suggestions { repairs: List<Repair>, is_undecided: Bool }
 
 pub fn find_repairs(chart: Chart, report: Report) -> Suggestions {
-  claim every repair in result.repairs { never_goes_wrong(repair.mended.net()) }
+  claim every repair in result.repairs {
+    never_goes_wrong(repair.mended.net()) and is_finished(repair.mended.net())
+  }
+
+  // It isn't made sound by dropping work, or by giving it to another department.
+  claim every repair in result.repairs { keeps_the_work(chart, repair.mended) }
 
   var repairs = List<Repair>(), is_undecided = false
   for tries, change in suspects(report).flat_map(step => changes_at(chart, step)) {
@@ -34,6 +39,15 @@ pub fn find_repairs(chart: Chart, report: Report) -> Suggestions {
   }
 
   Suggestions { repairs, is_undecided }
+}
+
+spec fn keeps_the_work(chart: Chart, mended: Chart) -> Bool {
+  mended.lanes == chart.lanes
+    and chart.steps.size <= mended.steps.size
+    and every at, step in chart.steps {
+      kept = mended.steps[at]
+      kept.name == step.name and kept.place.lane == step.place.lane
+    }
 }
 
 // Any repair has to mend the first fault, so these are the steps of its run, nearest first.
@@ -68,6 +82,8 @@ fn changes_at(chart: Chart, step: Size) -> List<Change> {
 }
 
 fn changed(take chart: Chart, change: Change) -> Chart {
+  claim if succeeds { keeps_the_work(old chart, result) }
+
   match change {
     :set_kind(step, kind) => chart.set_kind(step, kind)
     :gather(first, second, kind) => gather(edit chart, first, second, kind)
@@ -80,6 +96,7 @@ fn changed(take chart: Chart, change: Change) -> Chart {
 // The diamond takes the place of the step that the arrows lead to, which moves down.
 fn gather(edit chart: Chart, first: Size, second: Size, kind: Kind) {
   require first < second
+  claim if succeeds { keeps_the_work(old chart, chart) }
 
   target = chart.arrows[first].to
   place = chart.steps[target].place
