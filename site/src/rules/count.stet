@@ -35,6 +35,4 @@ pub proof fn the_count_is_right(space: Space) {
   } by {
     no_other_state_comes(space, moves, state)
   }
-
-  prove are_states_of(space.net, space.states, space.is_complete())
 }

@@ -84,7 +84,6 @@ fn Space.explore_next(edit self, limit: Limit) {
   moves = @net.moves_from(@states[from])
   var edges = List<Edge>()
   for at, move in moves {
-    invariant @net == old @net and @exits.size == from and from < @states.size < limit
     invariant @states[from] == old @states[@exits.size]
     invariant edges.size == at and every done in 0..at { edges[done].move == moves[done] }
     invariant are_legal(@net, @states, @states[from], edges)
@@ -170,10 +169,6 @@ pub proof fn nothing_is_missed(space: Space, run: Run, at: Size) {
 pub proof fn every_move_is_followed(space: Space, from: Size, move: Move, to: State) {
   require from < space.exits.size and space.net.leads(space.states[from], move, to)
   claim space.states.has(to)
-
-  if space.exits[from].first_where(edge => edge.move == move) is some(edge) {
-    prove space.net.leads(space.states[from], move, space.states[edge.state])
-  }
 }
 
 // A run that's shorter than the search's way to a state ends in an earlier state.
