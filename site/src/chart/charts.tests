@@ -1,6 +1,6 @@
 // Small maps for tests, and ways to read one back.
 import random
-import ../rules/net { Net }
+import ../rules/net { Kind, Net }
 import ./chart { Chart, Column, Row, Step, max_arrows, max_steps }
 import ./sketch { sketch, step }
 
@@ -28,6 +28,51 @@ pub fn chase(is_rework_drawn_first: Bool = true) -> Chart {
   (no, yes) = ("OK? > No: Draft", "OK? > Yes: Chase > Wait > Chase")
   (first, second) = if is_rework_drawn_first { (no, yes) } else { (yes, no) }
   sketch("Chase", ["Sales"], steps, ["Begin > Draft > OK?", first, second])
+}
+
+// The tasks start together, and nothing waits for them all.
+pub fn onboarding(tasks: List<Text>, split: Kind = :parallel, can_repeat: Bool = false) -> Chart {
+  var steps: List<Step> = [
+    step(:start, "Offer signed", 0, 0),
+    step(split, "Kick off", 0, 1),
+    step(:task, "First day", 0, 3),
+    step(:end, "Hired", 0, 5),
+  ]
+  var paths: List<Text> = ["Offer signed > Kick off"]
+  for at, name in tasks {
+    steps.push(step(:task, name, at % 3, 2, Column(at / 3)))
+    paths.push("Kick off > {name} > First day")
+  }
+
+  if can_repeat {
+    steps.push(step(:choice, "Went well?", 0, 4))
+    paths.extend(["First day > Went well? > Hired", "Went well? > First day"])
+  } else {
+    paths.push("First day > Hired")
+  }
+
+  sketch("Onboarding", ["HR", "Facilities", "Security"], steps, paths)
+}
+
+// The join waits for all three ways to pay.
+pub fn payment() -> Chart {
+  steps = [
+    step(:start, "Ordered", 0, 0),
+    step(:task, "Receive goods", 0, 2),
+    step(:choice, "Pay how?", 1, 1, column: 1),
+    step(:task, "Card", 1, 2),
+    step(:task, "Transfer", 1, 2, column: 1),
+    step(:task, "Cheque", 1, 2, column: 2),
+    step(:parallel, "All done", 1, 3, column: 1),
+    step(:end, "Closed", 1, 4, column: 1),
+  ]
+
+  sketch("Payment", ["Stores", "Finance"], steps, [
+    "Ordered > Receive goods > All done > Closed",
+    "Ordered > Pay how? > Card > All done",
+    "Pay how? > Transfer > All done",
+    "Pay how? > Cheque > All done",
+  ])
 }
 
 pub fn arrows_of(chart: Chart) -> List<Text> {

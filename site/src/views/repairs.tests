@@ -1,5 +1,6 @@
 import test_tabs { BrowserTab, becomes_true, css, open_tab }
-import ../driving { open_map, step, verdict }
+import ../chart/charts { onboarding, payment }
+import ../driving { open_file, open_map, step, verdict }
 
 with test_tabs
 
@@ -7,6 +8,11 @@ fn suggestions(tab: BrowserTab) -> List<Text> {
   tab.click("Suggest a repair")
   expect becomes_true(20s, () => not tab.is_visible("Suggest a repair"))
   tab.texts(css(".repair p"))
+}
+
+fn is_sound_with(tab: BrowserTab, states: Str) -> Bool {
+  verdict(tab) == "Sound"
+    and tab.is_visible("All {states} states were explored, and no run goes wrong.")
 }
 
 test "the purchase is mended by merging the two sides of its choice" {
@@ -27,6 +33,62 @@ test "either of the new hire's diamonds can be changed to match the other" {
   expect suggestions(tab) == ["Make “All set” a parallel diamond.", "Make “Get ready” a choice."]
   tab.click("Apply repair {each([1, 2])}")
   expect verdict(tab) == "Sound"
+}
+
+const join_of_three =
+  "Bring “Laptop”, “Desk” and “Badge” together at a new parallel diamond, before “First day”."
+
+test "three branches get one join, in one step of Undo" {
+  tab = open_tab("/")
+  open_file(tab, onboarding(["Laptop", "Desk", "Badge"]))
+  expect suggestions(tab) == [join_of_three, "Make “Kick off” a choice."]
+  tab.click("Apply repair 1")
+  expect is_sound_with(tab, "13")
+  tab.click("Undo")
+  expect verdict(tab) == "2 faults" and tab.count(css(".step")) == 7
+}
+
+test "branches that split at a task get a join too" {
+  tab = open_tab("/")
+  open_file(tab, onboarding(["Laptop", "Desk", "Badge"], split: :task))
+  expect suggestions(tab) == [join_of_three]
+  tab.click("Apply repair 1")
+  expect is_sound_with(tab, "13")
+}
+
+test "ten branches get one join, if the limit lets it be checked" {
+  set_time_limit(120s)
+  tab = open_tab("/")
+  tab.type("Explore up to", "500 states")
+  open_file(tab, onboarding(["A", "B", "C", "D", "E", "F", "G", "H", "I", "J"]))
+  expect suggestions(tab) == ["Make “Kick off” a choice."]
+
+  tab.type("Explore up to", "5,000 states")
+  expect suggestions(tab) == [
+    "Bring “A”, “B”, “C”, “D”, “E”, “F”, “G”, “H”, “I” and “J” together at a new parallel diamond, before “First day”.",
+    "Make “Kick off” a choice.",
+  ]
+  tab.click("Apply repair 1")
+  expect is_sound_with(tab, "1,029")
+}
+
+test "three sides of a choice are merged, and the branch beside them is left alone" {
+  tab = open_tab("/")
+  open_file(tab, payment())
+  expect suggestions(tab) == [
+    "Bring “Card”, “Transfer” and “Cheque” together at a new choice, before “All done”.",
+    "Make “Pay how?” a parallel diamond.",
+  ]
+  tab.click("Apply repair 1")
+  expect is_sound_with(tab, "19") and tab.is_visible("Receive goods → All done")
+}
+
+test "an arrow that loops back is left out of a join" {
+  tab = open_tab("/")
+  open_file(tab, onboarding(["Laptop", "Desk", "Badge"], can_repeat: true))
+  expect suggestions(tab) == [join_of_three, "Make “Kick off” a choice."]
+  tab.click("Apply repair 1")
+  expect is_sound_with(tab, "15") and tab.is_visible("Went well? → First day")
 }
 
 test "a dead end is offered an ending, and the offer goes when the map changes" {
