@@ -161,6 +161,42 @@ pub fn scattered(seed: u64, lanes: Int, columns: Int, rows: Int) -> Chart {
   chart
 }
 
+// A sound map of loops and of splits with two to four branches, each put on an arrow of another.
+pub fn branching(seed: u64) -> Chart {
+  var dice = random.new(seed), chart = sketch("", ["A", "B", "C"], [], [])
+  (start, end) = (add_numbered(edit chart, :start), add_numbered(edit chart, :end))
+  chart.connect(start, end)
+
+  ends: List<(Kind, Kind)> =
+    [(:task, :choice), (:choice, :choice), (:parallel, :parallel), (:task, :parallel)]
+  for _ in 0..3 {
+    kinds = ends[dice.below(ends.size)]
+    (first, last) = (add_numbered(edit chart, kinds.0), add_numbered(edit chart, kinds.1))
+    arrow = chart.disconnect(dice.below(chart.arrows.size))
+    chart.connect(arrow.from, first)
+    chart.connect(last, arrow.to)
+    if kinds == (:task, :choice) {
+      chart.connect(first, last)
+      chart.connect(last, first, "again")
+      continue
+    }
+
+    for branch in 0..2 + dice.below(3) {
+      has_task = branch > 0 or dice.below(2) == 0
+      source = if has_task { add_numbered(edit chart, :task) } else { first }
+      if has_task { chart.connect(first, source) }
+      chart.connect(source, last, "way {branch}")
+    }
+  }
+
+  chart
+}
+
+pub fn add_numbered(edit chart: Chart, kind: Kind) -> Size {
+  at = chart.steps.size
+  chart.add_step(step(kind, "{at}", at % chart.lanes.size, Row(at / chart.lanes.size)))
+}
+
 // Each step is named by its number. The arrows that a map may not have are left out.
 pub fn chart_of(net: Net) -> Chart {
   steps = List.filled_by(net.kinds.size, at => step(net.kinds[at], "{at}", at % 3, Row(at)))

@@ -1,6 +1,6 @@
 import ../rules/nets { nested_net }
 import ../rules/space { Limit }
-import ./charts { arrows_of, chart_of, places_of }
+import ./charts { add_numbered, arrows_of, branching, chart_of, places_of }
 import ./sketch { sketch, step }
 
 test "branches that meet at an ending get a join, which takes the ending's place" {
@@ -10,6 +10,64 @@ test "branches that meet at an ending get a join, which takes the ending's place
   expect mended.steps[3].kind == :parallel
   expect arrows_of(mended) == ["Begin > Sign", "Begin > ", "Sign signed> ", " > Done"]
   expect places_of(mended) == ["Sales 0 0", "Legal 0 1", "Sales 0 2", "Sales 0 1"]
+}
+
+// Leads a diamond's arrows straight to the step after it. This is none if they can't all be drawn.
+fn without_join(take chart: Chart, join: Size) -> Chart? {
+  if chart.steps[join].kind is not (:choice | :parallel) { return none }
+  [way_out] = chart.arrows.filter(arrow => arrow.from == join) else return none
+  for arrow in chart.arrows.filter(it => it.to == join) {
+    chart.connect(arrow.from, way_out.to, arrow.label) catch _ { return none }
+  }
+
+  chart.remove_step(join)
+  chart
+}
+
+fn arrows_into(chart: Chart, target: Size) -> List<Text> {
+  ways_in = chart.arrows.filter(arrow => arrow.to == target)
+  ways_in.map(arrow => "{chart.steps[arrow.from].name} {arrow.label}").sorted()
+}
+
+test "whichever join is left out of a sound map, the first repair puts it back" {
+  var chart = branching(u64(each(0..200)))
+  for join in reverse 0..chart.steps.size {
+    broken = without_join(chart, join) else continue
+    report = check(broken.net(), 5_000)
+
+    // A join that isn't needed stays out, so the next has branches that split at several steps.
+    if report.verdict == :sound {
+      chart = broken
+      continue
+    }
+
+    repairs = find_repairs(broken, report).repairs
+    expect not repairs.is_empty()
+
+    // A diamond that had only the join's arrows may become the join.
+    mended = repairs[0].mended
+    put_back = if repairs[0].change is :set_kind(diamond, _) { diamond } else { broken.steps.size }
+    expect arrows_into(mended, put_back) == arrows_into(chart, join)
+    expect mended.steps[put_back].kind == chart.steps[join].kind
+  }
+}
+
+test "however many branches there are, their join is tried" {
+  var chart = sketch("", ["A", "B", "C"], [], [])
+  for kind in [Kind.start, :parallel, :end, :choice] { _ = add_numbered(edit chart, kind) }
+  for (from, to) in [(0, 1), (1, 2), (0, 3), (3, 1)] { chart.connect(from, to) }
+
+  // They all split at one choice, or else each splits from the one before.
+  is_chain = each([false, true])
+  for _ in 1..each([2, 10, 41, 73]) {
+    added = add_numbered(edit chart, :choice)
+    chart.connect(if is_chain { added - 1 } else { 3 }, added)
+    chart.connect(added, 1)
+  }
+
+  repairs = find_repairs(chart, check(chart.net(), 500)).repairs
+  expect not repairs.is_empty()
+  expect arrows_into(repairs[0].mended, chart.steps.size) == arrows_into(chart, 1)[1..]
 }
 
 test "a lower limit never hides a repair without saying so" {
