@@ -3,15 +3,16 @@ import ../rules/net { Kind }
 import ../rules/report { Report, check, is_finished, never_goes_wrong }
 import ./adding { add_step }
 import ./chart { Chart, Place, Step }
+import ./groups { groups_into, pairs_into }
 
 // Each try is a whole search.
 const most_tries = 40
 const most_repairs = 3
 
-// `gather` leads two arrows that go to the same step through a new diamond.
+// `gather` leads arrows that go to the same step through a new diamond.
 pub type Change =
   | set_kind(step: Size, kind: Kind)
-  | gather(first: Size, second: Size, kind: Kind)
+  | gather(arrows: List<Size>, kind: Kind)
   | add_ending(step: Size)
 
 pub data Repair { change: Change, mended: Chart }
@@ -27,8 +28,15 @@ pub fn find_repairs(chart: Chart, report: Report) -> Suggestions {
   // It isn't made sound by dropping work, or by giving it to another department.
   claim every repair in result.repairs { keeps_the_work(chart, repair.mended) }
 
+  // A new diamond keeps the branches as they were meant, so it comes before any change of kind.
+  claim every i, earlier in result.repairs {
+    every j, later in result.repairs {
+      if earlier.change is :gather(..) and later.change is :set_kind(..) { i < j }
+    }
+  }
+
   var repairs = List<Repair>(), is_undecided = false
-  for tries, change in suspects(report).flat_map(step => changes_at(chart, step)) {
+  for tries, change in changes_to_try(chart, report) {
     if tries == most_tries or repairs.size == most_repairs { break }
     mended = changed(chart, change) catch _ { continue }
     match check(mended.net(), report.limit).verdict {
@@ -38,6 +46,7 @@ pub fn find_repairs(chart: Chart, report: Report) -> Suggestions {
     }
   }
 
+  repairs.sort_by(repair => repair.change is :set_kind(..))
   Suggestions { repairs, is_undecided }
 }
 
@@ -50,10 +59,23 @@ spec fn keeps_the_work(chart: Chart, mended: Chart) -> Bool {
     }
 }
 
-// Any repair has to mend the first fault, so these are the steps of its run, nearest first.
+// Ten arrows make 45 pairs, so pairs get only the tries that are left.
+fn changes_to_try(chart: Chart, report: Report) -> List<Change> {
+  steps = suspects(report)
+  likely = steps.flat_map(step => changes_at(chart, step))
+  likely + steps.flat_map(step => pairs_at(chart, step)).filter(pair => not likely.has(pair))
+}
+
+// Any repair has to mend the first fault, so these are the steps of its run, nearest first. A jam
+// may be the fault of any step where work is stuck, since the others may only be waiting for that.
 fn suspects(report: Report) -> List<Size> {
   finding = report.findings.first() else return []
   var steps: List<Size> = [finding.fault.step]
+  for arrow, link in report.net.links {
+    is_stuck = finding.fault.trouble == :jam and finding.run.last().holds(arrow)
+    if is_stuck and not steps.has(link.to) { steps.push(link.to) }
+  }
+
   for step in reverse finding.run.steps() {
     if not steps.has(step) { steps.push(step) }
   }
@@ -63,22 +85,22 @@ fn suspects(report: Report) -> List<Size> {
 
 fn changes_at(chart: Chart, step: Size) -> List<Change> {
   kind = chart.steps[step].kind
-  opposite = if kind == :parallel { Kind.choice } else { Kind.parallel }
-  is_diamond = kind is :choice | :parallel
+  diamond = opposite(kind)
 
   var changes = List<Change>()
   if kind != :end and not chart.net().has_way_out(step) { changes.push(:add_ending(step)) }
-  if is_diamond { changes.push(:set_kind(step, opposite)) }
-
-  // Gathering all of a diamond's arrows would be the same as changing its kind.
-  ways_in =
-    List.filled_by(chart.arrows.size, at => Size(at)).filter(at => chart.arrows[at].to == step)
-  if is_diamond and ways_in.size == 2 { return changes }
-  for at, second in ways_in {
-    for first in ways_in[..at] { changes.push(:gather(first, second, opposite)) }
-  }
-
+  if kind is :choice | :parallel { changes.push(:set_kind(step, diamond)) }
+  for group in groups_into(chart, step, diamond) { changes.push(:gather(group, diamond)) }
   changes
+}
+
+fn pairs_at(chart: Chart, step: Size) -> List<Change> {
+  pairs_into(chart, step).map(pair => Change.gather(pair, opposite(chart.steps[step].kind)))
+}
+
+// The diamond that waits just if a step of this kind doesn't.
+fn opposite(kind: Kind) -> Kind {
+  if kind == :parallel { :choice } else { :parallel }
 }
 
 fn changed(take chart: Chart, change: Change) -> Chart {
@@ -86,7 +108,7 @@ fn changed(take chart: Chart, change: Change) -> Chart {
 
   match change {
     :set_kind(step, kind) => chart.set_kind(step, kind)
-    :gather(first, second, kind) => gather(edit chart, first, second, kind)
+    :gather(arrows, kind) => gather(edit chart, arrows, kind)
     :add_ending(step) => add_step(edit chart, :after(step), :end)
   }
 
@@ -94,15 +116,15 @@ fn changed(take chart: Chart, change: Change) -> Chart {
 }
 
 // The diamond takes the place of the step that the arrows lead to, which moves down.
-fn gather(edit chart: Chart, first: Size, second: Size, kind: Kind) {
-  require first < second
+fn gather(edit chart: Chart, arrows: [Size], kind: Kind) {
+  require every at in 1..arrows.size { arrows[at - 1] < arrows[at] }
   claim if succeeds { keeps_the_work(old chart, chart) }
 
-  target = chart.arrows[first].to
+  target = chart.arrows[arrows[0]].to
   place = chart.steps[target].place
   chart.open_row(place.row)
   diamond = chart.add_step(Step { kind, name: "", place })
-  for number in [second, first] {
+  for number in reverse arrows {
     arrow = chart.disconnect(number)
     chart.connect(arrow.from, diamond, arrow.label)
 

@@ -1,4 +1,4 @@
-import ../rules/nets { nested_net }
+import ../rules/nets { nested_net, net_of }
 import ../rules/space { Limit }
 import ./charts { add_numbered, arrows_of, branching, chart_of, places_of }
 import ./sketch { sketch, step }
@@ -68,6 +68,29 @@ test "however many branches there are, their join is tried" {
   repairs = find_repairs(chart, check(chart.net(), 500)).repairs
   expect not repairs.is_empty()
   expect arrows_into(repairs[0].mended, chart.steps.size) == arrows_into(chart, 1)[1..]
+}
+
+fn changes_for(chart: Chart) -> List<Change> {
+  find_repairs(chart, check(chart.net(), 500)).repairs.map(repair => repair.change)
+}
+
+test "a jam is mended even if the first fault is at a later join, which only waits for it" {
+  // Both sides of the choice 1 lead to the join 3, and the join 4 waits for that and the start.
+  net = net_of(
+    [:start, :choice, :task, :parallel, :parallel, :end],
+    [(0, 4), (0, 1), (1, 2), (1, 3), (2, 3), (0, 3), (3, 4), (4, 5)],
+  )
+  expect check(net, 500).findings[0].fault.step == 4
+  expect changes_for(chart_of(net)) == [:gather([3, 4], :choice), :set_kind(1, :parallel)]
+}
+
+test "two arrows are brought together when no step splits them from the rest" {
+  // Either start leads both to the join and to a task before it.
+  net = net_of(
+    [:start, :start, :task, :parallel, :end],
+    [(0, 3), (1, 3), (0, 2), (1, 2), (2, 3), (3, 4)],
+  )
+  expect changes_for(chart_of(net)) == [:gather([0, 1], :choice)]
 }
 
 test "a lower limit never hides a repair without saying so" {

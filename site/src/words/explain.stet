@@ -54,9 +54,9 @@ pub fn explain_change(chart: Chart, change: Change) -> Text {
   match change {
     :set_kind(step, kind) => "Make {quoted(chart, step)} a {diamond_name(kind)}."
     :add_ending(step) => "Add an ending after {quoted(chart, step)}."
-    :gather(first, second, kind) => {
-      sources = listed(chart, [chart.arrows[first].from, chart.arrows[second].from])
-      target = quoted(chart, chart.arrows[first].to)
+    :gather(arrows, kind) => {
+      sources = listed(chart, arrows.map(arrow => chart.arrows[arrow].from))
+      target = quoted(chart, chart.arrows[arrows[0]].to)
       "Bring {sources} together at a new {diamond_name(kind)}, before {target}."
     }
   }
