@@ -75,6 +75,12 @@ pub fn payment() -> Chart {
   ])
 }
 
+// Row 1 of the second lane is full.
+pub fn crowded() -> Chart {
+  row = List.filled_by(6, at => step(:task, "Task {at}", 1, 1, Column(at)))
+  sketch("Crowded", ["Sales", "Mail"], row + [step(:task, "Outsider", 0, 0)], [])
+}
+
 pub fn arrows_of(chart: Chart) -> List<Text> {
   chart.arrows.map(
     arrow => "{chart.steps[arrow.from].name} {arrow.label}> {chart.steps[arrow.to].name}"

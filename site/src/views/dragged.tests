@@ -1,5 +1,6 @@
 import test_tabs { BrowserTab, css, open_tab, wait }
-import ../driving { point_at_cell, step }
+import ../chart/charts { crowded }
+import ../driving { open_file, point_at_cell, step }
 
 with test_tabs
 
@@ -33,6 +34,64 @@ test "a step that's dropped at a lane's edge widens the lane" {
   tab.pointer_up()
   widths = tab.bounding_boxes(css(".lanes > div")).map(box => box.width)
   expect tab.value("Lane") == "0" and (widths[0] / widths[1]).round() == 2.0
+}
+
+test "a step that's dropped on one in another lane goes beside it" {
+  tab = open_tab("/")
+  before = tab.bounding_boxes(css(".step"))
+  pick_up(tab, "Receive the goods")
+  point_at_cell(tab, 2, 2)
+  tab.pointer_up()
+  expect tab.value("Lane") == "2"
+  tab.click(step("Place the order"))
+  expect tab.value("Lane") == "2" and tab.is_visible("Handoffs 7")
+
+  stayed = tab.bounding_box(step("Place the order"))
+  dropped = tab.bounding_box(step("Receive the goods"))
+  expect dropped.y == stayed.y and dropped.x > stayed.x + stayed.width
+
+  tab.click("Undo")
+  expect tab.bounding_boxes(css(".step")) == before and tab.is_visible("Handoffs 8")
+}
+
+test "a step that's dropped on one in its own lane swaps with it" {
+  tab = open_tab("/")
+  (from, to) =
+    (tab.bounding_box(step("Receive the goods")), tab.bounding_box(step("Write the request")))
+  pick_up(tab, "Receive the goods")
+  point_at_cell(tab, 0, 1)
+  expect tab.bounding_box(css(".placed.outline")).overlaps(to)
+  tab.pointer_up()
+  expect tab.bounding_box(step("Receive the goods")) == to
+  expect tab.bounding_box(step("Write the request")) == from and tab.is_visible("Handoffs 8")
+}
+
+test "over a step in another lane, the mark is where the dragged step will go" {
+  tab = open_tab("/")
+  pick_up(tab, "Receive the goods")
+
+  // Purchasing would have to widen, but Finance has an empty place at the left.
+  point_at_cell(tab, 2, 2)
+  expect tab.count(css(".placed.outline")) == 0
+  expect tab.bounding_box(css(".new-column")).overlaps(tab.bounding_boxes(css(".lanes > div"))[2])
+  point_at_cell(tab, 4, 6)
+  promised = tab.bounding_box(css(".placed.outline"))
+  tab.pointer_up()
+  expect tab.bounding_box(step("Receive the goods")).overlaps(promised)
+  expect promised.x + promised.width < tab.bounding_box(step("Paid")).x
+}
+
+test "a step that's dropped on a full row of another lane stays where it was" {
+  tab = open_tab("/")
+  open_file(tab, crowded())
+  tab.reload()
+  before = tab.bounding_boxes(css(".step"))
+  pick_up(tab, "Outsider")
+  point_at_cell(tab, 3, 1)
+  expect tab.count(css(".held")) == 1 and tab.count(css(".placed.outline, .new-column")) == 0
+  tab.pointer_up()
+  expect tab.is_visible("There's no room for a step there.")
+  expect tab.bounding_boxes(css(".step")) == before and tab.is_disabled("Undo")
 }
 
 test "a drag changes nothing if it's escaped, or let go off the board" {
