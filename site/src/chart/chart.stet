@@ -151,6 +151,9 @@ pub fn Chart.move_step(edit self, step: Size, place: Place) {
         == if other.place == place { (old @steps)[step].place } else { other.place }
   }
 
+  // Moving a step never changes another step's department.
+  claim every at, other in old @steps { at == step or @steps[at].place.lane == other.place.lane }
+
   if @step_at(place) is some(other) { @steps[other].place = @steps[step].place }
   @steps[step].place = place
 }
