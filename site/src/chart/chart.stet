@@ -141,11 +141,13 @@ pub fn Chart.remove_step(edit self, step: Size) {
   _ = @steps.remove(step)
 }
 
-// A step that's already there swaps places with it.
+// A step that's already there swaps places with it, if they're in the same lane.
 pub fn Chart.move_step(edit self, step: Size, place: Place) {
   require step < @steps.size and place.lane < @lanes.size
-  claim is_same_process(self, old self) and @lanes == old @lanes and @steps[step].place == place
-  claim every at, other in old @steps {
+  claim is_same_process(self, old self) and @lanes == old @lanes
+  claim fails == old (@steps[step].place.lane != place.lane and @step_at(place) is not none)
+  claim if fails { self == old self } else { @steps[step].place == place }
+  claim fails or every at, other in old @steps {
     at == step
       or @steps[at].place
         == if other.place == place { (old @steps)[step].place } else { other.place }
@@ -154,7 +156,11 @@ pub fn Chart.move_step(edit self, step: Size, place: Place) {
   // Moving a step never changes another step's department.
   claim every at, other in old @steps { at == step or @steps[at].place.lane == other.place.lane }
 
-  if @step_at(place) is some(other) { @steps[other].place = @steps[step].place }
+  if @step_at(place) is some(other) {
+    if @steps[step].place.lane != place.lane { fail Refusal.no_room }
+    @steps[other].place = @steps[step].place
+  }
+
   @steps[step].place = place
 }
 

@@ -6,10 +6,11 @@ test "removing a step removes its arrows, and leaves the others on their steps" 
   expect arrows_of(chart) == ["Post > Sent"]
 }
 
-test "a step that's moved onto another swaps with it" {
+test "a step that's moved onto another swaps with it, but only within a lane" {
   var chart = letter()
-  chart.move_step(1, Place { lane: 2, row: 2 })
-  expect places_of(chart) == ["Sales 0 0", "Mail 0 2", "Sales 0 1", "Mail 0 3"]
+  expect chart.move_step(1, Place { lane: 2, row: 2 }) fails Refusal.no_room
+  chart.move_step(1, Place { lane: 0, row: 0 })
+  expect places_of(chart) == ["Sales 0 1", "Sales 0 0", "Mail 0 2", "Mail 0 3"]
 }
 
 test "arrows that make no sense are refused" {

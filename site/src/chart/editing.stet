@@ -17,6 +17,41 @@ pub fn delete_step(edit chart: Chart, step: Size) {
   chart.remove_step(step)
 }
 
+pub fn drop_step(edit chart: Chart, step: Size, place: Place) {
+  require step < chart.steps.size and place.lane < chart.lanes.size
+  spec before = old chart
+  spec goes_beside = before.steps[step].place.lane != place.lane and is_taken(before, place)
+
+  // On a step in another lane, it gets the leftmost empty place in that row, and no other moves.
+  claim fails == (goes_beside and is_full_up_to(before, place, max_columns))
+  claim if fails {
+    chart == before
+  } else if goes_beside {
+    landed = chart.steps[step].place
+    landed == Place { ..place, column: landed.column }
+      and is_full_up_to(before, place, landed.column)
+      and every at, other in before.steps { at == step or chart.steps[at] == other }
+  } else {
+    chart.steps[step].place == place
+  }
+
+  chart.move_step(step, landing_place(chart, step, place))
+}
+
+spec fn is_taken(chart: Chart, place: Place) -> Bool {
+  any step in chart.steps { step.place == place }
+}
+
+spec fn is_full_up_to(chart: Chart, place: Place, end: Int) -> Bool {
+  every column: Column { column >= end or is_taken(chart, Place { ..place, column }) }
+}
+
+// Where a step goes if it's dropped at this place.
+pub fn landing_place(chart: Chart, step: Size, place: Place) -> Place {
+  if chart.step_at(place) is none or chart.steps[step].place.lane == place.lane { return place }
+  free_place(chart, place.lane, place.row)
+}
+
 pub fn move_to_lane(edit chart: Chart, step: Size, lane: Size) {
   place = chart.steps[step].place
   if lane != place.lane { chart.move_step(step, free_place(chart, lane, place.row)) }

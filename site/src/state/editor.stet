@@ -1,7 +1,7 @@
 // What's selected on the map, and the edits that act on it.
 import ../chart/adding { Spot, add_step, spot_after }
 import ../chart/chart { Chart, Place }
-import ../chart/editing { delete_step, move_right_in_lane }
+import ../chart/editing { delete_step, drop_step, move_right_in_lane }
 import ../drawing/tracks { Heading }
 import ../rules/net { Kind }
 import ./desk
@@ -39,8 +39,7 @@ fn show_step(step: Size) {
 }
 
 pub fn move_step(step: Size, place: Place) {
-  desk.change(chart => chart.move_step(step, place))
-  show_step(step)
+  if desk.change(chart => drop_step(edit chart, step, place)) { show_step(step) }
 }
 
 // Moves the selected step to the next empty place.

@@ -41,7 +41,7 @@ pub view Board() {
           }
           <LooseArrow chart={chart} grid={grid}/>
         </svg>
-        <DropMark grid={grid}/>
+        <DropMark chart={chart} grid={grid}/>
         if editor.selection is :place(place) { <Outline center={grid.center(place)}/> }
         for at, caption in layout.captions key at { <CaptionText caption={caption}/> }
         for number, step in chart.steps key number {

@@ -1,6 +1,7 @@
 // What's drawn for a drag.
 import icons { Icon }
 import ../chart/chart { Chart }
+import ../chart/editing { landing_place }
 import ../drawing/geometry { Area, Point }
 import ../drawing/grid { Grid, cell_height, cell_width }
 import ../state/gesture
@@ -18,8 +19,14 @@ pub view ArrowKnob(step: Size) {
   </span>
 }
 
-pub view DropMark(grid: Grid) {
-  place = gesture.target else return
+// There's no mark if there's no room for the step.
+pub view DropMark(chart: Chart, grid: Grid) {
+  target = gesture.target else return
+  place = match gesture.grip {
+    some(:step(step)) => landing_place(chart, step, target) catch _ { return }
+    else => target
+  }
+
   center = grid.center(place)
 
   if grid.has(place) {

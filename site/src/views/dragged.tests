@@ -107,7 +107,7 @@ test "a drag changes nothing if it's escaped, or let go off the board" {
 test "a drag ends if another tab deletes the step" {
   (first, second) = (open_tab("/"), open_tab("/"))
   pick_up(first, "Paid")
-  point_at_cell(first, 1, 6)
+  point_at_cell(first, 1, each([6, 1]))
   second.click(step("Paid"))
   second.click("Delete step")
   first.pointer_up()
