@@ -94,6 +94,17 @@ test "a step that's dropped on a full row of another lane stays where it was" {
   expect tab.bounding_boxes(css(".step")) == before and tab.is_disabled("Undo")
 }
 
+test "an empty place that's selected has no outline while a step is dragged" {
+  tab = open_tab("/")
+  point_at_cell(tab, 1, 6)
+  tab.pointer_down()
+  tab.pointer_up()
+  expect tab.count(css(".placed.outline")) == 1
+  pick_up(tab, "Receive the goods")
+  point_at_cell(tab, 2, 2)
+  expect tab.count(css(".new-column")) == 1 and tab.count(css(".placed.outline")) == 0
+}
+
 test "a drag changes nothing if it's escaped, or let go off the board" {
   tab = open_tab("/")
   before = tab.bounding_box(step("Paid"))
