@@ -173,8 +173,9 @@ pub fn branching(seed: u64) -> Chart {
   (start, end) = (add_numbered(edit chart, :start), add_numbered(edit chart, :end))
   chart.connect(start, end)
 
-  ends: List<(Kind, Kind)> =
-    [(:task, :choice), (:choice, :choice), (:parallel, :parallel), (:task, :parallel)]
+  ends: List<(Kind, Kind)> = [
+    (:task, :choice), (:choice, :choice), (:parallel, :parallel), (:task, :parallel),
+  ]
   for _ in 0..3 {
     kinds = ends[dice.below(ends.size)]
     (first, last) = (add_numbered(edit chart, kinds.0), add_numbered(edit chart, kinds.1))

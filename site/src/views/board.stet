@@ -43,7 +43,9 @@ pub view Board() {
         </svg>
         <DropMark chart={chart} grid={grid}/>
         // During a drag, this would look like the place where the step will land.
-        if editor.selection is :place(place) and gesture.grip is not some(:step(_)) { <Outline center={grid.center(place)}/> }
+        if editor.selection is :place(place) and gesture.grip is not some(:step(_)) {
+          <Outline center={grid.center(place)}/>
+        }
         for at, caption in layout.captions key at { <CaptionText caption={caption}/> }
         for number, step in chart.steps key number {
           <StepBox chart={chart} number={number} area={grid.area_of(step)}/>
