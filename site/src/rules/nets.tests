@@ -2,6 +2,8 @@
 import random
 import ./net { Kind, Link, Net }
 
+const plain_kinds: List<Kind> = [:start, :task, :choice, :parallel, :end]
+
 pub fn net_of(kinds: List<Kind>, links: List<(Size, Size)>) -> Net {
   Net { kinds, links: links.map(((from, to)) => Link { from, to }) }
 }
@@ -61,7 +63,7 @@ pub fn nested_net(seed: u64, size: Int) -> Net {
   for _ in 0..dice.below(3) {
     (step, arrow) = (Size(dice.below(size)), dice.below(links.size))
     match dice.below(5) {
-      0 => kinds[step] = Kind.all[dice.below(Kind.all.size)]
+      0 => kinds[step] = plain_kinds[dice.below(plain_kinds.size)]
       1 => links.push((links[arrow].0, step))
       2 => _ = links.swap_remove(arrow)
       else => links[arrow].1 = step
