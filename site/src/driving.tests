@@ -23,6 +23,11 @@ pub fn lanes(tab: BrowserTab) -> List<Text> { tab.texts(css(".lane-heads > *")) 
 
 pub fn verdict(tab: BrowserTab) -> Text { tab.texts(css(".verdict h2")).join("") }
 
+// Whether the search finished with this verdict and this many states.
+pub fn is_judged(tab: BrowserTab, headline: Str, states: Str) -> Bool {
+  verdict(tab) == headline and tab.has_text(css(".verdict"), "All {states} states were explored")
+}
+
 pub fn faults(tab: BrowserTab) -> List<Text> { tab.texts(css(".finding h3")) }
 
 pub fn story(tab: BrowserTab) -> Text { tab.texts(css(".story")).join("") }

@@ -8,7 +8,7 @@ pub type Spot = anywhere | at(Place) | after(step: Size) | on(arrow: Size)
 // A diamond gets another branch. Any other step keeps to one way out, so a new step goes on that.
 pub fn spot_after(chart: Chart, step: Size) -> Spot {
   match chart.steps[step].kind {
-    :end => :anywhere
+    :end | :branch_end => :anywhere
     :start | :task if chart.arrows.find_where(arrow => arrow.from == step) is some(arrow) =>
       :on(arrow)
     else => :after(step)
@@ -19,7 +19,7 @@ pub fn Spot.suits(self, kind: Kind) -> Bool {
   match self {
     :anywhere | :at(_) => true
     :after(_) => kind != :start
-    :on(_) => kind != :start and kind != :end
+    :on(_) => kind != :start and not kind.is_ending()
   }
 }
 

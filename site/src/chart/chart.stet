@@ -56,7 +56,7 @@ pub type Chart {
     arrow.from < @steps.size and arrow.to < @steps.size and arrow.from != arrow.to
   }
   claim every arrow in @arrows {
-    @steps[arrow.from].kind != :end and @steps[arrow.to].kind != :start
+    not @steps[arrow.from].kind.is_ending() and @steps[arrow.to].kind != :start
   }
   // There's at most one arrow from one step to another.
   // allow(slow-guard): the first claim keeps the lists short.
@@ -178,13 +178,13 @@ pub fn Chart.rename_step(edit self, step: Size, name: Str) { @steps[step].name =
 
 pub fn Chart.set_kind(edit self, step: Size, kind: Kind) {
   if kind == :start and @arrows.any(arrow => arrow.to == step) { fail Refusal.into_start }
-  if kind == :end and @arrows.any(arrow => arrow.from == step) { fail Refusal.out_of_end }
+  if kind.is_ending() and @arrows.any(arrow => arrow.from == step) { fail Refusal.out_of_end }
   @steps[step].kind = kind
 }
 
 pub fn Chart.why_not_connect(self, from: Size, to: Size) -> Refusal? {
   if from == to { return :to_itself }
-  if @steps[from].kind == :end { return :out_of_end }
+  if @steps[from].kind.is_ending() { return :out_of_end }
   if @steps[to].kind == :start { return :into_start }
   if @arrows.any(arrow => arrow.from == from and arrow.to == to) { return :already_joined }
   if @arrows.size == max_arrows { return :too_large }

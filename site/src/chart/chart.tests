@@ -19,6 +19,7 @@ test "arrows that make no sense are refused" {
   expect chart.connect(1, 0) fails Refusal.into_start
   expect chart.connect(3, 1) fails Refusal.out_of_end
   expect chart.connect(1, 2) fails Refusal.already_joined
+  expect chart.set_kind(1, :branch_end) fails Refusal.out_of_end
   expect chart.set_kind(1, :end) fails Refusal.out_of_end
   expect chart.set_kind(1, :start) fails Refusal.into_start
   expect chart == letter()
@@ -66,4 +67,14 @@ test "an arrow and one that leads straight back aren't repeats" {
   var chart = letter()
   chart.connect(2, 1)
   expect json.try_decode<Chart>(json.encode(chart)) == chart
+}
+
+test "no arrow leaves a branch ending, whether it's drawn or in a file" {
+  var chart = letter()
+  chart.set_kind(3, :branch_end)
+  expect chart.connect(3, 1) fails Refusal.out_of_end
+
+  saved = json.encode(chart)
+  expect json.try_decode<Chart>(saved) == chart
+  expect json.try_decode<Chart>(saved.replace(`"from":0`, `"from":3`)) is none
 }

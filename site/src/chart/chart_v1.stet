@@ -23,7 +23,7 @@ pub type ChartV1 {
     arrow.from < @steps.size and arrow.to < @steps.size and arrow.from != arrow.to
   }
   claim every arrow in @arrows {
-    @steps[arrow.from].kind != :end and @steps[arrow.to].kind != :start
+    not @steps[arrow.from].kind.is_ending() and @steps[arrow.to].kind != :start
   }
 
 pub ChartV1 is Json

@@ -75,6 +75,22 @@ pub fn payment() -> Chart {
   ])
 }
 
+// A side branch runs beside the real work, and each has an ending.
+pub fn side_branch() -> Chart {
+  steps = [
+    step(:start, "Approved", 0, 0),
+    step(:task, "Pay", 0, 1),
+    step(:task, "Tell requester", 1, 1),
+    step(:end, "Paid", 0, 2),
+    step(:end, "Told", 1, 2),
+  ]
+
+  sketch("Side branch", ["Finance", "Support"], steps, [
+    "Approved > Pay > Paid",
+    "Approved > Tell requester > Told",
+  ])
+}
+
 // Row 1 of the second lane is full.
 pub fn crowded() -> Chart {
   row = List.filled_by(6, at => step(:task, "Task {at}", 1, 1, Column(at)))

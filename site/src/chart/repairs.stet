@@ -88,7 +88,7 @@ fn changes_at(chart: Chart, step: Size) -> List<Change> {
   diamond = opposite(kind)
 
   var changes = List<Change>()
-  if kind != :end and not chart.net().has_way_out(step) { changes.push(:add_ending(step)) }
+  if not kind.is_ending() and not chart.net().has_way_out(step) { changes.push(:add_ending(step)) }
   if kind is :choice | :parallel { changes.push(:set_kind(step, diamond)) }
   for group in groups_into(chart, step, diamond) { changes.push(:gather(group, diamond)) }
   changes

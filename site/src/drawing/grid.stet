@@ -13,9 +13,9 @@ const least_rows = 7
 const widening_strip = 20.0
 
 pub table size_of(kind: Kind) -> (F64, F64) {
-  :task                => (124.0, 44.0)
-  :choice or :parallel => (44.0, 44.0)
-  :start or :end       => (34.0, 34.0)
+  :task                         => (124.0, 44.0)
+  :choice or :parallel          => (44.0, 44.0)
+  :start or :end or :branch_end => (34.0, 34.0)
 }
 
 // `widths` has the number of columns in each lane.

@@ -57,7 +57,7 @@ fn port_on(grid: Grid, step: Step, side: Heading, offset: Int) -> Port {
   depth = match step.kind {
     :task => half
     :choice | :parallel => half - aside
-    :start | :end => (half * half - aside * aside).sqrt()
+    :start | :end | :branch_end => (half * half - aside * aside).sqrt()
   }
 
   Port {

@@ -2,7 +2,7 @@
 // sorted list of the arrows that have counters.
 import ./faults { Fault, Trouble }
 import ./net { Link, Net, State }
-import ./nets { nested_net, random_net }
+import ./nets { enriched, nested_net, random_net }
 import ./report { Finding, Report, Verdict, check }
 import ./space { Limit }
 
@@ -27,7 +27,9 @@ fn results_of(net: Net, state: Plain, step: Size) -> List<Plain> {
   ins = arrows_where(net, link => link.to == step)
   outs = arrows_where(net, link => link.from == step)
   held = ins.filter(arrow => state.counters.has(arrow))
-  if state.ending is not none or (outs.is_empty() and kind != :end) { return [] }
+  if state.ending is not none or (outs.is_empty() and kind is not (:end | :branch_end)) {
+    return []
+  }
 
   match kind {
     :start if not state.is_begun => [moved(state, [], outs)]
@@ -35,6 +37,10 @@ fn results_of(net: Net, state: Plain, step: Size) -> List<Plain> {
     :choice => held.flat_map(arrow => outs.map(out => moved(state, [arrow], [out])))
     :parallel if not held.is_empty() and held == ins => [moved(state, ins, outs)]
     :end => held.map(arrow => Plain { ..moved(state, [arrow], []), ending: step })
+    :branch_end => held.map(arrow => Plain {
+      ..moved(state, [arrow], []),
+      ending: if state.counters.size == 1 { step } else { none },
+    })
     else => []
   }
 }
@@ -192,8 +198,22 @@ test "the checker agrees with a plain model on maps of up to 100 steps" {
   expect reports.any(it => it.net.kinds.size == 100 and not it.hit_limit())
 }
 
+test "the checker agrees with a plain model on maps with branch endings" {
+  set_time_limit(120s)
+  var reports = List<Report>()
+  for seed in 0..1000 {
+    plain = if seed < 400 { random_net(u64(seed)) } else { nested_net(u64(seed), 6 + seed % 12) }
+    net = enriched(plain, u64(seed))
+    whole = compare(net, 60)
+    for limit in 1..=whole.state_count + 1 { reports.push(compare(net, Limit(limit))) }
+  }
+
+  expect_variety(reports)
+}
+
 // `stet test --for` goes on to new maps here.
 test "the checker agrees with a plain model on generated maps" (seed: u64, spare: u8) {
   compare(random_net(seed), Limit(1 + Int(spare) % 30))
   compare(nested_net(seed, 16), Limit(1 + Int(spare)))
+  compare(enriched(nested_net(seed, 16), seed), Limit(1 + Int(spare)))
 }

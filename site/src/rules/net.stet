@@ -2,15 +2,18 @@
 // each step and arrow by its position in a list.
 import json { Json }
 
-pub type Kind = start | task | choice | parallel | end
+pub type Kind = start | task | choice | parallel | end | branch_end
 pub Kind is Json
+
+pub fn Kind.is_ending(self) -> Bool { self is :end | :branch_end }
 
 pub data Link { from: Size, to: Size }
 
 pub data Net { kinds: List<Kind>, links: List<Link> }
   where every link in links { link.from < kinds.size and link.to < kinds.size }
 
-// An ending closes the whole case, so nothing moves after it.
+// An ending closes the whole case, and so does a branch ending that takes the last counter. Nothing
+// moves after that.
 pub type Phase = unstarted | running | ended(step: Size)
 
 // One moment of a run. `counters` says how many lie on each arrow.
@@ -73,7 +76,7 @@ pub fn Net.allows(self, state: State, move: Move) -> Bool {
       and @has_every_counter(state, step)
       and @has_way_in(step)
       and @has_way_out(step)
-    :finish(arrow) => @is_waiting(state, arrow, :end)
+    :finish(arrow) => @is_waiting(state, arrow, :end) or @is_waiting(state, arrow, :branch_end)
   }
 }
 
@@ -101,14 +104,17 @@ pub fn Net.puts_on(self, move: Move, arrow: Size) -> Bool {
   }
 }
 
-fn Net.phase_after(self, move: Move) -> Phase {
-  if move is :finish(_) and @step_of(move) is some(step) { :ended(step) } else { :running }
+// `counters` are those that the move leaves.
+fn Net.phase_after(self, move: Move, counters: [Size]) -> Phase {
+  :finish(_) = move else return :running
+  step = @step_of(move) else return :running
+  if @is_kind(step, :end) or counters.all(count => count == 0) { :ended(step) } else { :running }
 }
 
 // What it means for one state to follow legally from another.
 pub spec fn Net.leads(self, from: State, move: Move, to: State) -> Bool {
   @allows(from, move)
-    and to.phase == @phase_after(move)
+    and to.phase == @phase_after(move, to.counters)
     and to.counters.size == @links.size
     and every arrow, count in to.counters {
       count == from.count_on(arrow) - Int(@takes_from(move, arrow)) + Int(@puts_on(move, arrow))
@@ -127,7 +133,7 @@ pub fn Net.state_after(self, state: State, move: Move) -> State {
     counters.push(count)
   }
 
-  State { phase: @phase_after(move), counters }
+  State { phase: @phase_after(move, counters), counters }
 }
 
 pub fn Net.moves_from(self, state: State) -> List<Move> {

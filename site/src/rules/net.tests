@@ -37,3 +37,9 @@ test "a task with no way out keeps its counter, and a join with no way in never 
   net = net_of([:start, :task, :parallel], [(0, 1), (2, 1)])
   expect net.moves_from(running([1, 0])).is_empty()
 }
+
+test "a branch ending takes one counter, and ends the case only with the last" {
+  net = net_of([:start, :branch_end], [(0, 1)])
+  expect net.state_after(running([2]), :finish(0)) == running([1])
+  expect net.state_after(running([1]), :finish(0)) == State { phase: :ended(1), counters: [0] }
+}

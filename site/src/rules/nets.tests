@@ -74,3 +74,18 @@ pub fn nested_net(seed: u64, size: Int) -> Net {
   dice.shuffle(edit links)
   net_of(kinds, links)
 }
+
+// Some endings become branch endings, and there may be a side branch to another.
+pub fn enriched(plain: Net, seed: u64) -> Net {
+  var dice = random.new(seed +% 1), kinds = copy plain.kinds, links = copy plain.links
+  if dice.below(2) == 0 {
+    links.push(Link { from: Size(dice.below(kinds.size)), to: kinds.size })
+    kinds.push(:end)
+  }
+
+  for edit kind in kinds {
+    if kind == :end and dice.below(3) > 0 { kind = :branch_end }
+  }
+
+  Net { kinds, links }
+}

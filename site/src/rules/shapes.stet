@@ -1,6 +1,6 @@
 // What each shape does to the counters, as README.md says it. Every proof of a legal run rests on
 // `Net.leads`, so these say just when that holds, in words that the code doesn't share.
-import ./net { Kind, Move, Net, State }
+import ./net { Kind, Move, Net, Phase, State }
 
 // A start begins the case, and puts a counter on every arrow out.
 pub proof fn what_a_start_does(net: Net, step: Size, from: State, move: Move, to: State) {
@@ -73,7 +73,22 @@ pub proof fn what_an_ending_does(net: Net, step: Size, from: State, move: Move, 
       })
 }
 
-// So the five above cover every move, and there's none after an ending.
+// A branch ending takes one counter, and the rest carry on. If it was the last, the case ends.
+pub proof fn what_a_branch_ending_does(net: Net, step: Size, from: State, move: Move, to: State) {
+  require net.kinds.get(step) == Kind.branch_end and fits(net, from) and fits(net, to)
+
+  spec has_more = any count in to.counters { count > 0 }
+
+  claim happens(net, step, from, move, to)
+    == (move is :finish(taken)
+      and brings_counter(net, from, taken, step)
+      and to.phase == (if has_more { Phase.running } else { Phase.ended(step) })
+      and every arrow in 0..net.links.size {
+        to.counters[arrow] == from.counters[arrow] - Int(arrow == taken)
+      })
+}
+
+// So the six above cover every move, and there's none once the case has ended.
 pub proof fn only_steps_move(net: Net, from: State, move: Move, to: State) {
   require net.leads(from, move, to)
 

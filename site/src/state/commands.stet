@@ -26,6 +26,7 @@ pub const listed: List<Command<Action>> = [
   Command { id: :add(:choice), label: "Add a choice", keys: "c" },
   Command { id: :add(:parallel), label: "Add a parallel diamond", keys: "p" },
   Command { id: :add(:end), label: "Add an ending", keys: "e" },
+  Command { id: :add(:branch_end), label: "Add a branch ending", keys: "b" },
   Command { id: :nudge_in_lane, label: "Move right, widening the lane", keys: "shift+right" },
   Command { id: :rename, label: "Rename", keys: "f2" },
   Command { id: :delete, label: "Delete", keys: "delete" },

@@ -1,5 +1,6 @@
 import test_tabs { css, open_tab, role }
-import ../driving { faults, open_map, open_topic, step, verdict }
+import ../chart/charts { side_branch }
+import ../driving { faults, is_judged, open_file, open_map, open_topic, step, verdict }
 
 with test_tabs
 
@@ -70,4 +71,27 @@ test "two tabs see each other's edits, and neither can undo the other's" {
   first.click("Replay fault 1")
   second.click("Undo")
   expect first.count(css(".step")) == 13 and not first.is_visible("Done")
+}
+
+test "an ending leaves work behind until it's made a branch ending" {
+  tab = open_tab("/")
+  open_file(tab, side_branch())
+  expect verdict(tab) == "2 faults"
+  tab.click(step("Told"))
+  tab.type("Kind", "Branch end")
+  expect is_judged(tab, "1 fault", "10") and faults(tab) == ["“Paid” leaves work behind"]
+
+  tab.click(step("Paid"))
+  tab.type("Kind", "Branch end")
+  tab.reload()
+  expect is_judged(tab, "Sound", "11")
+}
+
+test "a branch ending leaves a join to wait for the branch that it ended" {
+  tab = open_tab("/")
+  open_map(tab, "Refund")
+  tab.click(step("Refused"))
+  tab.type("Kind", "Branch end")
+  expect is_judged(tab, "1 fault", "20") and faults(tab) == ["“Both done” waits forever"]
+  expect tab.texts(css(".finding small")) == ["8 steps"]
 }

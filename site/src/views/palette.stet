@@ -11,7 +11,7 @@ pub view Palette() {
     for kind in Kind.all {
       <button
         class="ghost"
-        aria-label="Add {kind.name}"
+        aria-label="Add {kind_name(kind).lower_ascii()}"
         data-tip={kind_meaning(kind)}
         disabled={not editor.spot.suits(kind)}
         on.click={editor.add(kind)}

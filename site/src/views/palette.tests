@@ -34,3 +34,14 @@ test "a double click puts a task in an empty place, where no run reaches it" {
   expect tab.texts(css("article.idle")) == ["1 step never happens No run gets through “Task 6”."]
   expect tab.bounding_box(step("Task 6")).y == tab.bounding_box(step("Pay it back")).y
 }
+
+test "a side branch gets a branch ending, by its button or its key" {
+  tab = open_tab("/")
+  open_map(tab, "Expense claim")
+  tab.click(step("Pay it back"))
+  expect tab.is_disabled("Add branch end")
+  tab.click(step("In order?"))
+  if each(true, false) { tab.click("Add branch end") } else { tab.press("b") }
+  expect tab.is_visible("In order? → Branch end 1") and verdict(tab) == "Sound"
+  expect tab.is_disabled("Arrow to…")
+}

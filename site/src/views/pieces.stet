@@ -61,7 +61,7 @@ pub view StepBox(chart: Chart, number: Size, area: Area) {
         <Symbol kind={step.kind}/>
       }
     </button>
-    if step.kind != :end and replay.playback is none { <ArrowKnob step={number}/> }
+    if not step.kind.is_ending() and replay.playback is none { <ArrowKnob step={number}/> }
     <FaultNumbers step={number}/>
   </Placed>
 }

@@ -9,6 +9,9 @@ pub view Symbol(kind: Kind) {
         <circle class="outline heavy" r="19.5"/>
         <rect class="solid" x="-6" y="-6" width="12" height="12" rx="2"/>
       </g>
+      :branch_end => <g>
+        <circle class="outline" r="20.5"/><path class="mark" d="M0 -10V5M-10 6H10"/>
+      </g>
       :task => <rect class="outline" x="-20" y="-14" width="40" height="28" rx="7"/>
       :choice => <g><Diamond/><path class="mark" d="M-5.5 -5.5L5.5 5.5M5.5 -5.5L-5.5 5.5"/></g>
       :parallel => <g><Diamond/><path class="mark" d="M0 -9V9M-9 0H9"/></g>

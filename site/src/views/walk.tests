@@ -1,6 +1,7 @@
 import test_tabs { BrowserTab, css, open_tab, wait }
+import ../chart/charts { side_branch }
 import ../chart/examples { expense_claim, purchase }
-import ../driving { arrows_with, open_map, step, story }
+import ../driving { arrows_with, open_file, open_map, step, story }
 
 with test_tabs
 
@@ -48,4 +49,16 @@ test "a replay can be taken down the other side of a choice" {
   expect story(tab) == "Nothing can move. Work is stuck at “Ready to pay”."
   expect arrows_with(tab, purchase(), "awaited") == ["Price right? → Ready to pay"]
   expect tab.count(css(".walk li")) == 10 and tab.count(css(".finding li")) == 0
+}
+
+test "a case goes on after a branch ending, until one takes the last counter" {
+  var chart = side_branch()
+  for ending in 3..5 { chart.set_kind(ending, :branch_end) }
+  tab = open_tab("/")
+  open_file(tab, chart)
+  tab.click("Walk through it")
+  click_steps(tab, ["Approved", "Tell requester", "Told", "Told"])
+  expect story(tab) == "Told" and tab.is_visible("No counter is waiting at “Told”.")
+  click_steps(tab, ["Pay", "Paid"])
+  expect story(tab) == "The case has ended cleanly."
 }

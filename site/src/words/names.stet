@@ -3,19 +3,21 @@ import ../chart/chart { Chart }
 import ../rules/net { Kind }
 
 pub table kind_name(kind: Kind) -> Str {
-  :start    => "Start"
-  :task     => "Task"
-  :choice   => "Choice"
-  :parallel => "Parallel"
-  :end      => "End"
+  :start      => "Start"
+  :task       => "Task"
+  :choice     => "Choice"
+  :parallel   => "Parallel"
+  :end        => "End"
+  :branch_end => "Branch end"
 }
 
 pub table kind_meaning(kind: Kind) -> Str {
-  :start    => "Where a case begins."
-  :task     => "Work that one department does, once for each counter that arrives."
-  :choice   => "Sends each counter down one path. It never waits."
-  :parallel => "Waits for a counter on every arrow in, and then starts every path out."
-  :end      => "Closes the whole case."
+  :start      => "Where a case begins."
+  :task       => "Work that one department does, once for each counter that arrives."
+  :choice     => "Sends each counter down one path. It never waits."
+  :parallel   => "Waits for a counter on every arrow in, and then starts every path out."
+  :end        => "Closes the whole case."
+  :branch_end => "Takes one counter, and the rest carry on. The case ends if that was the last."
 }
 
 pub fn chart_name(chart: Chart) -> Text {

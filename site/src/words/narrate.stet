@@ -64,7 +64,7 @@ pub fn narrate_wait(chart: Chart, playback: Playback, step: Size) -> Text {
   match chart.steps[step].kind {
     _ if state.phase is :ended(_) => "The case has ended."
     :start if state.phase == :running => "The case has already started."
-    kind if kind != :end and not playback.run.net.has_way_out(step) =>
+    kind if not kind.is_ending() and not playback.run.net.has_way_out(step) =>
       "No arrow leads on from {name}."
     :parallel if not awaited.is_empty() =>
       "{name} still needs a counter from {listed(chart, awaited)}."
