@@ -22,6 +22,18 @@ fn moved(state: Plain, taken: [Size], put: [Size]) -> Plain {
   Plain { counters: counters.sorted() }
 }
 
+fn is_called_off(net: Net, out: Size, arrow: Size) -> Bool {
+  match net.links[out].call_off else return false {
+    :everything => true
+    :steps(picks) => picks.has(net.links[arrow].to)
+  }
+}
+
+fn chosen(net: Net, state: Plain, taken: Size, out: Size) -> Plain {
+  rest = moved(state, [taken], [])
+  moved(rest, rest.counters.filter(arrow => is_called_off(net, out, arrow)), [out])
+}
+
 fn results_of(net: Net, state: Plain, step: Size) -> List<Plain> {
   kind = net.kinds[step]
   ins = arrows_where(net, link => link.to == step)
@@ -34,7 +46,7 @@ fn results_of(net: Net, state: Plain, step: Size) -> List<Plain> {
   match kind {
     :start if not state.is_begun => [moved(state, [], outs)]
     :task => held.map(arrow => moved(state, [arrow], outs))
-    :choice => held.flat_map(arrow => outs.map(out => moved(state, [arrow], [out])))
+    :choice => held.flat_map(arrow => outs.map(out => chosen(net, state, arrow, out)))
     :parallel if not held.is_empty() and held == ins => [moved(state, ins, outs)]
     :end => held.map(arrow => Plain { ..moved(state, [arrow], []), ending: step })
     :branch_end => held.map(arrow => Plain {
@@ -198,7 +210,7 @@ test "the checker agrees with a plain model on maps of up to 100 steps" {
   expect reports.any(it => it.net.kinds.size == 100 and not it.hit_limit())
 }
 
-test "the checker agrees with a plain model on maps with branch endings" {
+test "the checker agrees with a plain model on maps with call-offs and branch endings" {
   set_time_limit(120s)
   var reports = List<Report>()
   for seed in 0..1000 {

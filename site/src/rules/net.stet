@@ -7,7 +7,19 @@ pub Kind is Json
 
 pub fn Kind.is_ending(self) -> Bool { self is :end | :branch_end }
 
-pub data Link { from: Size, to: Size }
+// The work that stops when a choice sends its counter down an arrow.
+pub type CallOff = everything | steps(List<Size>)
+pub CallOff is Json
+
+pub fn covers(call_off: CallOff?, step: Size) -> Bool {
+  match call_off {
+    none => false
+    some(:everything) => true
+    some(:steps(picks)) => picks.has(step)
+  }
+}
+
+pub data Link { from: Size, to: Size, call_off: CallOff? = none }
 
 pub data Net { kinds: List<Kind>, links: List<Link> }
   where every link in links { link.from < kinds.size and link.to < kinds.size }
@@ -104,6 +116,15 @@ pub fn Net.puts_on(self, move: Move, arrow: Size) -> Bool {
   }
 }
 
+// How many counters the move calls off from this arrow. The one that the choice takes isn't among
+// them, and nor is the one that it sends on.
+pub fn Net.calls_off(self, state: State, move: Move, arrow: Size) -> Size {
+  :choose(taken, onward) = move else return 0
+  if not state.holds(arrow) or arrow >= @links.size or onward >= @links.size { return 0 }
+  if not covers(@links[onward].call_off, @links[arrow].to) { return 0 }
+  state.count_on(arrow) - Int(arrow == taken)
+}
+
 // `counters` are those that the move leaves.
 fn Net.phase_after(self, move: Move, counters: [Size]) -> Phase {
   :finish(_) = move else return :running
@@ -117,7 +138,8 @@ pub spec fn Net.leads(self, from: State, move: Move, to: State) -> Bool {
     and to.phase == @phase_after(move, to.counters)
     and to.counters.size == @links.size
     and every arrow, count in to.counters {
-      count == from.count_on(arrow) - Int(@takes_from(move, arrow)) + Int(@puts_on(move, arrow))
+      removed = Int(@takes_from(move, arrow)) + @calls_off(from, move, arrow)
+      count == from.count_on(arrow) - removed + Int(@puts_on(move, arrow))
     }
 }
 
@@ -129,6 +151,7 @@ pub fn Net.state_after(self, state: State, move: Move) -> State {
   for arrow in 0..@links.size {
     var count = state.count_on(arrow)
     if @takes_from(move, arrow) { count -= 1 }
+    if count > 0 { count -= @calls_off(state, move, arrow) }
     if @puts_on(move, arrow) { count += 1 }
     counters.push(count)
   }

@@ -1,4 +1,4 @@
-import ./nets { net_of, two_branches }
+import ./nets { calling_off, net_of, two_branches }
 
 fn running(counters: List<Size>) -> State { State { phase: :running, counters } }
 
@@ -42,4 +42,14 @@ test "a branch ending takes one counter, and ends the case only with the last" {
   net = net_of([:start, :branch_end], [(0, 1)])
   expect net.state_after(running([2]), :finish(0)) == running([1])
   expect net.state_after(running([1]), :finish(0)) == State { phase: :ended(1), counters: [0] }
+}
+
+test "an arrow calls off every counter at its steps, but not the one that it's given" {
+  (call_off, after) = each<(CallOff, List<Size>)>(
+    (:everything, [0, 0, 1, 0]),
+    (:steps([1]), [0, 1, 3, 1]),
+    (:steps([2]), [2, 0, 1, 1]),
+    (:steps([1, 3]), [0, 1, 3, 0]),
+  )
+  expect calling_off(call_off).state_after(running([3, 1, 2, 1]), :choose(0, 2)) == running(after)
 }

@@ -1,11 +1,24 @@
 // Nets for the tests of the rules.
 import random
-import ./net { Kind, Link, Net }
+import ./net { CallOff, Kind, Link, Net }
 
 const plain_kinds: List<Kind> = [:start, :task, :choice, :parallel, :end]
 
 pub fn net_of(kinds: List<Kind>, links: List<(Size, Size)>) -> Net {
   Net { kinds, links: links.map(((from, to)) => Link { from, to }) }
+}
+
+// The start leads to the choice 1 and the task 2. The choice's one arrow leads to that task too.
+pub fn calling_off(call_off: CallOff) -> Net {
+  Net {
+    kinds: [:start, :choice, :task, :end],
+    links: [
+      Link { from: 0, to: 1 },
+      Link { from: 0, to: 2 },
+      Link { from: 1, to: 2, call_off },
+      Link { from: 2, to: 3 },
+    ],
+  }
 }
 
 // Step 1 splits into the tasks 2 and 3, which meet at step 4. Then come task 5 and the ending.
@@ -75,7 +88,8 @@ pub fn nested_net(seed: u64, size: Int) -> Net {
   net_of(kinds, links)
 }
 
-// Some endings become branch endings, and there may be a side branch to another.
+// Some endings become branch endings, and there may be a side branch to another. Half of the arrows
+// out of choices call something off.
 pub fn enriched(plain: Net, seed: u64) -> Net {
   var dice = random.new(seed +% 1), kinds = copy plain.kinds, links = copy plain.links
   if dice.below(2) == 0 {
@@ -85,6 +99,15 @@ pub fn enriched(plain: Net, seed: u64) -> Net {
 
   for edit kind in kinds {
     if kind == :end and dice.below(3) > 0 { kind = :branch_end }
+  }
+
+  for edit link in links {
+    if kinds[link.from] != :choice { continue }
+    match dice.below(4) {
+      0 => link.call_off = :everything
+      1 => link.call_off = :steps(List.filled_by(3, _ => Size(dice.below(kinds.size))))
+      else => {}
+    }
   }
 
   Net { kinds, links }

@@ -30,7 +30,8 @@ pub proof fn what_a_task_does(net: Net, step: Size, from: State, move: Move, to:
       })
 }
 
-// A choice takes one counter, and puts it on any one arrow out.
+// A choice takes one counter, removes all that wait at the steps that it calls off, and then puts
+// one on the arrow out that it chose.
 pub proof fn what_a_choice_does(net: Net, step: Size, from: State, move: Move, to: State) {
   require net.kinds.get(step) == Kind.choice and fits(net, from) and fits(net, to)
 
@@ -39,8 +40,10 @@ pub proof fn what_a_choice_does(net: Net, step: Size, from: State, move: Move, t
       and brings_counter(net, from, taken, step)
       and to.phase == :running
       and net.links.get(onward)?.from == step
-      and every arrow in 0..net.links.size {
-        to.counters[arrow] == from.counters[arrow] - Int(arrow == taken) + Int(arrow == onward)
+      and every arrow, link in net.links {
+        left = from.counters[arrow] - Int(arrow == taken)
+        to.counters[arrow]
+          == (if stops_work_at(net, onward, link.to) { 0 } else { left }) + Int(arrow == onward)
       })
 }
 
@@ -94,6 +97,22 @@ pub proof fn only_steps_move(net: Net, from: State, move: Move, to: State) {
 
   claim net.step_of(move) is some(step) and step < net.kinds.size
   claim fits(net, to) and from.phase is not :ended(_)
+}
+
+// Work never just vanishes: a counter goes only when its own step takes it, or an arrow that's taken
+// calls it off.
+pub proof fn no_counter_just_goes(net: Net, from: State, move: Move, to: State, arrow: Size) {
+  require net.leads(from, move, to) and fits(net, from) and arrow < net.links.size
+  spec step = net.links[arrow].to
+  spec is_called_off = move is :choose(_, onward) and stops_work_at(net, onward, step)
+
+  claim is_called_off or to.counters[arrow] >= from.counters[arrow] - Int(net.step_of(move) == step)
+}
+
+// Whether this arrow is set to call off the step.
+pub spec fn stops_work_at(net: Net, arrow: Size, step: Size) -> Bool {
+  link = net.links.get(arrow) else return false
+  link.call_off is some(:everything) or (link.call_off is some(:steps(picks)) and picks.has(step))
 }
 
 spec fn happens(net: Net, step: Size, from: State, move: Move, to: State) -> Bool {
