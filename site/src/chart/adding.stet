@@ -31,7 +31,7 @@ pub fn add_step(edit chart: Chart, spot: Spot, kind: Kind) -> ignorable Size {
     :after(step) => chart.connect(step, added)
     :on(number) => {
       arrow = chart.disconnect(number)
-      chart.connect(arrow.from, added, arrow.label)
+      chart.connect(arrow.from, added, arrow.label, arrow.call_off)
       chart.connect(added, arrow.to)
     }
     else => {}

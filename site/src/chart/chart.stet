@@ -1,6 +1,7 @@
 // A process map as it's drawn and saved. The code calls it a chart, since Map is taken.
 import json { Json }
-import ../rules/net { Kind, Link, Net }
+import ../rules/net { CallOff, Kind, Link, Net }
+import ./picks { after_removal, without_pick }
 import ./chart_v1 { ChartV1, merge_repeats }
 
 // These keep a map, or a file that claims to be one, small enough to check after every edit.
@@ -20,7 +21,7 @@ pub data Place is Json { lane: Size, column: Column = 0, row: Row }
 // A lane keeps its id, and so its color, when it's moved.
 pub data Lane is Json { key id: Size, name: Text }
 pub data Step is Json { kind: Kind, name: Text, place: Place }
-pub data Arrow is Json { from: Size, to: Size, label: Text = "" }
+pub data Arrow is Json { from: Size, to: Size, label: Text = "", call_off: CallOff? = none }
 
 pub table Refusal | reason: Str {
   too_large       | "A map has room for {max_steps} steps and {max_arrows} arrows."
@@ -30,6 +31,8 @@ pub table Refusal | reason: Str {
   into_start      | "An arrow can't lead into a start."
   out_of_end      | "An arrow can't leave an ending."
   already_joined  | "That arrow is already there."
+  not_a_choice    | "Only an arrow out of a choice can call work off."
+  bad_picks       | "Those steps can't be called off."
   lane_in_use     | "Move or delete this lane's steps first."
   last_lane       | "A map needs at least one lane."
 }
@@ -63,6 +66,16 @@ pub type Chart {
   claim every i, a in @arrows {
     every j, b in @arrows { i == j or a.from != b.from or a.to != b.to }
   }
+  // Only a choice calls work off, and it picks steps that are on the map and aren't starts.
+  claim every arrow in @arrows { arrow.call_off is none or @steps[arrow.from].kind == :choice }
+  // allow(slow-guard): the lists are short.
+  claim every arrow in @arrows { has_good_picks(@steps, arrow.call_off) }
+
+fn has_good_picks(steps: [Step], call_off: CallOff?) -> Bool {
+  some(:steps(picks)) = call_off else return true
+  1 <= picks.size <= max_steps
+    and picks.all(pick => pick < steps.size and steps[pick].kind != :start)
+}
 
 // Only the browser's saved maps have a version. A file has to keep today's rules.
 pub Chart is Json {
@@ -86,12 +99,13 @@ pub fn Chart.net(self) -> Net {
   claim result.kinds.size == @steps.size and result.links.size == @arrows.size
   claim every at, step in @steps { result.kinds[at] == step.kind }
   claim every at, arrow in @arrows {
-    result.links[at].from == arrow.from and result.links[at].to == arrow.to
+    link = result.links[at]
+    link.from == arrow.from and link.to == arrow.to and link.call_off == arrow.call_off
   }
 
   Net {
     kinds: @steps.map(step => step.kind),
-    links: @arrows.map(arrow => Link { from: arrow.from, to: arrow.to }),
+    links: @arrows.map(arrow => Link { from: arrow.from, to: arrow.to, call_off: arrow.call_off }),
   }
 }
 
@@ -109,12 +123,13 @@ spec fn has_same_departments(a: Chart, b: Chart) -> Bool {
   }
 }
 
-pub fn Chart.without_words(self) -> Chart {
+// All that the arrows' routes depend on.
+pub fn Chart.outline(self) -> Chart {
   Chart {
     title: "",
     lanes: @lanes.map(lane => Lane { ..lane, name: "" }),
     steps: @steps.map(step => Step { ..step, name: "" }),
-    arrows: @arrows.map(arrow => Arrow { ..arrow, label: "" }),
+    arrows: @arrows.map(arrow => Arrow { ..arrow, label: "", call_off: none }),
   }
 }
 
@@ -127,7 +142,7 @@ pub fn Chart.add_step(edit self, step: Step) -> ignorable Size {
   @steps.size - 1
 }
 
-// Its arrows go with it.
+// Its arrows go with it, and it's no longer picked.
 pub fn Chart.remove_step(edit self, step: Size) {
   require step < @steps.size
 
@@ -136,6 +151,7 @@ pub fn Chart.remove_step(edit self, step: Size) {
     ..arrow,
     from: closed_up(arrow.from, step),
     to: closed_up(arrow.to, step),
+    call_off: after_removal(arrow.call_off, step),
   })
 
   _ = @steps.remove(step)
@@ -179,6 +195,11 @@ pub fn Chart.rename_step(edit self, step: Size, name: Str) { @steps[step].name =
 pub fn Chart.set_kind(edit self, step: Size, kind: Kind) {
   if kind == :start and @arrows.any(arrow => arrow.to == step) { fail Refusal.into_start }
   if kind.is_ending() and @arrows.any(arrow => arrow.from == step) { fail Refusal.out_of_end }
+  for edit arrow in @arrows {
+    if kind == :start { arrow.call_off = without_pick(arrow.call_off, step) }
+    if kind != :choice and arrow.from == step { arrow.call_off = none }
+  }
+
   @steps[step].kind = kind
 }
 
@@ -191,9 +212,20 @@ pub fn Chart.why_not_connect(self, from: Size, to: Size) -> Refusal? {
   none
 }
 
-pub fn Chart.connect(edit self, from: Size, to: Size, label: Str = "") {
+pub fn Chart.connect(edit self, from: Size, to: Size, label: Str = "", call_off: CallOff? = none) {
   if @why_not_connect(from, to) is some(refusal) { fail refusal }
-  @arrows.push(Arrow { from, to, label })
+  if @why_not_call_off(from, call_off) is some(refusal) { fail refusal }
+  @arrows.push(Arrow { from, to, label, call_off })
+}
+
+fn Chart.why_not_call_off(self, from: Size, call_off: CallOff?) -> Refusal? {
+  if call_off is not none and @steps[from].kind != :choice { return :not_a_choice }
+  if has_good_picks(@steps, call_off) { none } else { :bad_picks }
+}
+
+pub fn Chart.set_call_off(edit self, arrow: Size, call_off: CallOff?) {
+  if @why_not_call_off(@arrows[arrow].from, call_off) is some(refusal) { fail refusal }
+  @arrows[arrow].call_off = call_off
 }
 
 pub fn Chart.disconnect(edit self, arrow: Size) -> ignorable Arrow { @arrows.remove(arrow) }
@@ -238,6 +270,6 @@ fn Chart.swap_with_next_lane(edit self, lane: Size) {
 }
 
 // Where an item of a list is, once another has been removed.
-fn closed_up(position: Size, removed: Size) -> Size {
+pub fn closed_up(position: Size, removed: Size) -> Size {
   if position > removed { position - 1 } else { position }
 }

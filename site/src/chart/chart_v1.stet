@@ -25,6 +25,7 @@ pub type ChartV1 {
   claim every arrow in @arrows {
     not @steps[arrow.from].kind.is_ending() and @steps[arrow.to].kind != :start
   }
+  claim every arrow in @arrows { arrow.call_off is none }
 
 pub ChartV1 is Json
 

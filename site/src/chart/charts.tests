@@ -2,7 +2,8 @@
 import random
 import ../rules/net { Kind, Net }
 import ./chart { Chart, Column, Row, Step, max_arrows, max_steps }
-import ./sketch { sketch, step }
+import ./examples { refund }
+import ./sketch { call_off, sketch, step }
 
 pub fn letter() -> Chart {
   steps = [
@@ -101,6 +102,28 @@ pub fn arrows_of(chart: Chart) -> List<Text> {
   chart.arrows.map(
     arrow => "{chart.steps[arrow.from].name} {arrow.label}> {chart.steps[arrow.to].name}"
   )
+}
+
+// Each arrow that calls something off, with the names of its picks.
+pub fn call_offs_of(chart: Chart) -> List<Text> {
+  var found = List<Text>()
+  for at, arrow in chart.arrows {
+    what: Text = match arrow.call_off else continue {
+      :everything => "everything"
+      :steps(picks) => picks.map(pick => chart.steps[pick].name).join(", ")
+    }
+
+    found.push("{arrows_of(chart)[at]}: {what}")
+  }
+
+  found
+}
+
+// The example, whose refusal calls off these steps, or with none, everything else.
+pub fn refund_calling_off(names: [Str] = []) -> Chart {
+  var chart = refund()
+  call_off(edit chart, "Undamaged?", "Explain the refusal", names)
+  chart
 }
 
 // Each step's lane, column and row.
@@ -220,12 +243,13 @@ pub fn add_numbered(edit chart: Chart, kind: Kind) -> Size {
   chart.add_step(step(kind, "{at}", at % chart.lanes.size, Row(at / chart.lanes.size)))
 }
 
-// Each step is named by its number. The arrows that a map may not have are left out.
+// Each step is named by its number. The arrows and call-offs that a map may not have are left out.
 pub fn chart_of(net: Net) -> Chart {
   steps = List.filled_by(net.kinds.size, at => step(net.kinds[at], "{at}", at % 3, Row(at)))
   var chart = sketch("", ["A", "B", "C"], steps, [])
   for link in net.links {
     chart.connect(link.from, link.to) catch _ { continue }
+    chart.set_call_off(chart.arrows.size - 1, link.call_off) catch _ { continue }
   }
 
   chart

@@ -1,7 +1,7 @@
 // Edits that take several of a chart's own, and choose places for steps.
 import ./chart { Chart, Column, Place, Refusal, Row, max_columns }
 
-// A step in a plain chain leaves its neighbors joined.
+// A step in a plain chain leaves its neighbors joined, with the label and call-off of its arrow in.
 pub fn delete_step(edit chart: Chart, step: Size) {
   ways_in = chart.arrows.filter(arrow => arrow.to == step)
   ways_out = chart.arrows.filter(arrow => arrow.from == step)
@@ -11,7 +11,7 @@ pub fn delete_step(edit chart: Chart, step: Size) {
   if ways_in is [way_in]
       and ways_out is [way_out]
       and chart.why_not_connect(way_in.from, way_out.to) is none {
-    chart.connect(way_in.from, way_out.to, way_in.label)
+    chart.connect(way_in.from, way_out.to, way_in.label, way_in.call_off)
   }
 
   chart.remove_step(step)

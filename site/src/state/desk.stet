@@ -34,7 +34,7 @@ pub live can_undo = @history.can_undo()
 pub live can_redo = @history.can_redo()
 
 // Routing is slow on a large map, so it isn't done again for each letter of a name.
-live shapes = @chart.without_words()
+live shapes = @chart.outline()
 live routes = route_arrows(@shapes, Grid(@shapes))
 pub live layout = Layout(@chart, @routes)
 

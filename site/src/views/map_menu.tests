@@ -1,7 +1,7 @@
 import json
 import test_tabs { css, open_tab, role }
 import ../chart/charts { letter }
-import ../driving { faults, lanes, open_map, open_topic, pick, step, story, verdict }
+import ../driving { faults, is_judged, lanes, open_map, open_topic, pick, step, story, verdict }
 
 with test_tabs
 
@@ -121,6 +121,14 @@ test "a repeated arrow that was saved earlier is merged, and no map is lost" {
   open_map(tab, "Offer")
   tab.reload()
   expect tab.value("Title") == "Offer" and tab.is_visible("Yes")
+}
+
+test "a map that was saved before there were call-offs still opens" {
+  saved = `{"stet_version":2,` + first_version("Offer")[1..]
+  tab = open_tab("/")
+  tab.store(:unsent, "maps", `{"charts":[` + saved + `],"position":0}`)
+  tab.reload()
+  expect tab.value("Title") == "Offer" and is_judged(tab, "Sound", "4")
 }
 
 test "the page says so if what was saved can't be read" {
