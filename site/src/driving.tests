@@ -44,6 +44,13 @@ pub fn arrows_with(tab: BrowserTab, chart: Chart, mark: Str) -> List<Text> {
   names
 }
 
+// Ticks or unticks steps in the menu of the selected arrow.
+pub fn toggle_picks(tab: BrowserTab, names: [Str]) {
+  tab.click(css(".call-off-menu"))
+  for name in names { tab.click(css("[role=menuitemcheckbox]", showing: name)) }
+  tab.press("escape")
+}
+
 pub fn open_topic(tab: BrowserTab, label: Str) { tab.click(css("[role=tab]", showing: label)) }
 
 // `column` counts from the left of the whole map.

@@ -54,6 +54,9 @@ pub fn Route.resting_distance(self) -> F64 { @length() - 20.0 }
 
 pub fn Route.resting_point(self) -> Point { @point_at(@resting_distance()) }
 
+// A call-off's mark goes at the tail, clear of a counter that waits on a short arrow.
+pub fn Route.mark_point(self) -> Point { @point_at(7.0) }
+
 const corner_radius = 8.0
 const head_length = 8.0
 

@@ -39,9 +39,12 @@ pub fn Layout.new(chart: Chart, routes: [Route]) -> Layout {
 
 fn obstacles(chart: Chart, grid: Grid, routes: [Route]) -> List<Area> {
   var areas = chart.steps.map(step => grid.area_of(step))
-  for route in routes {
+  for at, route in routes {
     areas.append(route.legs().map(((from, to)) => Area.between(from, to, 2.0)))
     areas.push(Area { center: route.resting_point(), width: 18.0, height: 18.0 })
+    if chart.arrows[at].call_off is not none {
+      areas.push(Area { center: route.mark_point(), width: 12.0, height: 12.0 })
+    }
   }
 
   // Lines just outside the map keep captions from being cut off.

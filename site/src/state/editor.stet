@@ -3,7 +3,7 @@ import ../chart/adding { Spot, add_step, spot_after }
 import ../chart/chart { Chart, Place }
 import ../chart/editing { delete_step, drop_step, move_right_in_lane }
 import ../drawing/tracks { Heading }
-import ../rules/net { Kind }
+import ../rules/net { CallOff, Kind }
 import ./desk
 import ./replay
 
@@ -17,6 +17,13 @@ pub live spot: Spot = match @selection {
   :step(step) => spot_after(desk.chart, step)
   :arrow(arrow) => :on(arrow)
   :place(place) => :at(place)
+}
+
+// What the selected arrow is set to call off.
+pub live call_off: CallOff? = if @selection is :arrow(arrow) {
+  desk.chart.arrows.get(arrow)?.call_off
+} else {
+  none
 }
 
 // Nothing is selected while a run is on the map.

@@ -3,10 +3,11 @@ import icons { Icon }
 import widgets/menus
 import ../chart/chart { Chart }
 import ../chart/editing { move_to_lane }
-import ../rules/net { Kind }
+import ../chart/picks { picks_of, with_pick, without_pick }
+import ../rules/net { CallOff, Kind }
 import ../state/desk
 import ../state/editor
-import ../words/names { arrow_name, kind_name, lane_name, step_name }
+import ../words/names { arrow_name, call_off_name, kind_name, lane_name, step_name }
 import ./icon_button { IconButton }
 import ./lane_tag { LaneTag }
 
@@ -66,7 +67,7 @@ view ArrowMenu(chart: Chart, from: Size) {
 pub view ArrowFields(chart: Chart, number: Size) {
   arrow = chart.arrows.get(number) else return
 
-  <div class="fields">
+  <div class="fields of-arrow">
     <strong>{arrow_name(chart, number)}</strong>
     <input
       id="name"
@@ -78,6 +79,54 @@ pub view ArrowFields(chart: Chart, number: Size) {
       on.input={desk.change(it => it.label_arrow(number, value), field: "arrow {number}")}
       on.keydown.enter.prevent={Window.focus("arrow-{number}")}
     />
-    <IconButton label="Delete arrow" icon={icons.trash} on.click={editor.delete_selected()}/>
+    if chart.steps[arrow.from].kind == :choice {
+      <CallOffMenu
+        chart={chart}
+        call_off={arrow.call_off}
+        on.choose={desk.change(it => it.set_call_off(number, value))}
+      />
+    }
+    <IconButton
+      class="delete"
+      label="Delete arrow"
+      icon={icons.trash}
+      on.click={editor.delete_selected()}
+    />
   </div>
+}
+
+view CallOffMenu(chart: Chart, call_off: CallOff?, on.choose: CallOff?) {
+  steps = List.filled_by(chart.steps.size, step => Size(step))
+  pickable = steps.filter(step => chart.steps[step].kind != :start)
+  setting = "Calls off {call_off_name(chart, call_off)}"
+
+  <menus.Menu
+    class="call-off-menu"
+    data-tip={if call_off is some(:steps(_)) { setting } else { none }}
+  >
+    view label() { <span>{setting}</span><Icon name={icons.chevron_down}/> }
+    <menus.RadioItem checked={call_off is none} on.click={on.choose(none)}>
+      "Nothing"
+    </menus.RadioItem>
+    <menus.RadioItem
+      checked={call_off is some(:everything)}
+      on.click={on.choose(CallOff.everything)}
+    >
+      "Everything else"
+    </menus.RadioItem>
+    <hr/>
+    for step in pickable.sorted_by(step => chart.steps[step].place.row) {
+      is_picked = picks_of(call_off).has(step)
+
+      <menus.CheckboxItem
+        checked={is_picked}
+        on.click={on.choose(
+          if is_picked { without_pick(call_off, step) } else { with_pick(call_off, step) }
+        )}
+      >
+        <span class="pick">"{step_name(chart, step)} "</span>
+        <LaneTag chart={chart} lane={chart.steps[step].place.lane}/>
+      </menus.CheckboxItem>
+    }
+  </menus.Menu>
 }

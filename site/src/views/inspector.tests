@@ -1,6 +1,10 @@
 import test_tabs { css, open_tab, role }
-import ../chart/charts { side_branch }
-import ../driving { faults, is_judged, open_file, open_map, open_topic, step, verdict }
+import ../chart/charts { refund_calling_off, side_branch }
+import ../chart/examples { refund }
+import ../driving {
+  arrows_with, faults, is_judged, open_file, open_map, open_topic, step, steps_with, toggle_picks,
+  verdict,
+}
 
 with test_tabs
 
@@ -94,4 +98,63 @@ test "a branch ending leaves a join to wait for the branch that it ended" {
   tab.type("Kind", "Branch end")
   expect is_judged(tab, "1 fault", "20") and faults(tab) == ["“Both done” waits forever"]
   expect tab.texts(css(".finding small")) == ["8 steps"]
+}
+
+const refusal = "Undamaged? → Explain the refusal"
+
+test "an arrow is set to call off everything else by keyboard, which marks it and can be undone" {
+  tab = open_tab("/")
+  open_map(tab, "Refund")
+  tab.press_in(refusal, "enter")
+  for key in ["f2", "tab", "enter", "down", "enter"] { tab.press(key) }
+  expect is_judged(tab, "Sound", "17") and tab.is_focused("Calls off everything else")
+  expect arrows_with(tab, refund(), "calls-off") == [refusal]
+    and tab.count(css(".call-off-mark")) == 1
+  expect tab.count(css(".picked")) == 11
+
+  for key in ["enter", "home", "enter"] { tab.press(key) }
+  expect verdict(tab) == "1 fault" and tab.count(css(".call-off-mark, .picked")) == 0
+  tab.press("ctrl+z")
+  expect verdict(tab) == "Sound"
+  tab.click("Undo")
+  expect verdict(tab) == "1 fault" and tab.is_disabled("Undo")
+}
+
+test "steps are picked one by one, and shown while their arrow is selected" {
+  tab = open_tab("/")
+  open_file(tab, refund_calling_off())
+  tab.press_in(refusal, "enter")
+  toggle_picks(tab, ["Prepare the refund"])
+  expect faults(tab) == ["“Refused” leaves work behind"]
+  expect tab.has_text(css(".finding"), "work still waits at “Both done”.")
+  expect tab.texts(css(".finding small")) == ["8 steps"]
+
+  toggle_picks(tab, ["Both done"])
+  expect verdict(tab) == "Sound"
+    and tab.is_visible("Calls off “Prepare the refund” and “Both done”")
+  expect steps_with(tab, refund(), "picked") == ["Prepare the refund", "Both done"]
+
+  toggle_picks(tab, ["Prepare the refund", "Both done"])
+  expect tab.is_visible("Calls off nothing") and tab.count(css(".calls-off")) == 0
+}
+
+test "a pick outlasts deleting the step that its arrow led to" {
+  tab = open_tab("/")
+  open_file(tab, refund_calling_off(["Prepare the refund"]))
+  tab.click(step("Explain the refusal"))
+  tab.click("Delete step")
+  expect tab.count(css(".picked")) == 0
+  tab.press_in("Undamaged? → Refused", "enter")
+  expect tab.value("Label") == "No" and tab.is_visible("Calls off “Prepare the refund”")
+}
+
+test "only an arrow out of a choice can call off, and it isn't offered a start" {
+  tab = open_tab("/")
+  open_map(tab, "Refund")
+  tab.press_in("Case opened → Inspect the item", "enter")
+  expect not tab.is_visible("Calls off nothing")
+  tab.press_in(refusal, "enter")
+  tab.click("Calls off nothing")
+  items = tab.texts(role(:menuitemcheckbox))
+  expect items.size == 11 and items[0] == "Open a case Support"
 }

@@ -51,6 +51,7 @@
 .step.active { --paper: light-dark(#fde9b8, #5c4410) }
 .step.ready { filter: drop-shadow(0 0 2px var(--trail)) drop-shadow(0 0 7px var(--trail)) }
 .step.selected { outline: 2.5px solid var(--primary); outline-offset: 2px }
+.step.picked { outline: 2.5px dashed var(--primary); outline-offset: 2px }
 .step.idle { border-style: dashed; color: var(--line); stroke-dasharray: 4 3 }
 .placed:has(.fault-number) { --lane-edge: var(--fault) }
 .placed:has(.fault-number) .step:not(.is-task) { color: var(--fault) }
@@ -58,6 +59,7 @@
 
 .arrow { color: var(--line) }
 .line { fill: none; stroke: currentColor; stroke-width: 1.5 }
+.calls-off .line { stroke-dasharray: 6 3 }
 .lit { color: var(--handoff) }
 .used { color: var(--trail) }
 :is(.lit, .used) .line { stroke-width: 2.5 }

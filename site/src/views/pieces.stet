@@ -2,14 +2,15 @@
 import ../chart/chart { Chart }
 import ../drawing/geometry { Area, Point, Route }
 import ../drawing/layout { Caption }
+import ../rules/net { covers }
 import ../state/checker
 import ../state/editor
 import ../state/gesture
 import ../state/replay
 import ../state/sidebar
-import ../words/names { arrow_name, step_name }
+import ../words/names { arrow_name, call_off_name, step_name }
 import ./dragged { ArrowKnob }
-import ./symbol { Symbol }
+import ./symbol { CallOffMark, Symbol }
 import ./walk { try_step }
 
 // A box that covers an area of the map.
@@ -48,6 +49,7 @@ pub view StepBox(chart: Chart, number: Size, area: Area) {
       class.ready={replay.offers.has(number)}
       class.idle={checker.report.idle_steps.has(number)}
       class.selected={editor.selection == :step(number)}
+      class.picked={step.kind != :start and covers(editor.call_off, number)}
       aria-label={step_name(chart, number)}
       on.click={
         if replay.playback is none { editor.select(:step(number)) } else { try_step(number) }
@@ -75,8 +77,11 @@ view FaultNumbers(step: Size) {
 }
 
 pub view ArrowLine(chart: Chart, arrow: Size, route: Route) {
+  call_off = chart.arrows.get(arrow)?.call_off
+
   <g
     class="arrow"
+    class.calls-off={call_off is not none}
     class.lit={sidebar.lit_arrows.has(arrow)}
     class.used={replay.playback?.has_used(arrow) else false}
     class.selected={editor.selection == :arrow(arrow)}
@@ -89,12 +94,14 @@ pub view ArrowLine(chart: Chart, arrow: Size, route: Route) {
       role="button"
       tabindex="0"
       aria-label={arrow_name(chart, arrow)}
+      aria-description={if call_off is none { none } else { "Calls off {call_off_name(chart, call_off)}" }}
       on.click={editor.select(:arrow(arrow))}
       on.keydown.enter={editor.select(:arrow(arrow))}
       on.keydown.space.prevent={editor.select(:arrow(arrow))}
     />
     <path class="line" d={route.line_path()}/>
     <path class="head" d={route.head_path()}/>
+    if call_off is not none { <CallOffMark center={route.mark_point()}/> }
   </g>
 }
 

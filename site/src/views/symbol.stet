@@ -1,3 +1,4 @@
+import ../drawing/geometry { Point }
 import ../rules/net { Kind }
 
 // The shape for a kind of step. It fills the element that it's in.
@@ -20,3 +21,11 @@ pub view Symbol(kind: Kind) {
 }
 
 view Diamond() { <path class="outline" d="M0 -21L21 0L0 21L-21 0Z"/> }
+
+// Goes in an SVG, on an arrow that calls work off.
+pub view CallOffMark(center: Point) {
+  <g class="call-off-mark" transform="translate({center.x} {center.y})">
+    <circle class="solid" r="6.5"/>
+    <path d="M-2.5 -2.5L2.5 2.5M2.5 -2.5L-2.5 2.5"/>
+  </g>
+}

@@ -1,6 +1,6 @@
 // The words for the parts of a map.
 import ../chart/chart { Chart }
-import ../rules/net { Kind }
+import ../rules/net { CallOff, Kind }
 
 pub table kind_name(kind: Kind) -> Str {
   :start      => "Start"
@@ -38,6 +38,15 @@ pub fn lane_name(chart: Chart, lane: Size) -> Text {
 pub fn arrow_name(chart: Chart, arrow: Size) -> Text {
   found = chart.arrows[arrow]
   "{step_name(chart, found.from)} → {step_name(chart, found.to)}"
+}
+
+// What an arrow is set to call off.
+pub fn call_off_name(chart: Chart, call_off: CallOff?) -> Text {
+  match call_off {
+    none => "nothing"
+    some(:everything) => "everything else"
+    some(:steps(picks)) => listed(chart, picks)
+  }
 }
 
 pub fn quoted(chart: Chart, step: Size) -> Text { "“{step_name(chart, step)}”" }
