@@ -20,6 +20,11 @@ pub fn Playback.has_used(self, arrow: Size) -> Bool {
   @run.moves[..@position].any(move => @run.net.puts_on(move, arrow))
 }
 
+// The arrows whose counters the last move called off.
+pub fn Playback.arrows_called_off(self) -> List<Size> {
+  if @position == 0 { [] } else { @run.arrows_called_off(@position - 1) }
+}
+
 pub fn Playback.next_moves(self) -> List<Move> { @run.net.moves_from(@state()) }
 
 // What has gone wrong at this moment.

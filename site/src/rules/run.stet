@@ -45,3 +45,16 @@ pub fn Run.rewind(edit self, count: Size) {
 
 // The step that made each move.
 pub fn Run.steps(self) -> List<Size> { @moves.filter_map(move => @net.step_of(move)) }
+
+// The arrows that lose counters to a call-off in the move at this position.
+pub fn Run.arrows_called_off(self, at: Size) -> List<Size> {
+  require at < @moves.size
+
+  var arrows = List<Size>()
+  if @moves[at] is not :choose(..) { return arrows }
+  for arrow in 0..@net.links.size {
+    if @net.calls_off(@states[at], @moves[at], arrow) > 0 { arrows.push(arrow) }
+  }
+
+  arrows
+}

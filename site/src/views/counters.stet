@@ -9,6 +9,15 @@ pub view Counters(playback: Playback, routes: [Route]) {
 
   is_still = replay.progress >= 1.0
 
+  // A counter that's called off shrinks away, and a cross marks its place until the next move.
+  for arrow in playback.arrows_called_off() {
+    point = routes[arrow].resting_point()
+    <g class="called-off" data-arrow={arrow} transform="translate({point.x} {point.y})">
+      <circle class="place" r="8"/>
+      <path d="M-3.5 -3.5L3.5 3.5M3.5 -3.5L-3.5 3.5"/>
+      if not is_still { <circle class="disc" r={9.0 * (1.0 - replay.progress)}/> }
+    </g>
+  }
   for at, counter in counters_of(playback, routes, replay.progress) key at {
     step = playback.run.net.links[counter.arrow].to
     is_at_fault =

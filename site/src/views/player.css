@@ -2,6 +2,9 @@
 .controls input { flex: 1; min-width: 0; margin-inline: 0.5rem }
 .place { margin-right: 0.5rem; font-variant-numeric: tabular-nums; white-space: nowrap }
 .story { margin: 0; padding-inline: 0.5rem; font-size: 1rem; font-weight: 600 }
+.loss { color: var(--muted-foreground); font-weight: 400 }
+.story .loss { margin-left: 0.5rem }
+.moves .loss { display: block }
 
 .moves { margin: 0.6rem 0 0; padding: 0; font-size: 0.82rem }
 .moves li::marker { color: var(--muted-foreground) }

@@ -4,7 +4,7 @@ import ../chart/chart { Chart }
 import ../rules/playback { Playback }
 import ../state/desk
 import ../state/replay
-import ../words/narrate { narrate_move, narrate_state }
+import ../words/narrate { narrate_call_off, narrate_move, narrate_state }
 import ./icon_button { IconButton }
 import ./lane_tag { LaneTag }
 
@@ -50,6 +50,9 @@ pub view Player(playback: Playback) {
     } else if playback.last_move() is some(move) {
       {narrate_move(desk.chart, move)}
     }
+    if narrate_call_off(desk.chart, playback.arrows_called_off()) is some(loss) {
+      " " <span class="loss">{loss}</span>
+    }
   </p>
 }
 
@@ -63,7 +66,12 @@ pub view MoveList(chart: Chart, playback: Playback) {
           aria-current={at + 1 == playback.position}
           on.click={replay.seek(at + 1)}
         >
-          <span>{narrate_move(chart, playback.run.moves[at])}</span>
+          <span>
+            {narrate_move(chart, playback.run.moves[at])}
+            if narrate_call_off(chart, playback.run.arrows_called_off(at)) is some(loss) {
+              " " <span class="loss">{loss}</span>
+            }
+          </span>
           <LaneTag chart={chart} lane={chart.steps[step].place.lane}/>
         </button>
       </li>

@@ -1,6 +1,6 @@
 import test_tabs { BrowserTab, css, open_tab, wait }
-import ../chart/charts { side_branch }
-import ../chart/examples { expense_claim, purchase }
+import ../chart/charts { refund_calling_off, side_branch }
+import ../chart/examples { expense_claim, purchase, refund }
 import ../driving { arrows_with, open_file, open_map, step, story }
 
 with test_tabs
@@ -61,4 +61,48 @@ test "a case goes on after a branch ending, until one takes the last counter" {
   expect story(tab) == "Told" and tab.is_visible("No counter is waiting at “Told”.")
   click_steps(tab, ["Pay", "Paid"])
   expect story(tab) == "The case has ended cleanly."
+}
+
+test "a counter that's called off is seen to go, and the story says where it was waiting" {
+  tab = open_tab("/")
+  open_file(tab, refund_calling_off())
+  tab.click("Walk through it")
+  click_steps(tab, [
+    "Parcel returned", "Open a case", "Case opened", "Prepare the refund", "Inspect the item",
+  ])
+  tab.click("Undamaged? → No")
+  wait(200ms)
+  expect tab.count(css(".called-off .disc")) == 1
+  wait(1s)
+  expect tab.count(css(".called-off .disc")) == 0
+  expect arrows_with(tab, refund(), "called-off") == ["Prepare the refund → Both done"]
+  expect arrows_with(tab, refund(), "counter") == ["Undamaged? → Explain the refusal"]
+  expect story(tab) == "Undamaged? → No Work waiting at “Both done” is called off."
+
+  click_steps(tab, ["Explain the refusal", "Refused"])
+  expect story(tab) == "The case has ended cleanly." and tab.count(css(".called-off")) == 0
+  expect tab.texts(css(".walk li", showing: "called off"))
+    == ["Undamaged? → No Work waiting at “Both done” is called off. Warehouse"]
+}
+
+test "a call-off is told even if the same move jams, but not if it finds nothing to call off" {
+  var chart = refund_calling_off(["Prepare the refund"])
+  chart.set_call_off(8, chart.arrows[6].call_off)
+
+  // “Both done” and “Put it back in stock” become dead ends.
+  for arrow in [10, 9] { chart.disconnect(arrow) }
+  tab = open_tab("/")
+  open_file(tab, chart)
+  tab.click("Walk through it")
+  click_steps(tab, ["Parcel returned", "Open a case", "Case opened", "Inspect the item"])
+  is_prepared = each(true, false)
+  if is_prepared { tab.click(step("Prepare the refund")) }
+  tab.click("Undamaged? → Yes")
+  expect story(tab)
+    == if is_prepared {
+      "Nothing can move. Work is stuck at “Both done” and “Put it back in stock”."
+    } else {
+      "Nothing can move. Work is stuck at “Put it back in stock”. "
+        + "Work waiting at “Prepare the refund” is called off."
+    }
 }

@@ -14,6 +14,12 @@ pub fn narrate_move(chart: Chart, move: Move) -> Text {
   }
 }
 
+// Where the counters were waiting, if a move called any off from these arrows.
+pub fn narrate_call_off(chart: Chart, arrows: [Size]) -> Text? {
+  if arrows.is_empty() { return none }
+  "Work waiting at {listed(chart, arrows.map(arrow => chart.arrows[arrow].to))} is called off."
+}
+
 fn narrate_choice(chart: Chart, onward: Size) -> Text {
   arrow = chart.arrows[onward]
   name = step_name(chart, arrow.from)
