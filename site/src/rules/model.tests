@@ -1,9 +1,11 @@
 // Compares the checker with a slow, plain one that shares none of its code. Here a state is the
 // sorted list of the arrows that have counters.
 import ./faults { Fault, Trouble }
+import ./losses { Loss }
 import ./net { Link, Net, State }
 import ./nets { enriched, nested_net, random_net }
 import ./report { Finding, Report, Verdict, check }
+import ./run { Run }
 import ./space { Limit }
 
 data Plain { is_begun: Bool = true, ending: Size? = none, counters: List<Size> = [] }
@@ -113,11 +115,15 @@ fn as_plain(state: State) -> Plain {
   plain
 }
 
-fn expect_real(net: Net, finding: Finding, distances: Map<Plain, Int>, limit: Limit) {
-  (states, steps) = (finding.run.states.map(as_plain), finding.run.steps())
+fn expect_legal(net: Net, run: Run) {
+  (states, steps) = (run.states.map(as_plain), run.steps())
   expect states[0] == Plain { is_begun: false } and states.size == steps.size + 1
   for at, step in steps { expect results_of(net, states[at], step).has(states[at + 1]) }
+}
 
+fn expect_real(net: Net, finding: Finding, distances: Map<Plain, Int>, limit: Limit) {
+  expect_legal(net, finding.run)
+  (states, steps) = (finding.run.states.map(as_plain), finding.run.steps())
   last = states[steps.size]
   if finding.fault.trouble != :endless {
     expect plain_faults(net, last).has(finding.fault)
@@ -140,6 +146,31 @@ fn expect_real(net: Net, finding: Finding, distances: Map<Plain, Int>, limit: Li
   for state, _ in later { expect reachable(net, state, limit).has(last) }
 }
 
+// The steps that lose a counter if this arrow is taken now.
+fn plain_losses(net: Net, state: Plain, out: Size) -> List<Size> {
+  choice = net.links[out].from
+  if state.ending is not none or net.kinds[choice] != :choice { return [] }
+  state.counters.filter(arrow => net.links[arrow].to == choice).flat_map(taken => {
+    others = moved(state, [taken], []).counters
+    others.filter(arrow => is_called_off(net, out, arrow)).map(arrow => net.links[arrow].to)
+  })
+}
+
+fn expect_real_loss(report: Report, loss: Loss, distances: Map<Plain, Int>) {
+  net = report.net
+  losing = distances.filter((state, _) => not plain_losses(net, state, loss.arrow).is_empty())
+  lost = Set.of(losing.keys().flat_map(state => plain_losses(net, state, loss.arrow)))
+  expect Set.of(loss.steps).size == loss.steps.size and lost.has_all(Set.of(loss.steps))
+  expect report.hit_limit() or loss.steps.size == lost.size
+  expect (loss.run is none) == loss.steps.is_empty()
+
+  run = loss.run else return
+  last = run.moves.size - 1
+  expect_legal(net, run)
+  expect run.moves[last] is :choose(_, onward) and onward == loss.arrow
+  expect losing.has(as_plain(run.states[last])) and losing.values().min() == last
+}
+
 fn compare(net: Net, limit: Limit) -> ignorable Report {
   report = check(net, limit)
   distances = reachable(net, Plain { is_begun: false }, limit)
@@ -148,6 +179,9 @@ fn compare(net: Net, limit: Limit) -> ignorable Report {
   expect report.hit_limit() == (distances.size >= limit)
   expect Set.of(found).size == found.size
   for finding in report.findings { expect_real(net, finding, distances, limit) }
+  expect report.losses.map(loss => loss.arrow)
+    == arrows_where(net, link => link.call_off is not none)
+  for loss in report.losses { expect_real_loss(report, loss, distances) }
   if report.hit_limit() {
     expect report.verdict == if found.is_empty() { Verdict.undecided } else { Verdict.faulty }
     expect report.idle_steps.is_empty()
@@ -221,6 +255,8 @@ test "the checker agrees with a plain model on maps with call-offs and branch en
   }
 
   expect_variety(reports)
+  finished = reports.filter(it => not it.hit_limit()).flat_map(it => it.losses)
+  for count in 0..3 { expect finished.count(loss => loss.steps.size == count) >= 5 }
 }
 
 // `stet test --for` goes on to new maps here.

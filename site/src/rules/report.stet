@@ -3,6 +3,7 @@ import ./count { has_states, the_count_is_right }
 import ./faults { Fault, faults_in, is_stuck, shows }
 import ./idle { can_happen, idle_steps_of }
 import ./loops { can_stop, find_endless_loop, repeats_forever }
+import ./losses { Loss, is_real, is_whole, lists_each_call_off, losses_in }
 import ./net { Net }
 import ./run { Run }
 import ./space { Limit, Space, explore, nothing_is_missed, shorter_runs_end_earlier }
@@ -23,6 +24,7 @@ pub type Report {
   pub readonly verdict: Verdict,
   pub readonly findings: List<Finding>,
   pub readonly idle_steps: List<Size>,
+  pub readonly losses: List<Loss>,
   pub readonly state_count: Size,
   pub readonly limit: Limit,
 }
@@ -54,6 +56,12 @@ pub fn check(net: Net, limit: Limit) -> Report {
       == (not result.hit_limit() and step < net.kinds.size and not can_happen(net, step))
   }
 
+  // A step is listed as really called off only if a legal run shows it, and a search that finishes
+  // lists them all.
+  claim lists_each_call_off(net, result.losses)
+  claim every loss in result.losses { is_real(net, loss) }
+  claim every loss in result.losses { result.hit_limit() or is_whole(net, loss) }
+
   // The limit is only hit by a map that really has that many states.
   claim has_states(net, result.state_count, result.state_count < limit)
   claim result.hit_limit() == (result.state_count >= limit)
@@ -79,7 +87,8 @@ pub fn check(net: Net, limit: Limit) -> Report {
   idle_steps = if space.is_complete() { idle_steps_of(space) } else { [] }
   is_drawn = idle_steps.is_empty() and net.kinds.has(:start)
   verdict = judge(not findings.is_empty(), space.is_complete(), is_drawn)
-  Report { net, verdict, findings, idle_steps, state_count: space.states.size, limit }
+  losses = losses_in(space)
+  Report { net, verdict, findings, idle_steps, losses, state_count: space.states.size, limit }
 }
 
 table judge(has_faults: Bool, is_complete: Bool, is_drawn: Bool) -> Verdict {
