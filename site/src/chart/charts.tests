@@ -92,6 +92,37 @@ pub fn side_branch() -> Chart {
   ])
 }
 
+// Legal and Finance review at once, and either can say no. Finance refuses, and Legal's arrow leads
+// to `legal_no`.
+pub fn two_reviews(legal_no: Str = "Refused", needs_space: Bool = false) -> Chart {
+  var steps: List<Step> = [
+    step(:start, "Need", 0, 0),
+    step(:task, "Write case", 0, 1),
+    step(:parallel, "Both review", 1, 1),
+    step(:task, "Review contract", 1, 2),
+    step(:choice, "Terms OK?", 1, 3),
+    step(:task, "Check budget", 2, 2),
+    step(:choice, "In budget?", 2, 3),
+    step(:parallel, "Both agree", 1, 4),
+    step(:end, "Ordered", 1, 6),
+    step(:end, "Refused", 2, 5),
+  ]
+  var paths: List<Text> = [
+    "Need > Write case > Both review > Review contract > Terms OK? > Yes: Both agree",
+    "Both review > Check budget > In budget? > Yes: Both agree",
+    "Terms OK? > No: {legal_no}",
+    "In budget? > No: Refused",
+  ]
+  if needs_space {
+    steps.extend([step(:task, "Clear space", 0, 4), step(:parallel, "Ready", 1, 5)])
+    paths.extend(["Need > Clear space > Ready", "Both agree > Ready > Ordered"])
+  } else {
+    paths.push("Both agree > Ordered")
+  }
+
+  sketch("Two reviews", ["Requester", "Legal", "Finance"], steps, paths)
+}
+
 // Row 1 of the second lane is full.
 pub fn crowded() -> Chart {
   row = List.filled_by(6, at => step(:task, "Task {at}", 1, 1, Column(at)))

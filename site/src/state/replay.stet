@@ -2,7 +2,6 @@
 import ../rules/faults { Fault }
 import ../rules/net { Move, Net }
 import ../rules/playback { Playback }
-import ../rules/report { Finding }
 import ../rules/run { Run }
 import ./editor
 
@@ -10,16 +9,19 @@ const milliseconds_a_move = 800.0
 
 pub var playback: Playback? = none
 
-// The fault that the run leads to, or none if someone is making the moves by hand.
-pub var fault: Fault? = none
+// What the run leads to, unless someone is making the moves by hand.
+pub type Subject = by_hand | fault(Fault) | call_off(arrow: Size)
+
+pub var subject = Subject.by_hand
+pub live fault: Fault? = if @subject is :fault(found) { found } else { none }
 
 // How far the counters have got through the last move, from 0 to 1.
 pub var progress = 1.0
 pub var is_playing = false
 
-pub fn start(finding: Finding) {
-  show(finding.run)
-  @fault = finding.fault
+pub fn start(run: Run, shown: Subject) {
+  show(run)
+  @subject = shown
   play()
 }
 
@@ -33,7 +35,7 @@ fn show(run: Run) {
 
 pub fn make_move(move: Move) {
   if edit @playback is some(shown) and shown.branch(move) {
-    @fault = none
+    @subject = :by_hand
     @is_playing = false
     @progress = 0.0
   }
@@ -41,7 +43,7 @@ pub fn make_move(move: Move) {
 
 pub fn stop() {
   @playback = none
-  @fault = none
+  @subject = :by_hand
   @is_playing = false
 }
 

@@ -7,8 +7,10 @@ article {
   overflow-wrap: anywhere;
 }
 
-.finding, .walk { padding-left: 2.6rem }
+.finding, .walk, .call-off { padding-left: 2.6rem }
 .finding .fault-number { position: absolute; top: 0.75rem; left: 0.75rem }
+.call-off ul { margin: 0.3rem 0 0; padding-left: 1.1rem }
+.call-off ul > li { margin: 0.15rem 0 }
 .idle { border-style: dashed }
 h3 { margin: 0 0 0.2rem; font-size: 0.95rem }
 p { margin: 0; color: var(--muted-foreground) }

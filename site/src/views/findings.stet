@@ -1,11 +1,13 @@
-// The list of faults.
+// The list of faults, and of what's called off.
 import icons { Icon }
+import ../rules/losses { Loss }
 import ../rules/report { Finding }
 import ../state/checker
 import ../state/desk
 import ../state/replay
-import ../words/explain { explain_finding }
-import ../words/names { listed }
+import ../words/explain { explain_finding, explain_loss }
+import ../words/names { arrow_name, call_off_name, listed, step_name }
+import ./lane_tag { LaneTag }
 import ./player { MoveList }
 import ./repairs { Repairs }
 
@@ -15,7 +17,9 @@ pub view Findings() {
   // A step that has a fault of its own has been mentioned already.
   idle = report.idle_steps.filter(step => report.findings.all(it => it.fault.step != step))
 
-  if replay.fault is none and replay.playback is some(playback) and playback.run.moves.size > 0 {
+  if replay.subject == :by_hand
+      and replay.playback is some(playback)
+      and playback.run.moves.size > 0 {
     <article class="walk">
       <h3>"Your run"</h3><MoveList chart={desk.chart} playback={playback}/>
     </article>
@@ -24,6 +28,7 @@ pub view Findings() {
     <FindingCard number={at + 1} finding={finding}/>
   }
   if report.verdict == :faulty { <Repairs chart={desk.chart} report={report}/> }
+  for loss in report.losses { <LossCard loss={loss} hit_limit={report.hit_limit()}/> }
   if not idle.is_empty() {
     <article class="idle">
       <h3>"{idle.size.with_noun("step never happens", "steps never happen")}"</h3>
@@ -48,7 +53,7 @@ view FindingCard(number: Int, finding: Finding) {
       class="replay"
       class.primary={number == 1}
       aria-label="Replay fault {number}"
-      on.click={replay.start(finding)}
+      on.click={replay.start(finding.run, :fault(finding.fault))}
     >
       <Icon name={icons.play}/>
       "Replay"
@@ -56,6 +61,39 @@ view FindingCard(number: Int, finding: Finding) {
     <small class="muted">{finding.run.moves.size.with_noun("step", "steps")}</small>
     if replay.fault == finding.fault and replay.playback is some(playback) {
       <MoveList chart={desk.chart} playback={playback}/>
+    }
+  </article>
+}
+
+view LossCard(loss: Loss, hit_limit: Bool) {
+  chart = desk.chart
+  arrow = chart.arrows.get(loss.arrow) else return
+  name = arrow_name(chart, loss.arrow)
+
+  <article class="call-off">
+    <h3>{name}</h3>
+    <p>"It's set to call off {call_off_name(chart, arrow.call_off)}."</p>
+    <p>{explain_loss(loss, hit_limit)}</p>
+    if loss.run is some(run) {
+      <ul>
+        for step in loss.steps {
+          <li>
+            "{step_name(chart, step)} " <LaneTag chart={chart} lane={chart.steps[step].place.lane}/>
+          </li>
+        }
+      </ul>
+      <button
+        class="replay"
+        aria-label="Replay {name}"
+        on.click={replay.start(run, :call_off(loss.arrow))}
+      >
+        <Icon name={icons.play}/>
+        "Replay"
+      </button>
+      <small class="muted">{run.moves.size.with_noun("step", "steps")}</small>
+    }
+    if replay.subject == :call_off(loss.arrow) and replay.playback is some(playback) {
+      <MoveList chart={chart} playback={playback}/>
     }
   </article>
 }

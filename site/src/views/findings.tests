@@ -1,7 +1,13 @@
-import test_tabs { css, open_tab }
-import ../chart/charts { odometer }
-import ../chart/examples { purchase }
-import ../driving { faults, open_file, open_map, step, steps_with }
+import test_tabs { BrowserTab, css, open_tab, wait }
+import ../chart/chart { Chart }
+import ../chart/charts { odometer, refund_calling_off, two_reviews }
+import ../chart/examples { month_end, purchase, refund }
+import ../chart/sketch { call_off, step_named }
+import ../rules/net { CallOff }
+import ../driving {
+  arrows_with, faults, is_judged, open_file, open_map, pick, step, steps_with, story, toggle_picks,
+  verdict,
+}
 
 with test_tabs
 
@@ -44,4 +50,110 @@ test "a fault is reported even if the run to it has tens of thousands of steps" 
   tab.type("Explore up to", "50,000 states")
   expect faults(tab).last() == "“Far” is a dead end"
   expect tab.texts(css(".finding small")).last() == "20,515 steps"
+}
+
+test "a call-off lists the steps that really lose work, and replays a shortest run to that" {
+  tab = open_tab("/")
+  open_file(tab, refund_calling_off())
+  expect tab.texts(css(".call-off p"))
+    == ["It's set to call off everything else.", "It really calls off work at:"]
+  expect tab.texts(css(".call-off li")) == ["Prepare the refund Finance", "Both done Finance"]
+
+  tab.click("Replay Undamaged? → Explain the refusal")
+  wait(5s)
+  expect tab.is_visible("5 of 5") and tab.count(css(".call-off .moves li")) == 5
+  expect story(tab) == "Undamaged? → No Work waiting at “Prepare the refund” is called off."
+  expect arrows_with(tab, refund(), "called-off") == ["Case opened → Prepare the refund"]
+
+  expect not tab.is_visible("Your run")
+  tab.click(step("Explain the refusal"))
+  expect tab.is_visible("Your run") and tab.count(css(".call-off .moves")) == 0
+}
+
+fn sent_back(needs_space: Bool) -> Chart {
+  var chart = two_reviews("Write case", needs_space)
+  call_off(edit chart, "Terms OK?", "Write case")
+  call_off(edit chart, "In budget?", "Refused")
+  chart
+}
+
+const finance_review: List<Text> = [
+  "Check budget Finance",
+  "In budget? Finance",
+  "Both agree Legal",
+]
+
+fn lost_to_legal(tab: BrowserTab) -> List<Text> {
+  tab.texts(css(".call-off:not(.call-off ~ *) li"))
+}
+
+test "sending a case back is sound if it calls off the other review" {
+  tab = open_tab("/")
+  open_file(tab, sent_back(needs_space: false))
+  expect is_judged(tab, "Sound", "17") and lost_to_legal(tab) == finance_review
+
+  open_file(tab, two_reviews("Write case"))
+  expect verdict(tab) == "At least 3 faults" and tab.count(css(".call-off")) == 0
+}
+
+test "picks spare the work that has to go on, and are kept by a reload, a copy and a download" {
+  set_time_limit(120s)
+  tab = open_tab("/")
+  open_file(tab, sent_back(needs_space: true))
+  expect is_judged(tab, "1 fault", "41") and faults(tab) == ["“Ready” waits forever"]
+  expect tab.texts(css(".finding small")) == ["12 steps"]
+
+  tab.press_in("Terms OK? → Write case", "enter")
+  toggle_picks(tab, ["Check budget", "In budget?", "Both agree"])
+  expect is_judged(tab, "Sound", "31") and lost_to_legal(tab) == finance_review
+  toggle_picks(tab, ["Write case"])
+  tab.reload()
+  pick(tab, "Copy this map")
+  pick(tab, "Download this map")
+
+  other = open_tab("/", browser: "other")
+  other.add_file("map.json", "application/json", tab.downloads()[0].body)
+  other.type("Map file", "map.json")
+  for shown in [tab, other] {
+    expect is_judged(shown, "Sound", "31") and lost_to_legal(shown) == finance_review
+    expect shown.is_visible(
+      "It's set to call off “Check budget”, “In budget?”, “Both agree” and “Write case”."
+    )
+  }
+}
+
+// “All locked” leads to a choice, which may abandon the close.
+fn month_end_to_sign() -> Chart {
+  var chart = month_end()
+  chart.disconnect(1)
+  signed = chart.add_step(sketch.step(:choice, "Signed?", 3, 7))
+  abandoned = chart.add_step(sketch.step(:end, "Abandoned", 3, 8))
+  chart.connect(step_named(chart, "All locked"), signed)
+  chart.connect(signed, step_named(chart, "Books closed"))
+  chart.connect(signed, abandoned, call_off: CallOff.everything)
+  chart
+}
+
+test "an arrow is said never to call anything off only once the search has finished" {
+  set_time_limit(120s)
+  tab = open_tab("/")
+  open_file(tab, month_end_to_sign())
+  expect verdict(tab) == "Undecided" and not tab.screen().contains("never")
+  expect tab.has_text(css(".call-off"), "hit its limit, so there may be more")
+
+  tab.type("Explore up to", "50,000 states")
+  expect is_judged(tab, "Sound", "15,632")
+    and tab.is_visible("This arrow never calls anything off.")
+  expect tab.count(css(".call-off button")) == 0
+}
+
+test "a search that hits its limit lists what it found to be called off, and says there may be more" {
+  var chart = month_end()
+  chart.set_kind(step_named(chart, "Send last invoices"), :choice)
+  call_off(edit chart, "Send last invoices", "Match payments", ["Enter last bills", "Books closed"])
+  tab = open_tab("/")
+  tab.type("Explore up to", "500 states")
+  open_file(tab, chart)
+  expect tab.texts(css(".call-off li")) == ["Enter last bills Purchasing"]
+  expect tab.has_text(css(".call-off"), "The search hit its limit, so there may be more")
 }

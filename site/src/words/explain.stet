@@ -1,6 +1,7 @@
 // Puts the checker's answers into an analyst's words.
 import ../chart/chart { Chart }
 import ../chart/repairs { Change }
+import ../rules/losses { Loss }
 import ../rules/net { Kind, State }
 import ../rules/report { Finding, Report }
 import ./names { listed, quoted }
@@ -48,6 +49,16 @@ pub fn explain_finding(chart: Chart, finding: Finding) -> Explanation {
   }
 
   Explanation { headline, detail }
+}
+
+// This comes before the list of the steps.
+pub fn explain_loss(loss: Loss, hit_limit: Bool) -> Str {
+  match (loss.steps.is_empty(), hit_limit) {
+    (true, false) => "This arrow never calls anything off."
+    (true, true) => "The search found nothing that it calls off, but hit its limit, so there may be more to find."
+    (false, false) => "It really calls off work at:"
+    (false, true) => "The search hit its limit, so there may be more, but it really calls off work at:"
+  }
 }
 
 pub fn explain_change(chart: Chart, change: Change) -> Text {
