@@ -30,9 +30,12 @@ pub fn pairs_into(chart: Chart, target: Size) -> List<List<Size>> {
   pairs.filter(pair => is_worth_trying(chart, target, pair))
 }
 
-// Gathering all the arrows of a diamond that doesn't split would be the same as changing its kind.
+// Gathering all the arrows of a diamond that doesn't split would be the same as changing its kind,
+// unless that would drop a call-off.
 fn is_worth_trying(chart: Chart, target: Size, group: [Size]) -> Bool {
-  only_gathers = chart.steps[target].kind is :choice | :parallel and not splits(chart, target)
+  only_gathers = chart.steps[target].kind is :choice | :parallel
+    and not splits(chart, target)
+    and not chart.arrows.any(arrow => arrow.from == target and arrow.call_off is not none)
   group.size >= 2 and not (only_gathers and group == arrows_into(chart, target))
 }
 

@@ -1,9 +1,10 @@
 // Looks for a small change that makes a faulty map sound, by trying likely ones on the checker.
-import ../rules/net { Kind }
+import ../rules/net { CallOff, Kind, covers }
 import ../rules/report { Report, check, is_finished, never_goes_wrong }
 import ./adding { add_step }
-import ./chart { Chart, Place, Step }
+import ./chart { Chart, Place, Refusal, Step }
 import ./groups { groups_into, pairs_into }
+import ./picks { picks_of, with_pick }
 
 // Each try is a whole search.
 const most_tries = 40
@@ -27,6 +28,9 @@ pub fn find_repairs(chart: Chart, report: Report) -> Suggestions {
 
   // It isn't made sound by dropping work, or by giving it to another department.
   claim every repair in result.repairs { keeps_the_work(chart, repair.mended) }
+
+  // A repair never drops a call-off.
+  claim every repair in result.repairs { keeps_call_offs(chart, repair.mended) }
 
   // A new diamond keeps the branches as they were meant, so it comes before any change of kind.
   claim every i, earlier in result.repairs {
@@ -57,6 +61,23 @@ spec fn keeps_the_work(chart: Chart, mended: Chart) -> Bool {
       kept = mended.steps[at]
       kept.name == step.name and kept.place.lane == step.place.lane
     }
+}
+
+// Each arrow that calls something off is still there, or leads to a new step, and calls off at
+// least what it did.
+spec fn keeps_call_offs(chart: Chart, mended: Chart) -> Bool {
+  every arrow in chart.arrows {
+    arrow.call_off is none or any kept in mended.arrows {
+      kept.from == arrow.from
+        and (kept.to == arrow.to or kept.to >= chart.steps.size)
+        and kept.label == arrow.label
+        and calls_off_as_much(kept.call_off, arrow.call_off)
+    }
+  }
+}
+
+spec fn calls_off_as_much(now: CallOff?, before: CallOff?) -> Bool {
+  every step: Size { covers(now, step) or not covers(before, step) }
 }
 
 // Ten arrows make 45 pairs, so pairs get only the tries that are left.
@@ -105,9 +126,10 @@ fn opposite(kind: Kind) -> Kind {
 
 fn changed(take chart: Chart, change: Change) -> Chart {
   claim if succeeds { keeps_the_work(old chart, result) }
+  claim if succeeds { keeps_call_offs(old chart, result) }
 
   match change {
-    :set_kind(step, kind) => chart.set_kind(step, kind)
+    :set_kind(step, kind) => change_kind(edit chart, step, kind)
     :gather(arrows, kind) => gather(edit chart, arrows, kind)
     :add_ending(step) => add_step(edit chart, :after(step), :end)
   }
@@ -115,10 +137,18 @@ fn changed(take chart: Chart, change: Change) -> Chart {
   chart
 }
 
+// This is refused if it would cost an arrow its call-off.
+fn change_kind(edit chart: Chart, step: Size, kind: Kind) {
+  arrows = copy chart.arrows
+  chart.set_kind(step, kind)
+  if chart.arrows != arrows { fail Refusal.not_a_choice }
+}
+
 // The diamond takes the place of the step that the arrows lead to, which moves down.
 fn gather(edit chart: Chart, arrows: [Size], kind: Kind) {
   require every at in 1..arrows.size { arrows[at - 1] < arrows[at] }
   claim if succeeds { keeps_the_work(old chart, chart) }
+  claim if succeeds { keeps_call_offs(old chart, chart) }
 
   target = chart.arrows[arrows[0]].to
   place = chart.steps[target].place
@@ -126,7 +156,7 @@ fn gather(edit chart: Chart, arrows: [Size], kind: Kind) {
   diamond = chart.add_step(Step { kind, name: "", place })
   for number in reverse arrows {
     arrow = chart.disconnect(number)
-    chart.connect(arrow.from, diamond, arrow.label)
+    chart.connect(arrow.from, diamond, arrow.label, arrow.call_off)
 
     // A step that fed it from the same row stays level with the diamond.
     source = chart.steps[arrow.from].place
@@ -136,4 +166,13 @@ fn gather(edit chart: Chart, arrows: [Size], kind: Kind) {
   }
 
   chart.connect(diamond, target)
+  pick_along_with(edit chart, diamond, target)
+}
+
+// Work that used to wait at a picked step may now wait at the diamond before it.
+fn pick_along_with(edit chart: Chart, diamond: Size, target: Size) {
+  for number in 0..chart.arrows.size {
+    call_off = copy chart.arrows[number].call_off
+    if picks_of(call_off).has(target) { chart.set_call_off(number, with_pick(call_off, diamond)) }
+  }
 }

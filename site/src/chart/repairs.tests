@@ -1,7 +1,8 @@
 import ../rules/nets { nested_net, net_of }
 import ../rules/space { Limit }
-import ./charts { add_numbered, arrows_of, branching, chart_of, places_of }
-import ./sketch { sketch, step }
+import ./charts { add_numbered, arrows_of, branching, call_offs_of, chart_of, places_of }
+import ./examples { new_hire, purchase }
+import ./sketch { call_off, sketch, step }
 
 test "branches that meet at an ending get a join, which takes the ending's place" {
   steps = [step(:start, "Begin", 0, 0), step(:task, "Sign", 1, 1), step(:end, "Done", 0, 1)]
@@ -106,4 +107,34 @@ test "a lower limit never hides a repair without saying so" {
     found = find_repairs(chart, report)
     expect found.is_undecided or found.repairs == known
   }
+}
+
+fn repairs_for(chart: Chart) -> List<Repair> {
+  find_repairs(chart, check(chart.net(), 500)).repairs
+}
+
+test "a new diamond's arrows in keep their call-offs, and their choice stays a choice" {
+  var chart = purchase()
+  call_off(edit chart, "Price right?", "Ready to pay", ["Write the request"])
+  repairs = repairs_for(chart)
+  expect repairs.map(repair => repair.change) == [:gather([10, 12], :choice)]
+  expect call_offs_of(repairs[0].mended) == ["Price right? Yes> : Write the request"]
+}
+
+test "a new diamond is picked just if the step after it is" {
+  var chart = purchase()
+  call_off(edit chart, "Approved?", "Write the request", ["Ready to pay", "Paid"])
+  call_off(edit chart, "Approved?", "Place the order", ["Query the supplier"])
+  var mended = copy repairs_for(chart)[0].mended
+  mended.rename_step(13, "New")
+  expect call_offs_of(mended) == [
+    "Approved? No> Write the request: Ready to pay, Paid, New",
+    "Approved? Yes> Place the order: Query the supplier",
+  ]
+}
+
+test "a choice that has to wait gets a join before it, if changing its kind would drop a call-off" {
+  var chart = new_hire()
+  call_off(edit chart, "All set", "Pay the signing bonus", ["Sign the contract"])
+  expect changes_for(chart) == [:gather([3, 6], :parallel), :set_kind(2, :choice)]
 }
