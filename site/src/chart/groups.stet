@@ -1,4 +1,4 @@
-// The groups of arrows into a step that a repair might bring together at a new diamond.
+// The groups of arrows into a step that a repair might change together.
 import ../rules/net { Kind }
 import ./chart { Chart }
 
@@ -28,6 +28,14 @@ pub fn pairs_into(chart: Chart, target: Size) -> List<List<Size>> {
   }
 
   pairs.filter(pair => is_worth_trying(chart, target, pair))
+}
+
+// The arrows into a step from choices that have several arrows out.
+pub fn decisions_into(chart: Chart, target: Size) -> List<Size> {
+  arrows_into(chart, target).filter(number => {
+    from = chart.arrows[number].from
+    chart.steps[from].kind == :choice and splits(chart, from)
+  })
 }
 
 // Gathering all the arrows of a diamond that doesn't split would be the same as changing its kind,

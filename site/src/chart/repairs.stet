@@ -3,10 +3,10 @@ import ../rules/net { CallOff, Kind, covers }
 import ../rules/report { Report, check, is_finished, never_goes_wrong }
 import ./adding { add_step }
 import ./chart { Chart, Place, Refusal, Step }
-import ./groups { groups_into, pairs_into }
+import ./groups { decisions_into, groups_into, pairs_into }
 import ./picks { picks_of, with_pick }
 
-// Each try is a whole search.
+// Each try is a whole search. Call-offs and branch endings don't count toward these.
 const most_tries = 40
 const most_repairs = 3
 
@@ -15,6 +15,8 @@ pub type Change =
   | set_kind(step: Size, kind: Kind)
   | gather(arrows: List<Size>, kind: Kind)
   | add_ending(step: Size)
+  | call_off(arrows: List<Size>)
+  | end_branches(endings: List<Size>)
 
 pub data Repair { change: Change, mended: Chart }
 
@@ -39,19 +41,39 @@ pub fn find_repairs(chart: Chart, report: Report) -> Suggestions {
     }
   }
 
+  // Call-offs and branch endings come after the rest.
+  claim every i, earlier in result.repairs {
+    every j, later in result.repairs {
+      if earlier.change is :call_off(_) | :end_branches(_) and i < j {
+        later.change is :call_off(_) | :end_branches(_)
+      }
+    }
+  }
+
   var repairs = List<Repair>(), is_undecided = false
-  for tries, change in changes_to_try(chart, report) {
-    if tries == most_tries or repairs.size == most_repairs { break }
+  for change in changes_to_try(chart, report) {
+    if repairs.size == most_repairs { break }
     mended = changed(chart, change) catch _ { continue }
-    match check(mended.net(), report.limit).verdict {
+    outcome = check(mended.net(), report.limit)
+    match outcome.verdict {
       :sound => repairs.push(Repair { change, mended })
       :undecided => is_undecided = true
+      // The first search was cut off before it had found all the endings to change.
+      :faulty if change is :end_branches(_) and only_ends_early(outcome) => is_undecided = true
       :faulty | :unfinished => {}
     }
   }
 
-  repairs.sort_by(repair => repair.change is :set_kind(..))
+  repairs.sort_by(repair => rank(repair.change))
   Suggestions { repairs, is_undecided }
+}
+
+fn rank(change: Change) -> Int {
+  match change {
+    :gather(..) | :add_ending(_) => 0
+    :set_kind(..) => 1
+    :call_off(_) | :end_branches(_) => 2
+  }
 }
 
 spec fn keeps_the_work(chart: Chart, mended: Chart) -> Bool {
@@ -84,7 +106,37 @@ spec fn calls_off_as_much(now: CallOff?, before: CallOff?) -> Bool {
 fn changes_to_try(chart: Chart, report: Report) -> List<Change> {
   steps = suspects(report)
   likely = steps.flat_map(step => changes_at(chart, step))
-  likely + steps.flat_map(step => pairs_at(chart, step)).filter(pair => not likely.has(pair))
+  pairs = steps.flat_map(step => pairs_at(chart, step)).filter(pair => not likely.has(pair))
+
+  var changes = likely + pairs
+  changes.truncate(most_tries)
+  changes.append(call_offs_to_try(chart, report))
+  if only_ends_early(report) {
+    changes.push(:end_branches(report.findings.map(finding => finding.fault.step)))
+  }
+
+  changes
+}
+
+// To mend the first fault, a call-off has to be on an arrow that its run takes while there's other
+// work to call off. The latest comes first.
+fn call_offs_to_try(chart: Chart, report: Report) -> List<Change> {
+  finding = report.findings.first() else return []
+  var changes = List<Change>()
+  for at, move in reverse finding.run.moves {
+    :choose(_, onward) = move else continue
+    if finding.run.states[at].counters.sum() == 1 { continue }
+    arrows = decisions_into(chart, chart.arrows[onward].to)
+      .filter(arrow => chart.arrows[arrow].call_off is not some(:everything))
+    if arrows.has(onward) and not changes.has(:call_off(arrows)) { changes.push(:call_off(arrows)) }
+  }
+
+  changes
+}
+
+// Any other kind of fault comes before the case ends, so branch endings would leave it as it is.
+fn only_ends_early(report: Report) -> Bool {
+  report.verdict == :faulty and report.findings.all(it => it.fault.trouble == :left_behind)
 }
 
 // Any repair has to mend the first fault, so these are the steps of its run, nearest first. A jam
@@ -132,6 +184,8 @@ fn changed(take chart: Chart, change: Change) -> Chart {
     :set_kind(step, kind) => change_kind(edit chart, step, kind)
     :gather(arrows, kind) => gather(edit chart, arrows, kind)
     :add_ending(step) => add_step(edit chart, :after(step), :end)
+    :call_off(arrows) => for arrow in arrows { chart.set_call_off(arrow, CallOff.everything) }
+    :end_branches(endings) => for ending in endings { change_kind(edit chart, ending, :branch_end) }
   }
 
   chart

@@ -1,4 +1,4 @@
-import ../rules/nets { nested_net, net_of }
+import ../rules/nets { enriched, nested_net, net_of, random_net }
 import ../rules/space { Limit }
 import ./charts { add_numbered, arrows_of, branching, call_offs_of, chart_of, places_of }
 import ./examples { new_hire, purchase }
@@ -95,7 +95,9 @@ test "two arrows are brought together when no step splits them from the rest" {
 }
 
 test "a lower limit never hides a repair without saying so" {
-  chart = chart_of(nested_net(u64(each(0..100)), 10))
+  seed = u64(each(0..100))
+  chart =
+    chart_of(each([nested_net(seed, 10), enriched(nested_net(seed, 10), seed), random_net(seed)]))
   whole = check(chart.net(), 100)
   fault = whole.findings.first()?.fault else return
   known = find_repairs(chart, whole).repairs
@@ -137,4 +139,62 @@ test "a choice that has to wait gets a join before it, if changing its kind woul
   var chart = new_hire()
   call_off(edit chart, "All set", "Pay the signing bonus", ["Sign the contract"])
   expect changes_for(chart) == [:gather([3, 6], :parallel), :set_kind(2, :choice)]
+}
+
+fn is_newer(change: Change) -> Bool { change is :call_off(_) | :end_branches(_) }
+
+// Both newer repairs, wherever they could go.
+fn every_newer_map(chart: Chart, report: Report) -> List<Chart> {
+  var maps = List<Chart>(), ended = copy chart
+  for target in 0..chart.steps.size {
+    var next = copy chart
+    for at, arrow in chart.arrows {
+      is_decision = chart.steps[arrow.from].kind == :choice
+        and chart.arrows.count(other => other.from == arrow.from) > 1
+      if arrow.to == target and is_decision { next.set_call_off(at, CallOff.everything) }
+    }
+
+    maps.push(next)
+  }
+
+  for finding in report.findings {
+    if finding.fault.trouble == :left_behind { ended.set_kind(finding.fault.step, :branch_end) }
+  }
+
+  maps + [ended]
+}
+
+test "every call-off or change to branch endings that mends a map is offered, while there's room" {
+  set_time_limit(120s)
+  var offered = List<Change>()
+  for seed in 0..3000 {
+    plain = if seed < 2000 { random_net(u64(seed)) } else { nested_net(u64(seed), 10) }
+    chart = chart_of(if seed % 2 == 0 { plain } else { enriched(plain, u64(seed)) })
+    report = check(chart.net(), 100)
+    if report.verdict != :faulty or report.hit_limit() { continue }
+
+    repairs = find_repairs(chart, report).repairs
+    newer = repairs.filter(repair => is_newer(repair.change))
+    sound = every_newer_map(chart, report).filter(it => check(it.net(), 100).verdict == :sound)
+    expect newer.all(repair => sound.has(repair.mended))
+    expect newer.size == min(sound.size, 3 - (repairs.size - newer.size))
+    offered.extend(newer.map(repair => repair.change))
+  }
+
+  expect offered.count(change => change is :call_off(_)) >= 5
+  expect offered.count(change => change is :end_branches(_)) >= 5
+}
+
+test "the newer repairs are still tried when the others have used up their tries" {
+  // Twelve arrows into one ending make 66 pairs, and it would take two diamonds to mend them.
+  var chart = sketch("", ["A", "B", "C"], [], [])
+  for kind in [Kind.start, :end, :choice] { _ = add_numbered(edit chart, kind) }
+  for (from, to) in [(0, 1), (0, 2)] { chart.connect(from, to) }
+  for _ in 0..11 {
+    added = add_numbered(edit chart, :task)
+    chart.connect(2, added)
+    chart.connect(added, 1)
+  }
+
+  expect changes_for(chart) == [:end_branches([1])]
 }

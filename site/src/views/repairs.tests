@@ -1,6 +1,6 @@
 import test_tabs { BrowserTab, becomes_true, css, open_tab }
-import ../chart/charts { onboarding, payment }
-import ../driving { open_file, open_map, step, verdict }
+import ../chart/charts { chase, onboarding, payment, refund_calling_off, side_branch, two_reviews }
+import ../driving { is_judged, open_file, open_map, step, verdict }
 
 with test_tabs
 
@@ -103,7 +103,7 @@ test "a dead end is offered an ending, and the offer goes when the map changes" 
 
 test "the page says so when it finds no repair" {
   tab = open_tab("/")
-  open_map(tab, "Refund")
+  open_file(tab, chase())
   expect suggestions(tab).is_empty()
   expect tab.has_text(css(".repairs"), "None of the small changes")
 }
@@ -123,4 +123,48 @@ test "a repair that's too large to check isn't said not to work" {
 
   tab.type("Explore up to", "50,000 states")
   expect suggestions(tab) == ["Add an ending after “Task 25”."]
+}
+
+const refusal_calls_off =
+  "Have the “No” arrow from “Undamaged?” to “Explain the refusal” call off everything else"
+
+test "the refund is mended by calling off the other branch" {
+  tab = open_tab("/")
+  open_map(tab, "Refund")
+  expect suggestions(tab) == ["{refusal_calls_off}."]
+  tab.click("Apply repair 1")
+  expect is_sound_with(tab, "17")
+}
+
+test "a repair that widens picks says so" {
+  tab = open_tab("/")
+  open_file(tab, refund_calling_off(["Prepare the refund"]))
+  expect suggestions(tab) == ["{refusal_calls_off}, and not just the steps that you picked."]
+}
+
+test "two refusals call off each other's review, in one step of Undo" {
+  tab = open_tab("/")
+  open_file(tab, two_reviews())
+  expect is_judged(tab, "1 fault", "29")
+  expect suggestions(tab) == [
+    "Have the “No” arrows from “Terms OK?” and “In budget?” to “Refused” call off everything else.",
+  ]
+  tab.click("Apply repair 1")
+  expect is_sound_with(tab, "17") and tab.count(css(".calls-off")) == 2
+  tab.click("Undo")
+  expect is_judged(tab, "1 fault", "29") and tab.count(css(".calls-off")) == 0
+}
+
+test "the endings that leave work behind become branch endings, in one step of Undo" {
+  tab = open_tab("/")
+  open_file(tab, side_branch())
+  expect suggestions(tab) == ["Make “Paid” and “Told” branch endings."]
+  tab.click("Apply repair 1")
+  expect is_sound_with(tab, "11")
+  tab.click("Undo")
+  expect verdict(tab) == "2 faults"
+
+  tab.click(step("Told"))
+  tab.type("Kind", "Branch end")
+  expect suggestions(tab) == ["Make “Paid” a branch ending."]
 }

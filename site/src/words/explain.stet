@@ -55,9 +55,11 @@ pub fn explain_finding(chart: Chart, finding: Finding) -> Explanation {
 pub fn explain_loss(loss: Loss, hit_limit: Bool) -> Str {
   match (loss.steps.is_empty(), hit_limit) {
     (true, false) => "This arrow never calls anything off."
-    (true, true) => "The search found nothing that it calls off, but hit its limit, so there may be more to find."
+    (true, true) =>
+      "The search found nothing that it calls off, but hit its limit, so there may be more to find."
     (false, false) => "It really calls off work at:"
-    (false, true) => "The search hit its limit, so there may be more, but it really calls off work at:"
+    (false, true) =>
+      "The search hit its limit, so there may be more, but it really calls off work at:"
   }
 }
 
@@ -70,7 +72,22 @@ pub fn explain_change(chart: Chart, change: Change) -> Text {
       target = quoted(chart, chart.arrows[arrows[0]].to)
       "Bring {sources} together at a new {diamond_name(kind)}, before {target}."
     }
+    :call_off(arrows) => explain_call_off(chart, arrows)
+    :end_branches([ending]) => "Make {quoted(chart, ending)} a branch ending."
+    :end_branches(endings) => "Make {listed(chart, endings)} branch endings."
   }
+}
+
+fn explain_call_off(chart: Chart, numbers: [Size]) -> Text {
+  arrows = numbers.map(number => chart.arrows[number])
+  label = arrows[0].label
+  is_one_label = not label.is_blank() and arrows.all(arrow => arrow.label == label)
+  noun = if arrows.size == 1 { "arrow" } else { "arrows" }
+  which: Text = if is_one_label { "“{label}” {noun}" } else { noun }
+  sources = listed(chart, arrows.map(arrow => arrow.from))
+  has_picks = arrows.any(arrow => arrow.call_off is not none)
+  "Have the {which} from {sources} to {quoted(chart, arrows[0].to)} call off everything else"
+    + if has_picks { ", and not just the steps that you picked." } else { "." }
 }
 
 fn diamond_name(kind: Kind) -> Str {

@@ -1,4 +1,4 @@
-import ../chart/charts { chase }
+import ../chart/charts { chase, two_reviews }
 import ../chart/sketch { sketch, step }
 import ../rules/report { check }
 
@@ -35,4 +35,11 @@ test "a dead end and an endless loop are told apart from a join" {
 test "the loop that's named is the trap, and not the rework that comes before it" {
   expect faults_of(chase(is_rework_drawn_first: each(true, false)))
     == ["“Wait” repeats forever. Once work is in this loop, it has no way out."]
+}
+
+test "a repair names a label only if all its arrows have it" {
+  var chart = two_reviews()
+  chart.label_arrow(9, each("", "Too dear"))
+  expect explain_change(chart, :call_off([8, 9]))
+    == "Have the arrows from “Terms OK?” and “In budget?” to “Refused” call off everything else."
 }
