@@ -46,4 +46,7 @@ view RepairList(chart: Chart, suggestions: Suggestions) {
       "None of the small changes that were tried makes this map sound."
     }
   </p>
+  if suggestions.is_undecided and not suggestions.repairs.is_empty() {
+    <p class="muted">"Another change may work, but its check hit the limit."</p>
+  }
 }

@@ -61,13 +61,15 @@ test "ten branches get one join, if the limit lets it be checked" {
   tab = open_tab("/")
   tab.type("Explore up to", "500 states")
   open_file(tab, onboarding(["A", "B", "C", "D", "E", "F", "G", "H", "I", "J"]))
-  expect suggestions(tab) == ["Make “Kick off” a choice."]
+  note = "Another change may work, but its check hit the limit."
+  expect suggestions(tab) == ["Make “Kick off” a choice."] and tab.is_visible(note)
 
   tab.type("Explore up to", "5,000 states")
   expect suggestions(tab) == [
     "Bring “A”, “B”, “C”, “D”, “E”, “F”, “G”, “H”, “I” and “J” together at a new parallel diamond, before “First day”.",
     "Make “Kick off” a choice.",
   ]
+  expect not tab.is_visible(note)
   tab.click("Apply repair 1")
   expect is_sound_with(tab, "1,029")
 }
