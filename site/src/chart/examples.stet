@@ -1,9 +1,9 @@
 // The maps that a first visit begins with. Each shows a different answer of the checker.
 import ./chart { Chart, Row, Step }
-import ./sketch { sketch, step }
+import ./sketch { call_off, sketch, step }
 
 pub fn all() -> List<Chart> {
-  [purchase(), new_hire(), refund(), expense_claim(), month_end()]
+  [purchase(), new_hire(), refund(), expense_claim(), month_end(), joint_review()]
 }
 
 pub fn blank() -> Chart {
@@ -133,4 +133,38 @@ pub fn month_end() -> Chart {
     steps,
     paths,
   )
+}
+
+// This is sound because either review calls the other off, and the last two branches just finish.
+pub fn joint_review() -> Chart {
+  steps = [
+    step(:start, "Contract needed", 0, 0),
+    step(:task, "Write the case", 0, 1),
+    step(:parallel, "Both review", 1, 1),
+    step(:task, "Review the terms", 1, 2),
+    step(:choice, "Terms OK?", 1, 3),
+    step(:task, "Check the budget", 2, 2),
+    step(:choice, "In budget?", 2, 3),
+    step(:end, "Refused", 2, 3, column: 1),
+    step(:parallel, "Both agree", 1, 4),
+    step(:task, "Sign the contract", 1, 5),
+    step(:branch_end, "Signed", 1, 6),
+    step(:task, "Tell the team", 0, 5),
+    step(:branch_end, "Told", 0, 6),
+  ]
+
+  var chart = sketch("Joint review", ["Requester", "Legal", "Finance"], steps, [
+    "Contract needed > Write the case > Both review > Review the terms > Terms OK?",
+    "Both review > Check the budget > In budget? > Yes: Both agree",
+    "Terms OK? > Yes: Both agree > Sign the contract > Signed",
+    "Both agree > Tell the team > Told",
+    "Terms OK? > No: Write the case",
+    "In budget? > No: Refused",
+  ])
+
+  call_off(edit chart, "Terms OK?", "Write the case", [
+    "Check the budget", "In budget?", "Both agree",
+  ])
+  call_off(edit chart, "In budget?", "Refused")
+  chart
 }

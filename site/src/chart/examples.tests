@@ -16,3 +16,12 @@ test "each example shows what it's meant to" {
   expect check(expense_claim().net(), 500).verdict == :sound
   expect check(month_end().net(), 100).verdict == :undecided
 }
+
+test "the joint review is sound, and needs each of its call-offs and branch endings" {
+  expect check(joint_review().net(), 500).verdict == :sound
+
+  var chart = joint_review()
+  part = each(0..4)
+  if part < 2 { chart.set_call_off(12 + part, none) } else { chart.set_kind(6 + part * 2, :end) }
+  expect check(chart.net(), 500).verdict == :faulty
+}

@@ -96,6 +96,8 @@ test "the help says what each shape does" {
   tab = open_tab("/")
   tab.press("?")
   expect tab.has_text(role(:dialog), "Waits for a counter on every arrow in")
+  expect tab.has_text(role(:dialog), "Takes one counter, and the rest carry on")
+  expect tab.has_text(role(:dialog), "stops other work when it's taken")
   tab.click("Close")
   expect not tab.is_visible(role(:dialog))
 }

@@ -8,7 +8,8 @@ article {
 }
 
 .finding, .walk, .call-off { padding-left: 2.6rem }
-.finding .fault-number { position: absolute; top: 0.75rem; left: 0.75rem }
+.symbol { --symbol-size: 1.25rem; color: var(--line) }
+.finding .fault-number, .symbol { position: absolute; top: 0.75rem; left: 0.75rem }
 .call-off ul { margin: 0.3rem 0 0; padding-left: 1.1rem }
 .call-off ul > li { margin: 0.15rem 0 }
 .idle { border-style: dashed }

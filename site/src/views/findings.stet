@@ -10,6 +10,7 @@ import ../words/names { arrow_name, call_off_name, listed, step_name }
 import ./lane_tag { LaneTag }
 import ./player { MoveList }
 import ./repairs { Repairs }
+import ./symbol { CallOffSymbol }
 
 pub view Findings() {
   report = checker.report
@@ -71,6 +72,7 @@ view LossCard(loss: Loss, hit_limit: Bool) {
   name = arrow_name(chart, loss.arrow)
 
   <article class="call-off">
+    <span class="symbol"><CallOffSymbol/></span>
     <h3>{name}</h3>
     <p>"It's set to call off {call_off_name(chart, arrow.call_off)}."</p>
     <p>{explain_loss(loss, hit_limit)}</p>

@@ -5,7 +5,7 @@ import ../rules/net { Kind }
 import ../state/commands
 import ../words/names { kind_meaning, kind_name }
 import ./icon_button { IconButton }
-import ./symbol { Symbol }
+import ./symbol { CallOffSymbol, Symbol }
 
 pub view Help(on.close) {
   <Dialog class="help" aria-label="How it works" on.close={on.close()}>
@@ -22,7 +22,18 @@ pub view Help(on.close) {
       for kind in Kind.all {
         <li><Symbol kind={kind}/><strong>{kind_name(kind)}</strong>{kind_meaning(kind)}</li>
       }
+      <li>
+        <CallOffSymbol/>
+        <strong>"Call-off"</strong>
+        "Marks an arrow out of a choice that stops other work when it's taken."
+      </li>
     </ul>
+    <p>
+      "Select an arrow out of a choice, and use “Calls off” under the map to stop everything "
+      "else, or steps that you pick. F2 and then Tab gets there by keyboard. The counters that "
+      "wait at those steps are removed, and that isn't a fault. The example “Joint review” has "
+      "call-offs and branch endings."
+    </p>
     <p>
       "A start or a task with several arrows out starts them all. Move a step by dragging it "
       "or with the arrow keys, and drag the knob at its side to draw an arrow. Drop a step at a "

@@ -109,7 +109,7 @@ test "an arrow is set to call off everything else by keyboard, which marks it an
   for key in ["f2", "tab", "enter", "down", "enter"] { tab.press(key) }
   expect is_judged(tab, "Sound", "17") and tab.is_focused("Calls off everything else")
   expect arrows_with(tab, refund(), "calls-off") == [refusal]
-    and tab.count(css(".call-off-mark")) == 1
+    and tab.count(css("#map .call-off-mark")) == 1
   expect tab.count(css(".picked")) == 11
 
   for key in ["enter", "home", "enter"] { tab.press(key) }

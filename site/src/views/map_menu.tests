@@ -39,10 +39,10 @@ test "a copy is changed apart from its original" {
 
 test "every map can be deleted, and brought back by Undo or from the examples" {
   tab = open_tab("/")
-  for _ in 0..5 { pick(tab, "Delete this map") }
+  for _ in 0..6 { pick(tab, "Delete this map") }
   expect tab.value("Title") == "New process"
   tab.click("Undo")
-  expect tab.value("Title") == "Month-end close"
+  expect tab.value("Title") == "Joint review"
   pick(tab, "New from an example")
   tab.click("Refund")
   expect lanes(tab) == ["Finance", "Support", "Warehouse"]

@@ -44,7 +44,7 @@ test "wherever maps were set aside, they're offered until they have been downloa
   tab.reload()
   expect not tab.is_visible("Recover maps")
   tab.click("Maps")
-  expect tab.texts(role(:menuitemradio))[4..] == ["Month-end close", "Letter"]
+  expect tab.texts(role(:menuitemradio))[4..] == ["Month-end close", "Joint review", "Letter"]
 }
 
 test "text that holds no map can still be downloaded, when it comes from another tab" {

@@ -29,3 +29,7 @@ pub view CallOffMark(center: Point) {
     <path d="M-2.5 -2.5L2.5 2.5M2.5 -2.5L-2.5 2.5"/>
   </g>
 }
+
+pub view CallOffSymbol() {
+  <svg viewBox="-8 -8 16 16" aria-hidden="true"><CallOffMark center={Point { x: 0.0, y: 0.0 }}/></svg>
+}
