@@ -81,6 +81,17 @@ test "on a phone, the controls fit and a replay scrolls to its fault" {
   expect tab.bounding_box(step("Ready to pay")).overlaps(tab.bounding_box(css("#board")))
 }
 
+test "the palette and an arrow's fields fit at any width" {
+  set_time_limit(120s)
+  tab = open_tab("/")
+  open_map(tab, "Joint review")
+  tab.press_in("Terms OK? → Write the case", "enter")
+  for width in [320, 375, 510, 545, 740, 800, 1120, 1220] {
+    tab.resize(width, 740)
+    expect not tab.overflows_horizontally(css("html, .dock, .tools, .fields, aside"))
+  }
+}
+
 test "random use breaks nothing" {
   set_time_limit(120s)
   tab = open_tab("/")

@@ -39,9 +39,13 @@ fn add_path(edit chart: Chart, path: Str) {
 // else.
 pub fn call_off(edit chart: Chart, from: Str, to: Str, names: [Str] = []) {
   ends = (step_named(chart, from), step_named(chart, to))
-  arrow = chart.arrows.find_where(it => (it.from, it.to) == ends) else panic("there's no such arrow")
+  arrow =
+    chart.arrows.find_where(it => (it.from, it.to) == ends) else panic("there's no such arrow")
   picks = names.map(name => step_named(chart, name))
-  chart.set_call_off(arrow, if picks.is_empty() { CallOff.everything } else { CallOff.steps(picks) }) catch refusal {
+  chart.set_call_off(
+    arrow,
+    if picks.is_empty() { CallOff.everything } else { CallOff.steps(picks) },
+  ) catch refusal {
     panic("{refusal.reason}")
   }
 }

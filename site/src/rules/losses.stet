@@ -11,13 +11,20 @@ pub data Loss { key arrow: Size, steps: List<Size>, run: Run? }
 
 pub fn losses_in(space: Space) -> List<Loss> {
   claim every loss in result { is_real(space.net, loss) }
-  claim if space.is_complete() { every loss in result { is_whole(space.net, loss) } }
+  claim if space.is_complete() {
+    every loss in result { is_whole(space.net, loss) }
+  }
+
   claim lists_each_call_off(space.net, result)
 
   var losses = List<Loss>()
   for arrow, link in space.net.links {
     if link.call_off is none { continue }
-    losses.push(Loss { arrow, steps: steps_lost_to(space, arrow), run: first_loss_to(space, arrow) })
+    losses.push(Loss {
+      arrow,
+      steps: steps_lost_to(space, arrow),
+      run: first_loss_to(space, arrow),
+    })
   }
 
   losses
@@ -78,14 +85,18 @@ spec fn loses(net: Net, state: State, move: Move, arrow: Size, step: Size) -> Bo
 spec fn can_lose(net: Net, arrow: Size, step: Size) -> Bool {
   any count: Size {
     any state: State {
-      any move: Move { comes_after(net, count, state) and loses(net, state, move, arrow, step) }
+      any move: Move {
+        comes_after(net, count, state) and loses(net, state, move, arrow, step)
+      }
     }
   }
 }
 
 spec fn ends_with_loss(run: Run, arrow: Size) -> Bool {
   last = run.moves.size - 1
-  last >= 0 and any step: Size { loses(run.net, run.states[last], run.moves[last], arrow, step) }
+  last >= 0 and any step: Size {
+    loses(run.net, run.states[last], run.moves[last], arrow, step)
+  }
 }
 
 spec fn is_shortest(run: Run, arrow: Size) -> Bool {

@@ -99,10 +99,11 @@ pub proof fn only_steps_move(net: Net, from: State, move: Move, to: State) {
   claim fits(net, to) and from.phase is not :ended(_)
 }
 
-// Work never just vanishes: a counter goes only when its own step takes it, or an arrow that's taken
-// calls it off.
+// Work never just vanishes: a counter goes only when its own step takes it, or an arrow that's
+// taken calls it off.
 pub proof fn no_counter_just_goes(net: Net, from: State, move: Move, to: State, arrow: Size) {
   require net.leads(from, move, to) and fits(net, from) and arrow < net.links.size
+
   spec step = net.links[arrow].to
   spec is_called_off = move is :choose(_, onward) and stops_work_at(net, onward, step)
 

@@ -2,6 +2,10 @@
 .verb { width: 4.2rem; white-space: nowrap }
 button { padding-inline: 0.55rem }
 
-@container (max-width: 44rem) {
+@container (max-width: 50rem) {
   .word { display: none }
+}
+
+@container (max-width: 22rem) {
+  button { padding-inline: 0.3rem }
 }

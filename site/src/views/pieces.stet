@@ -77,7 +77,7 @@ view FaultNumbers(step: Size) {
 }
 
 pub view ArrowLine(chart: Chart, arrow: Size, route: Route) {
-  call_off = chart.arrows.get(arrow)?.call_off
+  call_off = (chart.arrows.get(arrow) else return).call_off
 
   <g
     class="arrow"
@@ -94,7 +94,9 @@ pub view ArrowLine(chart: Chart, arrow: Size, route: Route) {
       role="button"
       tabindex="0"
       aria-label={arrow_name(chart, arrow)}
-      aria-description={if call_off is none { none } else { "Calls off {call_off_name(chart, call_off)}" }}
+      aria-description={
+        if call_off is none { none } else { "Calls off {call_off_name(chart, call_off)}" }
+      }
       on.click={editor.select(:arrow(arrow))}
       on.keydown.enter={editor.select(:arrow(arrow))}
       on.keydown.space.prevent={editor.select(:arrow(arrow))}

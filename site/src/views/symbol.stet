@@ -31,5 +31,7 @@ pub view CallOffMark(center: Point) {
 }
 
 pub view CallOffSymbol() {
-  <svg viewBox="-8 -8 16 16" aria-hidden="true"><CallOffMark center={Point { x: 0.0, y: 0.0 }}/></svg>
+  <svg viewBox="-8 -8 16 16" aria-hidden="true">
+    <CallOffMark center={Point { x: 0.0, y: 0.0 }}/>
+  </svg>
 }
