@@ -24,13 +24,23 @@ pub fn route_arrows(chart: Chart, grid: Grid) -> List<Route> {
   spans = ends.map(((from, to)) => span(middle(grid, from), middle(grid, to)))
   order = List.filled_by(ends.size, arrow => arrow).sorted_by(arrow => spans[arrow])
 
-  var mesh = Mesh(chart, grid), routes = List.filled(ends.size, Route { points: [] })
+  var mesh = Mesh(chart, grid), ways = List<Way>()
   for arrow in order {
     (from, to) = ends[arrow]
-    trip = Trip { exits: ports_of(grid, from), entries: ports_of(grid, to), goal: middle(grid, to) }
+    trip = Trip {
+      exits: mesh.clearest(ports_of(grid, from), is_for_head: false),
+      entries: mesh.clearest(ports_of(grid, to), is_for_head: true),
+      goal: middle(grid, to),
+    }
+
     way = mesh.find_way(trip, most_tries: tries_to_share / ends.size + spans[arrow])
     mesh.occupy(way)
-    routes[arrow] = way.route()
+    ways.push(way)
+  }
+
+  var routes = List.filled(ends.size, Route { points: [] })
+  for at, way in ways {
+    routes[order[at]] = way.route(stops_short: mesh.has_neighbor(way.entry))
   }
 
   routes
@@ -49,20 +59,26 @@ fn Way.heading_after(self, at: Size) -> Heading {
   @stops.get(at + 1)?.heading else @entry.side.opposite()
 }
 
-fn Way.route(self) -> Route {
+fn Way.route(self, stops_short: Bool = false) -> Route {
   var points: List<Point> = [@exit.edge]
   for at, stop in @stops {
     if stop.heading != @heading_after(at) { points.push(stop.junction.point()) }
   }
 
-  points.push(@entry.edge)
+  points.push(if stops_short { @entry.threshold } else { @entry.edge })
   Route { points }
 }
 
 data Traffic { is_covered: Bool = false, level: Int = 0, upright: Int = 0 }
 
-// What's at each junction, row by row.
-data Mesh { width: Int, height: Int, traffic: List<Traffic> }
+// `traffic` is what's at each junction, row by row. `heads` and `tails` are the ports in use.
+data Mesh {
+  width: Int,
+  height: Int,
+  traffic: List<Traffic>,
+  heads: List<Port> = [],
+  tails: List<Port> = [],
+}
 
 fn Mesh.new(chart: Chart, grid: Grid) -> Mesh {
   corner = Junction.at(Point { x: grid.width(), y: grid.height() })
@@ -92,7 +108,28 @@ fn Mesh.is_open(self, junction: Junction) -> Bool {
     and not @traffic[@index_of(junction)].is_covered
 }
 
+fn Mesh.has_neighbor(self, port: Port) -> Bool {
+  @heads.any(other => other.is_beside(port)) or @tails.any(other => other.is_beside(port))
+}
+
+// The open ports where an arrow's end would least crowd an arrowhead.
+fn Mesh.clearest(self, ports: [Port], is_for_head: Bool = false) -> List<Port> {
+  open = ports.filter(port => @is_open(port.junction))
+  least = open.map(port => @crowding(port, is_for_head)).min()
+  open.filter(port => @crowding(port, is_for_head) == least)
+}
+
+// Once every port is in use, arrows that come in together share one head.
+fn Mesh.crowding(self, port: Port, is_for_head: Bool) -> Int {
+  opposed = if is_for_head { @tails } else { @heads }
+  if opposed.has(port) { return 3 }
+  if not is_for_head { return Int(@heads.any(head => head.is_beside(port))) }
+  if @heads.has(port) { 2 } else { Int(@has_neighbor(port)) }
+}
+
 fn Mesh.occupy(edit self, way: Way) {
+  @heads.push(way.entry)
+  @tails.push(way.exit)
   for at, stop in way.stops {
     index = @index_of(stop.junction)
     for heading in [stop.heading, way.heading_after(at)] {
@@ -146,7 +183,7 @@ fn Mesh.find_way(self, trip: Trip, most_tries: Int) -> Way {
 // the best way.
 fn Mesh.search(self, trip: Trip, haste: Int, most_tries: Int) -> Way? {
   var waiting = Heap<Trial>(), extended = List<Trial>(), seen = Set<Int>()
-  for exit in trip.exits.filter(port => @is_open(port.junction)) {
+  for exit in trip.exits {
     stop = Stop { junction: exit.junction, heading: exit.side }
     waiting.push(Trial { stop, exit, cost: 0, estimate: 0 }, is_better)
   }

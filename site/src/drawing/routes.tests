@@ -1,5 +1,5 @@
 import random
-import ../chart/chart { Place }
+import ../chart/chart { Column, Place, Row }
 import ../chart/charts { letter, scattered }
 import ../chart/examples
 import ../rules/net { Kind }
@@ -56,4 +56,44 @@ test "a full map's arrows are routed in good time, whatever its shape" {
   set_time_limit(30s)
   (lanes, columns, rows) = each((1, 1, 100), (12, 6, 2), (10, 1, 10), (12, 1, 100), (12, 6, 100))
   expect_tidy(scattered(u64(each(0..2)), lanes, columns, rows))
+}
+
+// Step 0 has these many arrows in and out, from and to steps that are thrown round it.
+fn hub(kind: Kind, ins: Int, outs: Int, seed: u64) -> Chart {
+  var dice = random.new(seed), chart = Chart("", "")
+  chart.add_step(Step { kind, name: "", place: Place { lane: 0, column: 2, row: 3 } })
+  rows = if seed % 2 == 0 { 3 } else { 7 }
+  while chart.steps.size <= ins + outs {
+    place = Place { lane: 0, column: Column(dice.below(6)), row: Row(dice.below(rows)) }
+    other = chart.add_step(Step { kind: :task, name: "", place }) catch _ { continue }
+    if other <= ins { chart.connect(other, 0) } else { chart.connect(0, other) }
+  }
+
+  chart
+}
+
+fn head_of(route: Route) -> Area {
+  Area.between(route.point_at(route.length() - 4.0), route.point_at(route.length() - 4.0), 8.0)
+}
+
+test "up to twelve arrows meet a step without an arrowhead covering another, or a tail" {
+  set_time_limit(120s)
+  (kind, ins, outs) = each(
+    (Kind.parallel, 7, 1),
+    (Kind.choice, 7, 3),
+    (Kind.parallel, 11, 1),
+    (Kind.end, 7, 0),
+    (Kind.branch_end, 12, 0),
+    (Kind.task, 10, 2),
+  )
+  chart = hub(kind, ins, outs, u64(each(0..8)))
+  expect_tidy(chart)
+  routes = route_arrows(chart, Grid(chart))
+  for at, route in routes {
+    for other_at, other in routes {
+      if at == other_at { continue }
+      expect not head_of(route).overlaps(head_of(other))
+      expect not head_of(route).overlaps(Area.between(other.points[0], other.points[1], 1.0))
+    }
+  }
 }

@@ -38,8 +38,14 @@ pub fn reach(step: Step, side: Heading) -> Int {
   if side.is_level() and step.kind == :task { 5 } else { 2 }
 }
 
-// `junction` is just outside the step, and `edge` is on its outline.
-pub data Port { side: Heading, is_central: Bool, junction: Junction, edge: Point }
+// `junction` is just outside the step, and `edge` is on its outline. An arrowhead that stops short, at
+// `threshold`, is clear of the ports round the corner.
+pub data Port { side: Heading, is_central: Bool, junction: Junction, edge: Point, threshold: Point }
+
+const threshold_depth = 17.0
+
+// On a diamond or a circle, the outer ports of two sides come to almost the same point.
+pub fn Port.is_beside(self, other: Port) -> Bool { 0.0 < @edge.distance_to(other.edge) < 8.0 }
 
 // There are three on each side.
 pub fn ports_of(grid: Grid, step: Step) -> List<Port> {
@@ -64,8 +70,13 @@ fn port_on(grid: Grid, step: Step, side: Heading, offset: Int) -> Port {
     side,
     is_central: offset == 0,
     junction: inside.ahead(side, reach(step, side) + 1),
-    edge: inside.point().shifted(F64(side.dx) * depth, F64(side.dy) * depth),
+    edge: moved(inside.point(), side, depth),
+    threshold: moved(inside.point(), side, max(depth, threshold_depth)),
   }
+}
+
+fn moved(point: Point, heading: Heading, distance: F64) -> Point {
+  point.shifted(F64(heading.dx) * distance, F64(heading.dy) * distance)
 }
 
 fn whole(number: F64) -> Int {
