@@ -7,6 +7,7 @@
 }
 
 .placed:hover, .placed:has(.selected) { --knob: visible; z-index: 1 }
+.placed:has(.step:where(:hover, :focus-visible)) { z-index: 2 }
 .placed.held { --knob: hidden; z-index: 3; opacity: 0.85 }
 
 .outline {
@@ -28,6 +29,7 @@
 }
 
 .step.is-task {
+  position: relative;
   padding-inline: calc(5 * var(--unit));
   border: 1.5px solid var(--lane-edge);
   border-radius: calc(9 * var(--unit));
@@ -46,6 +48,21 @@
   white-space: normal;
   -webkit-box-orient: vertical;
   -webkit-line-clamp: 2;
+}
+
+/* A name that's too long for its box hangs out below it, and lets clicks through to what it covers. */
+.step.is-task:is(:hover, :focus-visible) span {
+  position: absolute;
+  inset: -1px -1px auto;
+  display: grid;
+  align-content: center;
+  box-sizing: border-box;
+  min-height: calc(100% + 2px);
+  padding: calc(3 * var(--unit)) calc(5 * var(--unit));
+  border: inherit;
+  border-radius: inherit;
+  background: var(--paper);
+  pointer-events: none;
 }
 
 .step.active { --paper: light-dark(#fde9b8, #5c4410) }
