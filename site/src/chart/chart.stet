@@ -1,6 +1,6 @@
 // A process map as it's drawn and saved. The code calls it a chart, since Map is taken.
 import json { Json }
-import ../rules/net { CallOff, Kind, Link, Net }
+import ../rules/net { CallOff, Kind, Link, Net, covers }
 import ./picks { after_removal, without_pick }
 import ./chart_v1 { ChartV1, merge_repeats }
 
@@ -193,6 +193,15 @@ pub fn Chart.open_row(edit self, row: Int) {
 pub fn Chart.rename_step(edit self, step: Size, name: Str) { @steps[step].name = name }
 
 pub fn Chart.set_kind(edit self, step: Size, kind: Kind) {
+  // A choice's call-offs go with its kind, and a start isn't picked. The rest stay as they were.
+  claim fails or every at, arrow in old @arrows {
+    every other: Size {
+      is_dropped = (arrow.from == step and kind != :choice)
+        or (other == step and kind == :start and arrow.call_off is some(:steps(_)))
+      covers(@arrows[at].call_off, other) == (covers(arrow.call_off, other) and not is_dropped)
+    }
+  }
+
   if kind == :start and @arrows.any(arrow => arrow.to == step) { fail Refusal.into_start }
   if kind.is_ending() and @arrows.any(arrow => arrow.from == step) { fail Refusal.out_of_end }
   for edit arrow in @arrows {

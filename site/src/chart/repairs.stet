@@ -2,7 +2,7 @@
 import ../rules/net { CallOff, Kind, covers }
 import ../rules/report { Report, check, is_finished, never_goes_wrong }
 import ./adding { add_step }
-import ./chart { Chart, Place, Refusal, Step }
+import ./chart { Arrow, Chart, Place, Refusal, Step }
 import ./groups { decisions_into, groups_into, pairs_into }
 import ./picks { picks_of, with_pick }
 
@@ -209,8 +209,9 @@ fn gather(edit chart: Chart, arrows: [Size], kind: Kind) {
   chart.open_row(place.row)
   diamond = chart.add_step(Step { kind, name: "", place })
   for number in reverse arrows {
-    arrow = chart.disconnect(number)
-    chart.connect(arrow.from, diamond, arrow.label, arrow.call_off)
+    invariant every arrow in old chart.arrows { is_kept_or_led(chart.arrows, arrow, diamond) }
+
+    arrow = lead_to(edit chart, number, diamond)
 
     // A step that fed it from the same row stays level with the diamond.
     source = chart.steps[arrow.from].place
@@ -220,11 +221,36 @@ fn gather(edit chart: Chart, arrows: [Size], kind: Kind) {
   }
 
   chart.connect(diamond, target)
+  prove keeps_call_offs(old chart, chart)
   pick_along_with(edit chart, diamond, target)
+}
+
+// Returns the arrow as it was.
+fn lead_to(edit chart: Chart, number: Size, diamond: Size) -> Arrow {
+  claim chart.steps == old chart.steps and chart.lanes == old chart.lanes
+  claim if succeeds {
+    every arrow in old chart.arrows { is_kept_or_led(chart.arrows, arrow, diamond) }
+  }
+
+  arrow = chart.disconnect(number)
+  chart.connect(arrow.from, diamond, arrow.label, arrow.call_off)
+  arrow
+}
+
+spec fn is_kept_or_led(arrows: [Arrow], arrow: Arrow, diamond: Size) -> Bool {
+  arrows.has(arrow) or arrows.has(Arrow { ..arrow, to: diamond })
 }
 
 // Work that used to wait at a picked step may now wait at the diamond before it.
 fn pick_along_with(edit chart: Chart, diamond: Size, target: Size) {
+  claim chart.steps == old chart.steps and chart.lanes == old chart.lanes
+  claim chart.arrows.size == old chart.arrows.size
+  claim every at, arrow in old chart.arrows {
+    kept = chart.arrows[at]
+    kept == Arrow { ..arrow, call_off: kept.call_off }
+      and calls_off_as_much(kept.call_off, arrow.call_off)
+  }
+
   for number in 0..chart.arrows.size {
     call_off = copy chart.arrows[number].call_off
     if picks_of(call_off).has(target) { chart.set_call_off(number, with_pick(call_off, diamond)) }

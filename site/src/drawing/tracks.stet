@@ -38,8 +38,8 @@ pub fn reach(step: Step, side: Heading) -> Int {
   if side.is_level() and step.kind == :task { 5 } else { 2 }
 }
 
-// `junction` is just outside the step, and `edge` is on its outline. An arrowhead that stops short, at
-// `threshold`, is clear of the ports round the corner.
+// `junction` is just outside the step, and `edge` is on its outline. An arrowhead that stops short,
+// at `threshold`, is clear of the ports round the corner.
 pub data Port { side: Heading, is_central: Bool, junction: Junction, edge: Point, threshold: Point }
 
 const threshold_depth = 17.0

@@ -230,3 +230,10 @@ pub proof fn work_never_vanishes(net: Net, from: State, move: Move, to: State) {
 
   claim to.phase is :ended(_) or any count in to.counters { count > 0 }
 }
+
+pub proof fn a_move_has_one_result(net: Net, from: State, move: Move, a: State, b: State) {
+  require net.leads(from, move, a) and net.leads(from, move, b)
+  claim a == b
+
+  prove a.counters == b.counters
+}

@@ -1,6 +1,6 @@
 // Explores the states that a map can reach, nearest first, up to a limit.
 import ./faults { is_stuck }
-import ./net { Move, Net, State }
+import ./net { Move, Net, State, a_move_has_one_result }
 import ./run { Run }
 
 // The most states to look at.
@@ -137,7 +137,15 @@ pub fn Space.run_to(self, number: Size) -> Run {
     invariant run.net == @net and run.last() == @states[way[at]]
     invariant run.moves.size == @depth_of(way[at])
 
+    spec before = run.last()
     run.play(@arrivals[way[at] - 1].move)
+    proof a_move_has_one_result(
+      @net,
+      before,
+      @arrivals[way[at] - 1].move,
+      run.last(),
+      @states[way[at]],
+    )
   }
 
   run
