@@ -111,6 +111,15 @@ test "a lower limit never hides a repair without saying so" {
   }
 }
 
+test "branch endings may still work if the limit hid one of the endings that need it" {
+  chart = chart_of(net_of([:start, :end, :task, :start, :end], [(0, 1), (2, 4), (3, 2), (0, 2)]))
+  expect changes_for(chart) == [:end_branches([1, 4])]
+  for limit in 1..12 {
+    report = check(chart.net(), Limit(limit))
+    if report.findings.size == 1 { expect find_repairs(chart, report).is_undecided }
+  }
+}
+
 fn repairs_for(chart: Chart) -> List<Repair> {
   find_repairs(chart, check(chart.net(), 500)).repairs
 }
