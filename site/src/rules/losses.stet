@@ -36,17 +36,12 @@ fn steps_lost_to(space: Space, arrow: Size) -> List<Size> {
 
   var steps = List<Size>()
   for from, edges in space.exits {
-    invariant every step in steps { was_lost(space, arrow, step) }
     invariant every earlier in 0..from {
       lists_losses(space, earlier, space.exits[earlier].size, arrow, steps)
     }
 
     for at, edge in edges {
       invariant every step in steps { was_lost(space, arrow, step) }
-      invariant every earlier in 0..from {
-        lists_losses(space, earlier, space.exits[earlier].size, arrow, steps)
-      }
-
       invariant lists_losses(space, from, at, arrow, steps)
 
       if sends_down(edge.move, arrow) {
@@ -74,8 +69,6 @@ fn first_loss_to(space: Space, arrow: Size) -> Run? {
   }
 
   for from, edges in space.exits {
-    invariant every earlier in 0..from { loses_nothing(space, earlier, arrow) }
-
     for edge in edges {
       if not sends_down(edge.move, arrow) { continue }
       if steps_lost(space.net, space.states[from], edge.move).is_empty() { continue }

@@ -234,6 +234,4 @@ pub proof fn work_never_vanishes(net: Net, from: State, move: Move, to: State) {
 pub proof fn a_move_has_one_result(net: Net, from: State, move: Move, a: State, b: State) {
   require net.leads(from, move, a) and net.leads(from, move, b)
   claim a == b
-
-  prove a.counters == b.counters
 }
