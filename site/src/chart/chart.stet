@@ -1,5 +1,6 @@
 // A process map as it's drawn and saved. The code calls it a chart, since Map is taken.
 import json { Json }
+import ../rules/faults { Fault, Trouble, can_accept }
 import ../rules/net { CallOff, Kind, Link, Net, covers }
 import ./picks { after_removal, without_pick }
 import ./chart_v1 { ChartV1, merge_repeats }
@@ -20,7 +21,9 @@ pub data Place is Json { lane: Size, column: Column = 0, row: Row }
 
 // A lane keeps its id, and so its color, when it's moved.
 pub data Lane is Json { key id: Size, name: Text }
-pub data Step is Json { kind: Kind, name: Text, place: Place }
+
+// An acceptance stays on its step even while the step has no such fault.
+pub data Step is Json { kind: Kind, name: Text, place: Place, accepted: Trouble? = none }
 pub data Arrow is Json { from: Size, to: Size, label: Text = "", call_off: CallOff? = none }
 
 pub table Refusal | reason: Str {
@@ -33,6 +36,7 @@ pub table Refusal | reason: Str {
   already_joined  | "That arrow is already there."
   not_a_choice    | "Only an arrow out of a choice can call work off."
   bad_picks       | "Those steps can't be called off."
+  cannot_accept   | "That fault can't be accepted."
   lane_in_use     | "Move or delete this lane's steps first."
   last_lane       | "A map needs at least one lane."
 }
@@ -70,6 +74,10 @@ pub type Chart {
   claim every arrow in @arrows { arrow.call_off is none or @steps[arrow.from].kind == :choice }
   // allow(slow-guard): the lists are short.
   claim every arrow in @arrows { has_good_picks(@steps, arrow.call_off) }
+  // Only a task's happening twice, or an ending's leaving work behind, is ever accepted.
+  claim every step in @steps {
+    if step.accepted is some(trouble) { can_accept(step.kind, trouble) }
+  }
 
 fn has_good_picks(steps: [Step], call_off: CallOff?) -> Bool {
   some(:steps(picks)) = call_off else return true
@@ -128,7 +136,7 @@ pub fn Chart.outline(self) -> Chart {
   Chart {
     title: "",
     lanes: @lanes.map(lane => Lane { ..lane, name: "" }),
-    steps: @steps.map(step => Step { ..step, name: "" }),
+    steps: @steps.map(step => Step { ..step, name: "", accepted: none }),
     arrows: @arrows.map(arrow => Arrow { ..arrow, label: "", call_off: none }),
   }
 }
@@ -136,6 +144,8 @@ pub fn Chart.outline(self) -> Chart {
 pub fn Chart.step_at(self, place: Place) -> Size? { @steps.find_where(step => step.place == place) }
 
 pub fn Chart.add_step(edit self, step: Step) -> ignorable Size {
+  require step.accepted is none
+
   if @steps.size == max_steps { fail Refusal.too_large }
   if step.place.lane >= @lanes.size or @step_at(step.place) is not none { fail Refusal.no_room }
   @steps.push(step)
@@ -209,8 +219,16 @@ pub fn Chart.set_kind(edit self, step: Size, kind: Kind) {
     if kind != :choice and arrow.from == step { arrow.call_off = none }
   }
 
+  if kind != @steps[step].kind { @steps[step].accepted = none }
   @steps[step].kind = kind
 }
+
+pub fn Chart.accept(edit self, fault: Fault) {
+  if not can_accept(@steps[fault.step].kind, fault.trouble) { fail Refusal.cannot_accept }
+  @steps[fault.step].accepted = fault.trouble
+}
+
+pub fn Chart.reopen(edit self, step: Size) { @steps[step].accepted = none }
 
 pub fn Chart.why_not_connect(self, from: Size, to: Size) -> Refusal? {
   if from == to { return :to_itself }

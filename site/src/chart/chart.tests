@@ -1,4 +1,4 @@
-import ./charts { arrows_of, largest, letter, places_of }
+import ./charts { acceptances_of, arrows_of, largest, letter, places_of }
 
 test "removing a step removes its arrows, and leaves the others on their steps" {
   var chart = letter()
@@ -77,4 +77,57 @@ test "no arrow leaves a branch ending, whether it's drawn or in a file" {
   saved = json.encode(chart)
   expect json.try_decode<Chart>(saved) == chart
   expect json.try_decode<Chart>(saved.replace(`"from":0`, `"from":3`)) is none
+}
+
+fn accepting_letter() -> Chart {
+  var chart = letter()
+  chart.accept(Fault { trouble: :twice, step: 2 })
+  chart.accept(Fault { trouble: :left_behind, step: 3 })
+  chart
+}
+
+test "only a doubled task or an early ending can be accepted, by hand or in a file" {
+  (kind, trouble) = (each(Kind.all), each(Trouble.all))
+  is_allowed = (kind, trouble) is (:task, :twice) | (:end, :left_behind)
+  var chart = Chart("", "Only")
+  chart.add_step(Step { kind, name: "A", place: Place { lane: 0, row: 0 } })
+  file = json.encode(chart).replace(`"name":"A"`, `"name":"A","accepted":"` + trouble.name + `"`)
+
+  if is_allowed {
+    chart.accept(Fault { trouble, step: 0 })
+    expect acceptances_of(chart) == ["{trouble.name} at A"]
+    expect json.encode(chart).size == file.size and json.try_decode<Chart>(file) == chart
+  } else {
+    expect chart.accept(Fault { trouble, step: 0 }) fails Refusal.cannot_accept
+    expect json.try_decode<Chart>(file) is none
+  }
+}
+
+test "an acceptance stays with its step through renaming, moving and edits elsewhere" {
+  var chart = accepting_letter()
+  chart.rename_step(2, "Mail")
+  chart.move_step(2, Place { lane: 2, row: 3 })
+  chart.move_lane(2, 0)
+  chart.set_kind(1, :choice)
+  chart.remove_step(0)
+  expect acceptances_of(chart) == ["twice at Mail", "left_behind at Sent"]
+}
+
+test "an acceptance goes when it's reopened, or its step is deleted or changes kind" {
+  var chart = accepting_letter()
+  chart.set_kind(2, :task)
+  expect chart == accepting_letter()
+
+  match each(0..3) {
+    0 => chart.reopen(2)
+    1 => chart.remove_step(2)
+    else => for kind in [Kind.choice, :task] { chart.set_kind(2, kind) }
+  }
+
+  expect acceptances_of(chart) == ["left_behind at Sent"]
+}
+
+test "accepting a fault doesn't have the map checked or routed again" {
+  expect accepting_letter().net() == letter().net()
+  expect accepting_letter().outline() == letter().outline()
 }

@@ -26,6 +26,7 @@ pub type ChartV1 {
     not @steps[arrow.from].kind.is_ending() and @steps[arrow.to].kind != :start
   }
   claim every arrow in @arrows { arrow.call_off is none }
+  claim every step in @steps { step.accepted is none }
 
 pub ChartV1 is Json
 

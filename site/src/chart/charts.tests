@@ -157,6 +157,11 @@ pub fn refund_calling_off(names: [Str] = []) -> Chart {
   chart
 }
 
+// Each acceptance, with the name of its step.
+pub fn acceptances_of(chart: Chart) -> List<Text> {
+  chart.steps.filter_map(it => "{(try it.accepted).name} at {it.name}")
+}
+
 // Each step's lane, column and row.
 pub fn places_of(chart: Chart) -> List<Text> {
   chart.steps.map(it => "{chart.lanes[it.place.lane].name} {it.place.column} {it.place.row}")

@@ -1,7 +1,16 @@
 // What it means for something to go wrong.
-import ./net { Move, Net, State }
+import json { Json }
+import ./net { Kind, Move, Net, State }
 
 pub type Trouble = jam | twice | left_behind | endless
+pub Trouble is Json
+
+// The faults that someone may choose to live with.
+pub table can_accept(kind: Kind, trouble: Trouble) -> Bool {
+  :task | :twice       => true
+  :end  | :left_behind => true
+  _     | _            => false
+}
 
 pub data Fault { trouble: Trouble, step: Size }
 
