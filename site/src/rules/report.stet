@@ -91,7 +91,7 @@ pub fn check(net: Net, limit: Limit) -> Report {
   Report { net, verdict, findings, idle_steps, losses, state_count: space.states.size, limit }
 }
 
-table judge(has_faults: Bool, is_complete: Bool, is_drawn: Bool) -> Verdict {
+pub table judge(has_faults: Bool, is_complete: Bool, is_drawn: Bool) -> Verdict {
   true  | _     | _     => :faulty
   false | false | _     => :undecided
   false | true  | false => :unfinished
