@@ -16,3 +16,7 @@ article {
 h3 { margin: 0 0 0.2rem; font-size: 0.95rem }
 p { margin: 0; color: var(--muted-foreground) }
 .replay, .replay + small { display: inline-flex; margin: 0.6rem 0.6rem 0 0; vertical-align: middle }
+.row { --gap: 0 }
+.end { margin-top: 0.6rem }
+.accepted .symbol { font-size: 1.25rem; line-height: 1 }
+.accepted .badge { margin-bottom: 0.3rem }

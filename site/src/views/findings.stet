@@ -1,7 +1,7 @@
 // The list of faults, and of what's called off.
 import icons { Icon }
+import ../rules/faults { Fault, can_accept }
 import ../rules/losses { Loss }
-import ../rules/report { Finding }
 import ../state/checker
 import ../state/desk
 import ../state/replay
@@ -13,10 +13,10 @@ import ./repairs { Repairs }
 import ./symbol { CallOffSymbol }
 
 pub view Findings() {
-  report = checker.report
+  (report, standing) = (checker.report, checker.standing)
 
-  // A step that has a fault of its own has been mentioned already.
-  idle = report.idle_steps.filter(step => report.findings.all(it => it.fault.step != step))
+  // A step that has an open fault of its own has been mentioned already.
+  idle = report.idle_steps.filter(step => standing.open.all(fault => fault.step != step))
 
   if replay.subject == :by_hand
       and replay.playback is some(playback)
@@ -25,10 +25,9 @@ pub view Findings() {
       <h3>"Your run"</h3><MoveList chart={desk.chart} playback={playback}/>
     </article>
   }
-  for at, finding in report.findings key finding.fault {
-    <FindingCard number={at + 1} finding={finding}/>
-  }
-  if report.verdict == :faulty { <Repairs chart={desk.chart} report={report}/> }
+  for at, fault in standing.open key fault { <FindingCard fault={fault} number={at + 1}/> }
+  if standing.verdict == :faulty { <Repairs chart={desk.chart} report={report}/> }
+  for fault in standing.accepted key fault { <FindingCard fault={fault} number={none}/> }
   for loss in report.losses { <LossCard loss={loss} hit_limit={report.hit_limit()}/> }
   if not idle.is_empty() {
     <article class="idle">
@@ -43,27 +42,66 @@ pub view Findings() {
   }
 }
 
-view FindingCard(number: Int, finding: Finding) {
+// An accepted fault has no number.
+view FindingCard(fault: Fault, number: Int?) {
+  finding = checker.report.findings.first_where(it => it.fault == fault) else return
+  step = desk.chart.steps.get(fault.step) else return
   words = explain_finding(desk.chart, finding)
+  name: Text = if number is some(shown) { "fault {shown}" } else { words.headline }
 
-  <article class="finding">
-    <span class="fault-number">"{number}"</span>
+  <article class="finding" class.accepted={number is none}>
+    if number is some(shown) {
+      <span class="fault-number">"{shown}"</span>
+    } else {
+      <span class="symbol"><Icon name={icons.check}/></span>
+      <span class="badge">"Accepted"</span>
+    }
     <h3>{words.headline}</h3>
     <p>{words.detail}</p>
-    <button
-      class="replay"
-      class.primary={number == 1}
-      aria-label="Replay fault {number}"
-      on.click={replay.start(finding.run, :fault(finding.fault))}
-    >
-      <Icon name={icons.play}/>
-      "Replay"
-    </button>
-    <small class="muted">{finding.run.moves.size.with_noun("step", "steps")}</small>
-    if replay.fault == finding.fault and replay.playback is some(playback) {
+    <div class="row">
+      <button
+        class="replay"
+        class.primary={number == 1}
+        aria-label="Replay {name}"
+        on.click={replay.start(finding.run, :fault(fault))}
+      >
+        <Icon name={icons.play}/>
+        "Replay"
+      </button>
+      <small class="muted">{finding.run.moves.size.with_noun("step", "steps")}</small>
+      if number is none {
+        <button
+          id="reopen-{fault.step}"
+          class="end"
+          aria-label="Reopen {name}"
+          on.click={reopen(fault.step)}
+        >
+          "Reopen"
+        </button>
+      } else if can_accept(step.kind, fault.trouble) {
+        <button
+          id="accept-{fault.step}"
+          class="end"
+          aria-label="Accept {name}"
+          on.click={accept(fault)}
+        >
+          "Accept"
+        </button>
+      }
+    </div>
+    if replay.fault == fault and replay.playback is some(playback) {
       <MoveList chart={desk.chart} playback={playback}/>
     }
   </article>
+}
+
+// These two move the card to another part of the list, and the focus goes with it.
+fn accept(fault: Fault) {
+  if desk.change(chart => chart.accept(fault)) { Window.focus("reopen-{fault.step}") }
+}
+
+fn reopen(step: Size) {
+  if desk.change(chart => chart.reopen(step)) { Window.focus("accept-{step}") }
 }
 
 view LossCard(loss: Loss, hit_limit: Bool) {

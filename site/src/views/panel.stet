@@ -35,7 +35,7 @@ pub view Panel() {
 
 fn count_of(topic: Topic) -> Int {
   match topic {
-    :faults => checker.report.findings.size
+    :faults => checker.standing.open.size
     :handoffs => sidebar.handoffs.size
     :lanes => desk.chart.lanes.size
   }

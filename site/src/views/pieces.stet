@@ -70,8 +70,8 @@ pub view StepBox(chart: Chart, number: Size, area: Area) {
 
 view FaultNumbers(step: Size) {
   <div class="fault-numbers">
-    for at, finding in checker.report.findings key at {
-      if finding.fault.step == step { <span class="fault-number">"{at + 1}"</span> }
+    for at, fault in checker.standing.open key at {
+      if fault.step == step { <span class="fault-number">"{at + 1}"</span> }
     }
   </div>
 }

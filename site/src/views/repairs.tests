@@ -170,3 +170,17 @@ test "the endings that leave work behind become branch endings, in one step of U
   tab.type("Kind", "Branch end")
   expect suggestions(tab) == ["Make “Paid” a branch ending."]
 }
+
+test "repairs are the same with a fault accepted, and don't undo the acceptance" {
+  tab = open_tab("/")
+  open_map(tab, "New hire")
+  before = suggestions(tab)
+  tab.click("Accept fault 1")
+  expect suggestions(tab) == before
+  tab.click("Apply repair 1")
+  expect verdict(tab) == "Sound"
+
+  tab.click(step("All set"))
+  tab.type("Kind", "Choice")
+  expect verdict(tab) == "2 faults" and tab.is_visible("Accepted")
+}

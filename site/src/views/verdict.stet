@@ -4,8 +4,8 @@ import ../state/checker { Effort }
 import ../words/explain { explain_verdict }
 
 pub view VerdictBox() {
-  verdict = checker.report.verdict
-  words = explain_verdict(checker.report)
+  verdict = checker.standing.verdict
+  words = explain_verdict(checker.report, checker.standing)
 
   <section class="verdict is-{verdict.name}" aria-label="Verdict">
     <VerdictIcon verdict={verdict}/>

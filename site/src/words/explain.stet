@@ -1,6 +1,7 @@
 // Puts the checker's answers into an analyst's words.
 import ../chart/chart { Chart }
 import ../chart/repairs { Change }
+import ../chart/standing { Standing }
 import ../rules/losses { Loss }
 import ../rules/net { Kind, State }
 import ../rules/report { Finding, Report }
@@ -8,19 +9,37 @@ import ./names { listed, quoted }
 
 pub data Explanation { headline: Text, detail: Text }
 
-pub fn explain_verdict(report: Report) -> Explanation {
+pub fn explain_verdict(report: Report, standing: Standing) -> Explanation {
   states = "{report.state_count.with_commas()} states"
-  (headline, detail) = match report.verdict {
+  faults = standing.open.size.with_noun("fault", "faults")
+  has_accepted = not standing.accepted.is_empty()
+  accepted = standing.accepted.size.with_noun("accepted fault", "accepted faults")
+  more: Text = if has_accepted {
+    " {standing.accepted.size.with_noun("other fault is", "other faults are")} accepted."
+  } else {
+    ""
+  }
+
+  (headline, detail) = match standing.verdict {
+    :sound if has_accepted =>
+      ("Sound, apart from {accepted}", "All {states} were explored, and nothing else goes wrong.")
     :sound => ("Sound", "All {states} were explored, and no run goes wrong.")
     :faulty if report.hit_limit() => (
-      "At least {report.findings.size.with_noun("fault", "faults")}",
-      "The search stopped at its limit of {states}, so there may be more.",
+      "At least {faults}",
+      "The search stopped at its limit of {states}, so there may be more.{more}",
     )
-    :faulty => (report.findings.size.with_noun("fault", "faults"), "All {states} were explored.")
+    :faulty => (faults, "All {states} were explored.{more}")
+    :undecided if has_accepted => (
+      "Undecided",
+      "The search stopped at its limit of {states}. It found only {accepted}, but another may lie "
+        + "further on.",
+    )
     :undecided => (
       "Undecided",
       "The search stopped at its limit of {states}. It found no fault, but one may lie further on.",
     )
+    :unfinished if has_accepted =>
+      ("Unfinished", "Apart from {accepted}, no run goes wrong, but some steps never happen.")
     :unfinished if report.net.kinds.has(:start) =>
       ("Unfinished", "No run goes wrong, but some steps never happen.")
     :unfinished => ("Unfinished", "Nothing happens until the map has a start.")
