@@ -101,3 +101,10 @@ test "the help says what each shape does" {
   tab.click("Close")
   expect not tab.is_visible(role(:dialog))
 }
+
+test "the help says which faults can be accepted" {
+  tab = open_tab("/")
+  tab.press("?")
+  expect tab.has_text(role(:dialog), "press “Accept” on that fault")
+  expect tab.has_text(role(:dialog), "Jams, dead ends and endless loops can't be accepted.")
+}

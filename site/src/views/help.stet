@@ -35,6 +35,13 @@ pub view Help(on.close) {
       "call-offs and branch endings."
     </p>
     <p>
+      "If you can live with a task that happens twice, or an ending that leaves work behind, press "
+      "“Accept” on that fault. It's then listed after the open ones, and doesn't count against the "
+      "map until you press “Reopen”. The acceptance stays with its step, unless that's deleted or "
+      "changes kind. Jams, dead ends and endless loops can't be accepted. A suggested repair mends "
+      "the accepted faults too."
+    </p>
+    <p>
       "A start or a task with several arrows out starts them all. Move a step by dragging it "
       "or with the arrow keys, and drag the knob at its side to draw an arrow. Drop a step at a "
       "lane's right edge to widen the lane."
