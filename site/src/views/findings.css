@@ -20,3 +20,6 @@ p { margin: 0; color: var(--muted-foreground) }
 .end { margin-top: 0.6rem }
 .accepted .symbol { font-size: 1.25rem; line-height: 1 }
 .accepted .badge { margin-bottom: 0.3rem }
+section { margin-top: 1.25rem }
+h2 { margin: 0; font-size: 1.05rem }
+section > p { margin-bottom: 0.6rem }

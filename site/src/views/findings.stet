@@ -28,7 +28,6 @@ pub view Findings() {
   for at, fault in standing.open key fault { <FindingCard fault={fault} number={at + 1}/> }
   if standing.verdict == :faulty { <Repairs chart={desk.chart} report={report}/> }
   for fault in standing.accepted key fault { <FindingCard fault={fault} number={none}/> }
-  for loss in report.losses { <LossCard loss={loss} hit_limit={report.hit_limit()}/> }
   if not idle.is_empty() {
     <article class="idle">
       <h3>"{idle.size.with_noun("step never happens", "steps never happen")}"</h3>
@@ -39,6 +38,13 @@ pub view Findings() {
       "The checker looks for joins that wait forever, dead ends, tasks that happen twice, "
       "endings that leave work behind, and loops with no way out. Any that it finds appear here."
     </p>
+  }
+  if not report.losses.is_empty() {
+    <section aria-labelledby="call-offs">
+      <h2 id="call-offs">"Call-offs"</h2>
+      <p>"Work that's called off isn't a fault."</p>
+      for loss in report.losses { <LossCard loss={loss} hit_limit={report.hit_limit()}/> }
+    </section>
   }
 }
 

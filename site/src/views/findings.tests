@@ -1,4 +1,4 @@
-import test_tabs { BrowserTab, css, open_tab, wait }
+import test_tabs { BrowserTab, css, open_tab, role, wait }
 import ../chart/chart { Chart }
 import ../chart/charts { odometer, refund_calling_off, two_reviews }
 import ../chart/examples { month_end, purchase, refund }
@@ -68,6 +68,15 @@ test "a call-off lists the steps that really lose work, and replays a shortest r
   expect not tab.is_visible("Your run")
   tab.click(step("Explain the refusal"))
   expect tab.is_visible("Your run") and tab.count(css(".call-off .moves")) == 0
+}
+
+test "call-offs come last, under a heading of their own" {
+  tab = open_tab("/")
+  expect not tab.is_visible(role(:heading, "Call-offs"))
+  open_file(tab, refund_calling_off(["Prepare the refund"]))
+  expect tab.texts(css(".details :is(h2, h3)"))
+    == ["“Refused” leaves work behind", "Call-offs", "Undamaged? → Explain the refusal"]
+  expect tab.is_visible(role(:heading, "Call-offs"))
 }
 
 fn sent_back(needs_space: Bool) -> Chart {
