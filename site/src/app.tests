@@ -40,6 +40,21 @@ test "each arrow is drawn from its step to the next, and stuck counters lie besi
   expect tab.bounding_boxes(css(".counter, .awaited")).count(box => box.overlaps(join)) == 3
 }
 
+// The outline is 2.5 pixels thick, and stands 2 from its step.
+test "a picked step's outline doesn't run into its name" {
+  set_time_limit(120s)
+  tab = open_tab("/")
+  open_map(tab, "Joint review")
+  tab.press_in("Terms OK? → Write the case", "enter")
+  for width in [375, 1280] {
+    tab.resize(width, 740)
+    for name in ["Both agree", "In budget?"] {
+      outline = grown(tab.bounding_box(css(".picked[aria-label=\"{name}\"]")), 4.5)
+      expect not outline.overlaps(tab.bounding_box(css(".caption span", text: name)))
+    }
+  }
+}
+
 test "the map that was open is still open after a reload" {
   tab = open_tab("/")
   open_map(tab, "Refund")

@@ -8,6 +8,9 @@ const letter_width = 7.0
 const line_height = 15.0
 const widest_caption = 120.0
 
+// A name keeps this far from its step, clear of the outline round one that's selected or picked.
+const name_gap = 7.0
+
 // The side of its area that a caption's words keep to.
 pub type Alignment = left | center | right
 
@@ -103,15 +106,11 @@ fn sizes_for(text: Str) -> List<(F64, F64)> {
 fn width_of(letters: Int) -> F64 { F64(letters) * letter_width + 4.0 }
 
 fn anchors_round(area: Area) -> List<Anchor> {
-  gap = area.width / 2.0 + 4.0
+  gap = area.width / 2.0 + name_gap
   sides = [(1.0, 0.0), (-1.0, 0.0), (0.0, 1.0), (0.0, -1.0)]
   corners = [(1.0, -1.0), (-1.0, -1.0), (1.0, 1.0), (-1.0, 1.0)]
   sides.map(((dx, dy)) => Anchor { point: area.center.shifted(dx * gap, dy * gap), dx, dy })
-    + corners.map(((dx, dy)) => Anchor {
-      point: area.center.shifted(dx * (gap - 4.0), dy * 10.0),
-      dx,
-      dy,
-    })
+    + corners.map(((dx, dy)) => Anchor { point: area.center.shifted(dx * gap, dy * 10.0), dx, dy })
 }
 
 // An arrow's label goes near its tail, where the choice is made.
