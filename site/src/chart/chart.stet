@@ -119,9 +119,9 @@ pub fn Chart.net(self) -> Net {
 
 // Tidying a map mustn't change what it means.
 spec fn is_same_process(a: Chart, b: Chart) -> Bool {
-  a.arrows == b.arrows and a.steps.size == b.steps.size and every at, step in a.steps {
-    step.kind == b.steps[at].kind and step.name == b.steps[at].name
-  }
+  a.arrows == b.arrows
+    and a.steps.size == b.steps.size
+    and every at, step in a.steps { step == Step { ..b.steps[at], place: step.place } }
 }
 
 // Nor who does the work, on which the handoffs depend.
@@ -155,6 +155,10 @@ pub fn Chart.add_step(edit self, step: Step) -> ignorable Size {
 // Its arrows go with it, and it's no longer picked.
 pub fn Chart.remove_step(edit self, step: Size) {
   require step < @steps.size
+
+  // Each other step is as it was, with any acceptance.
+  claim @steps.size == old @steps.size - 1
+  claim every at, other in old @steps { at == step or @steps[closed_up(at, step)] == other }
 
   kept = @arrows.filter(arrow => arrow.from != step and arrow.to != step)
   @arrows = kept.map(arrow => Arrow {
@@ -200,7 +204,11 @@ pub fn Chart.open_row(edit self, row: Int) {
   }
 }
 
-pub fn Chart.rename_step(edit self, step: Size, name: Str) { @steps[step].name = name }
+pub fn Chart.rename_step(edit self, step: Size, name: Str) {
+  claim every at, other in old @steps { @steps[at].accepted == other.accepted }
+
+  @steps[step].name = name
+}
 
 pub fn Chart.set_kind(edit self, step: Size, kind: Kind) {
   // A choice's call-offs go with its kind, and a start isn't picked. The rest stay as they were.
@@ -210,6 +218,11 @@ pub fn Chart.set_kind(edit self, step: Size, kind: Kind) {
         or (other == step and kind == :start and arrow.call_off is some(:steps(_)))
       covers(@arrows[at].call_off, other) == (covers(arrow.call_off, other) and not is_dropped)
     }
+  }
+
+  // An acceptance goes just if its own step changes kind.
+  claim fails or every at, other in old @steps {
+    @steps[at].accepted == if at == step and kind != other.kind { none } else { other.accepted }
   }
 
   if kind == :start and @arrows.any(arrow => arrow.to == step) { fail Refusal.into_start }
@@ -224,11 +237,31 @@ pub fn Chart.set_kind(edit self, step: Size, kind: Kind) {
 }
 
 pub fn Chart.accept(edit self, fault: Fault) {
+  claim succeeds
+    == ((old @steps[fault.step].kind, fault.trouble) is (:task, :twice) | (:end, :left_behind))
+  claim if fails { self == old self } else { @steps[fault.step].accepted == fault.trouble }
+  claim differs_only_in_acceptance(self, old self, fault.step)
+
   if not can_accept(@steps[fault.step].kind, fault.trouble) { fail Refusal.cannot_accept }
   @steps[fault.step].accepted = fault.trouble
 }
 
-pub fn Chart.reopen(edit self, step: Size) { @steps[step].accepted = none }
+pub fn Chart.reopen(edit self, step: Size) {
+  claim @steps[step].accepted is none and differs_only_in_acceptance(self, old self, step)
+
+  @steps[step].accepted = none
+}
+
+// The checker sees only kinds and arrows, so it finds the same faults, runs and states in both.
+spec fn differs_only_in_acceptance(a: Chart, b: Chart, step: Size) -> Bool {
+  a.arrows == b.arrows
+    and a.lanes == b.lanes
+    and a.steps.size == b.steps.size
+    and every at, other in a.steps {
+      b.steps[at]
+        == if at == step { Step { ..other, accepted: b.steps[at].accepted } } else { other }
+    }
+}
 
 pub fn Chart.why_not_connect(self, from: Size, to: Size) -> Refusal? {
   if from == to { return :to_itself }

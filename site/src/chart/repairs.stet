@@ -28,7 +28,8 @@ pub fn find_repairs(chart: Chart, report: Report) -> Suggestions {
     never_goes_wrong(repair.mended.net()) and is_finished(repair.mended.net())
   }
 
-  // It isn't made sound by dropping work, or by giving it to another department.
+  // It isn't made sound by dropping work, or by giving it to another department. An acceptance
+  // stays, unless its step changes kind.
   claim every repair in result.repairs { keeps_the_work(chart, repair.mended) }
 
   // A repair never drops a call-off.
@@ -81,7 +82,9 @@ spec fn keeps_the_work(chart: Chart, mended: Chart) -> Bool {
     and chart.steps.size <= mended.steps.size
     and every at, step in chart.steps {
       kept = mended.steps[at]
-      kept.name == step.name and kept.place.lane == step.place.lane
+      kept.name == step.name
+        and kept.place.lane == step.place.lane
+        and kept.accepted == if kept.kind == step.kind { step.accepted } else { none }
     }
 }
 
