@@ -109,6 +109,10 @@ test "an acceptance stays with its step through renaming, moving and edits elsew
   chart.move_step(2, Place { lane: 2, row: 3 })
   chart.move_lane(2, 0)
   chart.set_kind(1, :choice)
+  chart.disconnect(1)
+  chart.connect(1, 2, "Yes", CallOff.steps([2, 3]))
+  chart.add_lane("Stores")
+  chart.add_step(Step { kind: :task, name: "Wrap", place: Place { lane: 3, row: 0 } })
   chart.remove_step(0)
   expect acceptances_of(chart) == ["twice at Mail", "left_behind at Sent"]
 }

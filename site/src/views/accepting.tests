@@ -2,6 +2,8 @@
 import test_tabs { BrowserTab, css, open_tab, role, wait }
 import ../chart/charts { chart_of, chase }
 import ../driving { faults, is_judged, open_file, open_map, pick, step, story, verdict }
+import ../rules/faults as troubles { Fault }
+import ../rules/net { Kind }
 import ../rules/nets { net_of }
 
 with test_tabs
@@ -184,4 +186,20 @@ test "two tabs each accept a fault, and neither loses the other's" {
   first.click("Accept fault 1")
   second.click("Accept fault 1")
   for tab in [first, second] { expect verdict(tab) == "1 fault" and accepted(tab).size == 2 }
+}
+
+// Two counters go down a chain of 98 tasks, and can meet at any but the first.
+test "a map with the most steps can have every fault accepted" {
+  set_time_limit(120s)
+  kinds = [Kind.start] + List.filled(98, Kind.task) + [Kind.end]
+  links = List.filled_by(99, at => (Size(at), Size(at + 1)))
+  var chart = chart_of(net_of(kinds, links + [(0, 2)]))
+  for at in 2..99 { chart.accept(Fault { trouble: :twice, step: at }) }
+
+  tab = open_tab("/")
+  tab.type("Explore up to", "50,000 states")
+  open_file(tab, chart)
+  expect detail(tab).ends_with("97 other faults are accepted.")
+  tab.click("Accept fault 1")
+  expect verdict(tab) == "Sound, apart from 98 accepted faults"
 }

@@ -77,6 +77,8 @@ test "a file that breaks a map's rules is refused" {
     ("\"from\":0,\"to\":1", "\"from\":1,\"to\":2"),
     ("\"lane\":2", "\"lane\":3"),
     ("\"row\":1", "\"row\":0"),
+    (`"name":"Begin"`, `"name":"Begin","accepted":"twice"`),
+    (`"name":"Write"`, `"name":"Write","accepted":"jam"`),
   ])
 
   tab = open_tab("/")
