@@ -31,3 +31,39 @@ Two bugs were found, and each gives a green verdict to a map that goes wrong. Th
 - Two tabs that each accept a fault, full storage, a killed browser, a damaged saved map that's recovered twice, and deleting every map and undoing that.
 - A double click on “Accept”, a refused change of kind, keys pressed in the help and in the middle of a drag, and a phone's screen.
 - A map of 100 steps, 150 arrows and 12 lanes, at 50,000 states: no check or edit took over 1.5 seconds. The slowest search for repairs took 26 seconds, on a map of 95 steps and 15,716 states.
+
+## 2027-01-08, second review, at 971f12d
+
+This one looked at editing and drawing, with real mouse, key and touch events on the built site, in Chromium. It found three bugs, none of which is a wrong verdict. The program wasn't changed, so the two bugs above are still open.
+
+### Bugs
+
+**1. A click right on an arrow doesn't select it, so Delete then removes something else.**
+
+- Input: in “Purchase”, click “Approved?”. Then click exactly on the line of its “Yes” arrow, and press Delete.
+- Right answer: the arrow is selected, and then deleted. README.md and the page both say to click an arrow to change it.
+- What it did: the click did nothing, and “Approved?” stayed selected. Delete removed that step and its three arrows. Undo brings them back. Of the map's 15 arrows, none was selected by a click on its line or its head, and all were by a click 3 pixels beside the line. A tap on the line failed too.
+
+**2. Ctrl+Z after adding a step keeps the step, and erases earlier typing somewhere else.**
+
+- Input: in “Purchase”, open Lanes, press “Add a lane” and type “Legal”. Click “Pay the supplier”, press T to add a task, and press Ctrl+Z.
+- Right answer: the new task goes, and the lane is still “Legal”. The help gives Ctrl+Z as Undo, and adding the task was the last change.
+- What it did: the task stayed, and the lane lost its name and was saved as “Lane 5”. Two more presses didn't remove the task either. The Undo button brings the name back. Likewise, retitle the map “Purchase 2027”, add a task and press Ctrl+Z: the title goes back to “Purchase”. With no earlier typing, the key does nothing.
+
+**3. Two labels of a choice are printed on top of each other.**
+
+- Input: the lanes are Staff, Manager and Finance. Finance has, from the top row down, the start “Claim in”, the task “Review”, the choice “Decision?”, and the tasks “Ask the CFO” and “Refuse it”. Level with the choice are the tasks “Hold it” in Staff and “Pay it” in Manager. The start leads through “Review” to the choice. That has “Approve” to “Pay it”, “Reject” to “Refuse it”, “Defer” to “Hold it” and “Escalate” to “Ask the CFO”. Those four tasks lead to the ending “Done”, in Manager's sixth row.
+- Right answer: each label can be read, beside its own arrow. The labels are all that says which outcome leads where, and this map has just eight steps.
+- What it did: “Approve” and “Defer” are printed in the same place, and neither can be read. That happened in 7 of 72 random layouts of a four-way choice, and in none of 228 with two or three ways. In one of the three-way ones, “Approve” was printed across the “Defer” arrow.
+
+### For the owner to decide
+
+- **Should keys edit the selected step while the focus is somewhere else?** In “New hire”, click “Find a desk”, click a fault's text in the report, and press Down three times and then Right. The step moves down three rows, and from Facilities to IT. In “Purchase”, click “Write the request”, Tab to “Review the request” and press Delete. It's “Write the request” that goes.
+- **Should the page be able to open “Unread maps.json”?** With one saved map damaged, press “Download and dismiss” before “Recover maps”. The undamaged maps are then only in that file, and opening it says “That file isn't a map that was downloaded from this page.”
+- **Is a wait of up to 10 seconds all right on a map of five steps?** The start “Invoice due” leads to “Send reminder”, which leads to the branch ending “Reminded” and the choice “Paid?”. “No” goes back to “Send reminder”, and “Yes” to the branch ending “Settled”. It's “Undecided”, which invites a higher limit. At 50,000, the page freezes for 4 to 10 seconds at each check, as when a task is added. With “Settled” an ordinary ending, it takes 0.2 seconds. README.md gives a little over a second for 100 steps.
+
+### What else was tried, and held
+
+- About 6,700 random actions, of which 2,400 changed a map: adding, deleting, dragging, drawing arrows, kinds, lanes, call-offs, accepting, walks, replays, copies, Undo and Redo. After each, the drawn steps and arrows, the fields and any handoff totals on show matched the saved map, and any count of states matched a checker written for this review. Acceptances and picks stayed on their steps, and nothing crashed.
+- Arrow keys in the tabs, the divider, the menus and the list of lanes, where those use them, and the signposts of a crowded choice.
+- Several edits with storage full, which were all saved by the next edit once there was room. An emoji at a name's limit, and dragging by touch.
