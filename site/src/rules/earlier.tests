@@ -1,6 +1,6 @@
-// A map with no call-off and no branch ending has to get the answer that it got before there were
-// any. The number here was taken from the last build that had neither.
-import ./nets { nested_net, random_net }
+// Maps have to keep the answers that earlier builds gave. The numbers here were taken from those.
+import ./net { Net }
+import ./nets { enriched, nested_net, random_net }
 import ./report { Report, check }
 
 fn written(report: Report) -> Text {
@@ -11,13 +11,27 @@ fn written(report: Report) -> Text {
   "{report.verdict.name} {report.state_count} {report.idle_steps} {findings}"
 }
 
-test "plain maps keep their verdicts, faults, runs and counts of states" {
-  set_time_limit(120s)
+fn digest_of(nets: [Net]) -> Int {
   var digest = 0
-  for seed in 0..1000 {
-    net = if seed < 500 { random_net(u64(seed)) } else { nested_net(u64(seed), 6 + seed % 20) }
+  for net in nets {
     for byte in written(check(net, 200)).bytes { digest = (digest * 257 + byte) % 1_000_000_007 }
   }
 
-  expect digest == 68_278_806
+  digest
+}
+
+fn plain_net(seed: Int) -> Net {
+  if seed < 500 { random_net(u64(seed)) } else { nested_net(u64(seed), 6 + seed % 20) }
+}
+
+// That build had no call-offs or branch endings.
+test "plain maps keep their verdicts, faults, runs and counts of states" {
+  set_time_limit(120s)
+  expect digest_of(List.filled_by(1000, seed => plain_net(seed))) == 68_278_806
+}
+
+test "so do maps with call-offs and branch endings" {
+  set_time_limit(120s)
+  expect digest_of(List.filled_by(1000, seed => enriched(plain_net(seed), u64(seed))))
+    == 129_891_150
 }
