@@ -123,6 +123,28 @@ pub fn two_reviews(legal_no: Str = "Refused", needs_space: Bool = false) -> Char
   sketch("Two reviews", ["Requester", "Legal", "Finance"], steps, paths)
 }
 
+// An urgent invoice goes to be paid, though it may have been paid already.
+pub fn invoice(calls_off: Bool = false, can_ask_again: Bool = false) -> Chart {
+  steps = [
+    step(:start, "Invoice in", 0, 0),
+    step(:task, "Pay supplier", 0, 2),
+    step(:task, "Review", 1, 1),
+    step(:branch_end, "Paid", 0, 3),
+    step(:choice, "Urgent?", 1, 2),
+    step(:branch_end, "Filed", 1, 3),
+  ]
+  var paths: List<Text> = [
+    "Invoice in > Pay supplier > Paid",
+    "Invoice in > Review > Urgent? > Yes: Pay supplier",
+    "Urgent? > No: Filed",
+  ]
+  if can_ask_again { paths.push("Urgent? > Ask again: Review") }
+
+  var chart = sketch("Invoice", ["Finance", "Manager"], steps, paths)
+  if calls_off { call_off(edit chart, "Urgent?", "Pay supplier") }
+  chart
+}
+
 // Row 1 of the second lane is full.
 pub fn crowded() -> Chart {
   row = List.filled_by(6, at => step(:task, "Task {at}", 1, 1, Column(at)))

@@ -1,6 +1,6 @@
 import test_tabs { BrowserTab, css, open_tab, role, wait }
 import ../chart/chart { Chart }
-import ../chart/charts { odometer, refund_calling_off, two_reviews }
+import ../chart/charts { invoice, odometer, refund_calling_off, two_reviews }
 import ../chart/examples { month_end, purchase, refund }
 import ../chart/sketch { call_off, step_named }
 import ../rules/net { CallOff }
@@ -40,6 +40,29 @@ test "doubled tasks and early endings are reported, and numbered alike on the ma
   open_map(tab, "Refund")
   expect faults(tab) == ["“Refused” leaves work behind"]
   expect tab.has_text(css(".finding"), "work still waits at “Prepare the refund”.")
+}
+
+test "a task that's done twice with no loop in between happens twice, and can be accepted" {
+  can_ask_again = each(false, true)
+  states = if can_ask_again { "18" } else { "15" }
+  tab = open_tab("/")
+  open_file(tab, invoice(calls_off: true, can_ask_again))
+  expect is_judged(tab, "1 fault", states) and faults(tab) == ["“Pay supplier” happens twice"]
+  expect tab.texts(css(".finding small")) == ["5 steps"]
+
+  tab.click("Replay fault 1")
+  moves = tab.texts(css(".finding .moves li"))
+  expect moves.count(move => move == "Pay supplier Finance") == 2
+  expect moves.last() == "Pay supplier Finance"
+
+  tab.click("Accept fault 1")
+  expect is_judged(tab, "Sound, apart from 1 accepted fault", states)
+}
+
+test "a task that's done again after the case is sent back is rework" {
+  tab = open_tab("/")
+  open_map(tab, "Joint review")
+  expect is_judged(tab, "Sound", "25")
 }
 
 // It takes 38 steps to set the digits up, five for each of 4,095 counts, and two more to jam.

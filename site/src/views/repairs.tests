@@ -1,6 +1,8 @@
 import test_tabs { BrowserTab, becomes_true, css, open_tab }
-import ../chart/charts { chase, onboarding, payment, refund_calling_off, side_branch, two_reviews }
-import ../driving { is_judged, open_file, open_map, step, verdict }
+import ../chart/charts {
+  chase, invoice, onboarding, payment, refund_calling_off, side_branch, two_reviews,
+}
+import ../driving { faults, is_judged, open_file, open_map, step, verdict }
 
 with test_tabs
 
@@ -183,4 +185,12 @@ test "repairs are the same with a fault accepted, and don't undo the acceptance"
   tab.click(step("All set"))
   tab.type("Kind", "Choice")
   expect verdict(tab) == "2 faults" and tab.is_visible("Accepted")
+}
+
+test "a call-off that would still let the supplier be paid twice isn't offered" {
+  tab = open_tab("/")
+  open_file(tab, invoice())
+  expect is_judged(tab, "1 fault", "19") and faults(tab) == ["“Pay supplier” happens twice"]
+  expect tab.texts(css(".finding small")) == ["3 steps"]
+  expect suggestions(tab) == []
 }
