@@ -1,8 +1,8 @@
 // How a map stands once its accepted faults are set apart. The checker never hears of them.
-import ../rules/faults { Fault, shows }
+import ../rules/faults { Fault }
 import ../rules/loops { can_stop }
 import ../rules/net { Net }
-import ../rules/report { Report, Verdict, check, is_finished, judge }
+import ../rules/report { Report, Verdict, check, ends_with, is_finished, judge }
 import ../rules/run { Run }
 import ../rules/space { Limit }
 import ./chart { Chart }
@@ -50,9 +50,8 @@ spec fn is_lived_with(chart: Chart, fault: Fault) -> Bool {
 spec fn has_only_accepted_faults(chart: Chart, net: Net) -> Bool {
   every run: Run {
     if run.net == net {
-      can_stop(net, run.last()) and every fault: Fault {
-        not shows(net, run.last(), fault) or is_lived_with(chart, fault)
-      }
+      can_stop(net, run.last())
+        and every fault: Fault { not ends_with(run, fault) or is_lived_with(chart, fault) }
     }
   }
 }

@@ -5,6 +5,7 @@ import ./idle { can_happen, idle_steps_of }
 import ./loops { can_stop, find_endless_loop, repeats_forever }
 import ./losses { Loss, is_real, is_whole, lists_each_call_off, losses_in }
 import ./net { Net }
+import ./repeats { repeats }
 import ./run { Run }
 import ./space { Limit, Space, explore, nothing_is_missed, shorter_runs_end_earlier }
 
@@ -122,10 +123,16 @@ fn findings_in(space: Space) -> List<Finding> {
   findings
 }
 
+// The run's last state shows the fault, or its last move does a task for the second time.
+pub spec fn ends_with(run: Run, fault: Fault) -> Bool {
+  shows(run.net, run.last(), fault)
+    or (fault.trouble == :twice and repeats(run, run.moves.size, fault.step))
+}
+
 pub spec fn never_goes_wrong(net: Net) -> Bool {
   every run: Run {
     if run.net == net {
-      can_stop(net, run.last()) and every fault: Fault { not shows(net, run.last(), fault) }
+      can_stop(net, run.last()) and every fault: Fault { not ends_with(run, fault) }
     }
   }
 }
@@ -139,9 +146,7 @@ spec fn lists_every_fault(net: Net, findings: [Finding]) -> Bool {
   every run: Run {
     if run.net == net {
       (can_stop(net, run.last()) or findings.any(finding => finding.fault.trouble == :endless))
-        and every fault: Fault {
-          not shows(net, run.last(), fault) or is_listed(findings, fault)
-        }
+        and every fault: Fault { not ends_with(run, fault) or is_listed(findings, fault) }
     }
   }
 }
