@@ -1,14 +1,26 @@
 // Maps have to keep the answers that earlier builds gave. The numbers here were taken from those.
+import ./faults { faults_in }
 import ./net { Net }
 import ./nets { enriched, nested_net, random_net }
-import ./report { Report, check }
+import ./report { Finding, Report, check, judge }
+
+// Those builds didn't look for a task that's done one time after the other.
+fn is_newer(finding: Finding) -> Bool {
+  (net, last) = (finding.run.net, finding.run.last())
+  finding.fault.trouble == :twice and not faults_in(net, last, false).has(finding.fault)
+}
 
 fn written(report: Report) -> Text {
-  findings = report.findings.map(
+  older = report.findings.filter(it => not is_newer(it))
+  verdict = if older.size == report.findings.size { report.verdict } else {
+    judge(not older.is_empty(), not report.hit_limit(), report.idle_steps.is_empty())
+  }
+
+  findings = older.map(
     it => "{it.fault.trouble.name} {it.fault.step} {it.run.moves} {it.run.last().counters}"
   )
 
-  "{report.verdict.name} {report.state_count} {report.idle_steps} {findings}"
+  "{verdict.name} {report.state_count} {report.idle_steps} {findings}"
 }
 
 fn digest_of(nets: [Net]) -> Int {

@@ -41,8 +41,8 @@ fn has_company(net: Net, state: State, arrow: Size, step: Size) -> Bool {
     or any other, link in net.links { other != arrow and link.to == step and state.holds(other) }
 }
 
-// A task that's done again after a loop has one counter at a time, and isn't a fault. No one state
-// shows an endless loop, so loops.stet looks for those.
+// No one state shows an endless loop, or a task that's done one time after the other, so loops.stet
+// and repeats.stet look for those.
 pub spec fn shows(net: Net, state: State, fault: Fault) -> Bool {
   step = fault.step
   match fault.trouble {

@@ -3,7 +3,7 @@
 import ./faults { Fault, Trouble }
 import ./losses { Loss }
 import ./net { Link, Net, State }
-import ./nets { enriched, nested_net, random_net }
+import ./nets { enriched, nested_net, racing_net, random_net }
 import ./report { Finding, Report, Verdict, check }
 import ./run { Run }
 import ./space { Limit }
@@ -94,6 +94,87 @@ fn has_endless_loop(net: Net, states: [Plain]) -> Bool {
   }
 }
 
+// The arrows from whose head other arrows lead back to their tail.
+fn loop_arrows(net: Net) -> List<Size> {
+  arrows_where(net, arrow => {
+    var steps = Set.of([arrow.to]), known = 0
+    while known < steps.size {
+      known = steps.size
+      for link in net.links {
+        if steps.has(link.from) { steps.add(link.to) }
+      }
+    }
+
+    steps.has(arrow.from)
+  })
+}
+
+// One move, and whether it sends a counter along an arrow that's part of a loop.
+data Turn { step: Size, next: Plain, goes_round: Bool }
+
+fn turns_from(net: Net, state: Plain, loops: [Size]) -> List<Turn> {
+  var turns = List<Turn>()
+  for step, kind in net.kinds {
+    outs = arrows_where(net, link => link.from == step)
+    for at, next in results_of(net, state, step) {
+      sent: List<Size> = if kind == :choice { [outs[at % outs.size]] } else { outs }
+      goes_round = not kind.is_ending() and sent.any(arrow => loops.has(arrow))
+      turns.push(Turn { step, next, goes_round })
+    }
+  }
+
+  turns
+}
+
+// Follows every run, and remembers whether it has done the task since it last went round a loop.
+fn fewest_moves_to_repeat(turns: Map<Plain, List<Turn>>, task: Size) -> Int? {
+  var latest: List<(Plain, Bool)> = [(Plain { is_begun: false }, false)]
+  var seen = Set.of(latest), moves = 0
+  while not latest.is_empty() {
+    moves += 1
+    for (state, is_done) in replace(edit latest, []) {
+      for turn in turns[state] {
+        if is_done and turn.step == task { return moves }
+        next = (turn.next, turn.step == task or (is_done and not turn.goes_round))
+        if not seen.has(next) { latest.push(next) }
+        seen.add(next)
+      }
+    }
+  }
+
+  none
+}
+
+// The tasks that can be done twice with no loop in between, each with the fewest moves to that.
+fn plain_repeats(net: Net, states: [Plain]) -> Map<Fault, Int> {
+  loops = loop_arrows(net)
+  turns = Map.of(states, state => (state, turns_from(net, state, loops)))
+  var repeats = Map<Fault, Int>()
+  for step, kind in net.kinds {
+    if kind != :task { continue }
+    repeats[Fault { trouble: :twice, step }] = fewest_moves_to_repeat(turns, step) else continue
+  }
+
+  repeats
+}
+
+fn is_repeat(net: Net, finding: Finding) -> Bool {
+  finding.fault.trouble == :twice
+    and not plain_faults(net, as_plain(finding.run.last())).has(finding.fault)
+}
+
+fn expect_repeat(net: Net, run: Run, task: Size) {
+  (steps, loops) = (run.steps(), loop_arrows(net))
+  last = steps.size - 1
+  first = steps[..last].find_last_where(step => step == task) else panic("it's done only once")
+  expect steps[last] == task and net.kinds[task] == :task
+  for at in first + 1..last {
+    (before, after) = (as_plain(run.states[at]), as_plain(run.states[at + 1]))
+    expect turns_from(net, before, loops)
+      .has(Turn { step: steps[at], next: after, goes_round: false })
+  }
+}
+
 fn plain_faults(net: Net, state: Plain) -> List<Fault> {
   var faults = List<Fault>()
   waiting_at = state.counters.map(arrow => net.links[arrow].to)
@@ -125,6 +206,7 @@ fn expect_real(net: Net, finding: Finding, distances: Map<Plain, Int>, limit: Li
   expect_legal(net, finding.run)
   (states, steps) = (finding.run.states.map(as_plain), finding.run.steps())
   last = states[steps.size]
+  if is_repeat(net, finding) { return expect_repeat(net, finding.run, finding.fault.step) }
   if finding.fault.trouble != :endless {
     expect plain_faults(net, last).has(finding.fault)
     expect steps.size
@@ -190,11 +272,17 @@ fn compare(net: Net, limit: Limit) -> ignorable Report {
 
   states = distances.keys()
   faults = Set.of(states.flat_map(state => plain_faults(net, state)))
+  repeats = plain_repeats(net, states).filter((fault, _) => not faults.has(fault))
   idle_steps = List
     .filled_by(net.kinds.size, step => Size(step))
     .filter(step => states.all(state => results_of(net, state, step).is_empty()))
 
-  expect Set.of(found.filter(fault => fault.trouble != :endless)) == faults
+  expect Set.of(found.filter(fault => fault.trouble != :endless and not repeats.has(fault)))
+    == faults
+  expect Map.of(
+    report.findings.filter(it => is_repeat(net, it)),
+    it => (it.fault, Int(it.run.moves.size)),
+  ) == repeats
   expect found.count(fault => fault.trouble == :endless) == Int(has_endless_loop(net, states))
   expect report.idle_steps == idle_steps
   expect report.verdict == match (found.is_empty(), idle_steps.is_empty()) {
@@ -259,9 +347,25 @@ test "the checker agrees with a plain model on maps with call-offs and branch en
   for count in 0..3 { expect finished.count(loss => loss.steps.size == count) >= 5 }
 }
 
+test "the checker agrees with a plain model on maps where two branches race" {
+  set_time_limit(120s)
+  var repeating = 0, clear = 0
+  for seed in 0..1000 {
+    net = racing_net(u64(seed))
+    report = compare(net, 100)
+    compare(net, Limit(report.state_count.ceil_div(2)))
+    if report.hit_limit() { continue }
+    if report.findings.any(it => is_repeat(net, it)) { repeating += 1 }
+    if report.findings.all(it => it.fault.trouble != :twice) { clear += 1 }
+  }
+
+  expect repeating >= 50 and clear >= 50
+}
+
 // `stet test --for` goes on to new maps here.
 test "the checker agrees with a plain model on generated maps" (seed: u64, spare: u8) {
   compare(random_net(seed), Limit(1 + Int(spare) % 30))
   compare(nested_net(seed, 16), Limit(1 + Int(spare)))
   compare(enriched(nested_net(seed, 16), seed), Limit(1 + Int(spare)))
+  compare(racing_net(seed), Limit(1 + Int(spare)))
 }

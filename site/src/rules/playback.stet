@@ -1,5 +1,6 @@
 import ./faults { Fault, faults_in, shows }
 import ./net { Move, State }
+import ./repeats { repeated_task, repeats }
 import ./run { Run }
 
 // A place in a run. `position` counts the moves that have been made.
@@ -33,6 +34,13 @@ pub fn Playback.faults(self) -> List<Fault> {
 
   is_jammed = @state().phase == :running and @next_moves().is_empty()
   faults_in(@run.net, @state(), is_jammed)
+}
+
+// The task that the last move did for the second time, unless that was rework.
+pub fn Playback.repeated_task(self) -> Size? {
+  claim every task: Size { (result == task) == repeats(@run, @position, task) }
+
+  repeated_task(@run, @position)
 }
 
 // The empty arrows that a jammed join will wait on forever.

@@ -5,16 +5,17 @@ import ./idle { can_happen, idle_steps_of }
 import ./loops { can_stop, find_endless_loop, repeats_forever }
 import ./losses { Loss, is_real, is_whole, lists_each_call_off, losses_in }
 import ./net { Net }
-import ./repeats { repeats }
+import ./repeats { ends_with_repeat, find_repeats, never_repeats }
 import ./run { Run }
 import ./space { Limit, Space, explore, nothing_is_missed, shorter_runs_end_earlier }
 
 pub type Finding { pub readonly fault: Fault, pub readonly run: Run }
   // Every reported jam comes with a legal sequence of steps that reaches it.
   claim if @fault.trouble == :jam { is_stuck(@run.net, @run.last()) }
-  claim @fault.trouble == :endless or shows(@run.net, @run.last(), @fault)
+  claim @fault.trouble == :endless or ends_with(@run, @fault)
   claim if @fault.trouble == :endless { repeats_forever(@run, @fault.step) }
-  claim @fault.trouble == :endless or takes_at_least(@run.net, @fault, @run.moves.size)
+  claim not shows(@run.net, @run.last(), @fault)
+    or takes_at_least(@run.net, @fault, @run.moves.size)
 
 // A map is `unfinished` if no run goes wrong, but it has no start or has steps that never happen.
 pub type Verdict = sound | faulty | undecided | unfinished
@@ -75,6 +76,7 @@ pub fn check(net: Net, limit: Limit) -> Report {
   space = explore(net, limit)
   proof the_count_is_right(space)
   var findings = findings_in(space)
+  add_repeats(space, edit findings)
   if find_endless_loop(space) is some((run, step)) {
     findings.push(Finding { fault: Fault { trouble: :endless, step }, run })
   }
@@ -123,10 +125,31 @@ fn findings_in(space: Space) -> List<Finding> {
   findings
 }
 
+// A task where two counters can wait together is listed already, and keeps the run that shows that.
+fn add_repeats(space: Space, edit findings: List<Finding>) {
+  proved require every finding in findings { finding.run.net == space.net }
+  proved require lists_faults_up_to(space, findings, space.states.size)
+  claim every finding in findings { finding.run.net == space.net }
+  claim every fault: Fault {
+    not is_listed(old findings, fault) or is_listed(findings, fault)
+  }
+
+  claim if space.is_complete() {
+    every task: Size {
+      never_repeats(space.net, task) or is_listed(findings, Fault { trouble: :twice, step: task })
+    }
+  }
+
+  doubled = findings.filter(it => it.fault.trouble == :twice).map(it => it.fault.step)
+  for (step, run) in find_repeats(space, doubled) {
+    findings.push(Finding { fault: Fault { trouble: :twice, step }, run })
+  }
+}
+
 // The run's last state shows the fault, or its last move does a task for the second time.
 pub spec fn ends_with(run: Run, fault: Fault) -> Bool {
   shows(run.net, run.last(), fault)
-    or (fault.trouble == :twice and repeats(run, run.moves.size, fault.step))
+    or (fault.trouble == :twice and ends_with_repeat(run, fault.step))
 }
 
 pub spec fn never_goes_wrong(net: Net) -> Bool {

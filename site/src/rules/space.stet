@@ -113,6 +113,29 @@ fn Space.follow(edit self, from: Size, move: Move) -> Size {
   number
 }
 
+// For each state, the states that have a wanted move to it.
+pub fn Space.sources(self, is_wanted: fn(Move) -> Bool) -> List<List<Size>> {
+  claim result.size == @states.size
+  claim every to, froms in result {
+    every from in froms {
+      from < @exits.size and any edge in @exits[from] { edge.state == to and is_wanted(edge.move) }
+    }
+  }
+
+  claim every from, edges in @exits {
+    every edge in edges { not is_wanted(edge.move) or result[edge.state].has(from) }
+  }
+
+  var sources = List.filled(@states.size, List<Size>())
+  for from, edges in @exits {
+    for edge in edges {
+      if is_wanted(edge.move) { sources[edge.state].push(from) }
+    }
+  }
+
+  sources
+}
+
 // A shortest run to the state with this number.
 pub fn Space.run_to(self, number: Size) -> Run {
   require number < @states.size
@@ -149,6 +172,15 @@ pub fn Space.run_to(self, number: Size) -> Run {
   }
 
   run
+}
+
+// The fewest moves that lead to each state.
+pub fn Space.depths(self) -> List<Size> {
+  claim result.size == @states.size and every number, depth in result { depth == @depth_of(number) }
+
+  var depths: List<Size> = [0]
+  for arrival in @arrivals { depths.push(depths[arrival.state] + 1) }
+  depths
 }
 
 // How many moves the search took to come to this state.

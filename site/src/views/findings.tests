@@ -54,6 +54,9 @@ test "a task that's done twice with no loop in between happens twice, and can be
   moves = tab.texts(css(".finding .moves li"))
   expect moves.count(move => move == "Pay supplier Finance") == 2
   expect moves.last() == "Pay supplier Finance"
+  expect tab.has_text(css(".finding"), "It's done, and then done again, with no loop in between.")
+  wait(5s)
+  expect tab.texts(css(".story.danger")) == ["“Pay supplier” has now been done twice."]
 
   tab.click("Accept fault 1")
   expect is_judged(tab, "Sound, apart from 1 accepted fault", states)

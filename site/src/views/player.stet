@@ -11,6 +11,7 @@ import ./lane_tag { LaneTag }
 pub view Player(playback: Playback) {
   length = playback.run.moves.size
   has_gone_round = replay.fault?.trouble == :endless and playback.is_at_end()
+  is_wrong = has_gone_round or not playback.faults().is_empty() or playback.repeated_task() is not none
 
   <div class="controls">
     <IconButton
@@ -42,7 +43,7 @@ pub view Player(playback: Playback) {
     <span class="place muted">"{playback.position} of {length}"</span>
     <button on.click={replay.stop()}>"Done"</button>
   </div>
-  <p class="story" class.danger={has_gone_round or not playback.faults().is_empty()} role="status">
+  <p class="story" class.danger={is_wrong} role="status">
     if has_gone_round {
       "The counters have been here before, and can never reach an ending."
     } else if narrate_state(desk.chart, playback) is some(story) {

@@ -1,5 +1,5 @@
 import test_tabs { BrowserTab, css, open_tab, wait }
-import ../chart/charts { refund_calling_off, side_branch }
+import ../chart/charts { invoice, refund_calling_off, side_branch }
 import ../chart/examples { expense_claim, purchase, refund }
 import ../driving { arrows_with, open_file, open_map, step, story }
 
@@ -61,6 +61,22 @@ test "a case goes on after a branch ending, until one takes the last counter" {
   expect story(tab) == "Told" and tab.is_visible("No counter is waiting at “Told”.")
   click_steps(tab, ["Pay", "Paid"])
   expect story(tab) == "The case has ended cleanly."
+}
+
+test "a walk points out a task's second time, unless a loop came in between" {
+  tab = open_tab("/")
+  open_file(tab, invoice(calls_off: true, can_ask_again: true))
+  tab.click("Walk through it")
+  click_steps(tab, ["Invoice in", "Review", "Pay supplier", "Paid"])
+  asks_again = each(false, true)
+  if asks_again {
+    tab.click("Urgent? → Ask again")
+    tab.click(step("Review"))
+  }
+
+  tab.click("Urgent? → Yes")
+  tab.click(step("Pay supplier"))
+  expect story(tab) == if asks_again { "Pay supplier" } else { "“Pay supplier” has now been done twice." }
 }
 
 test "a counter that's called off is seen to go, and the story says where it was waiting" {

@@ -2,6 +2,7 @@
 import ../chart/chart { Chart }
 import ../chart/repairs { Change }
 import ../chart/standing { Standing }
+import ../rules/faults { faults_in }
 import ../rules/losses { Loss }
 import ../rules/net { Kind, State }
 import ../rules/report { Finding, Report }
@@ -59,7 +60,9 @@ pub fn explain_finding(chart: Chart, finding: Finding) -> Explanation {
       "It needs a counter on every arrow, and in this run none can come from "
         + "{listed(chart, awaited_steps(chart, state, step), "or")}.",
     )
-    :twice => ("{name} happens twice", "Two counters reach this task, and each one sets it off.")
+    :twice if faults_in(finding.run.net, state, false).has(finding.fault) =>
+      ("{name} happens twice", "Two counters reach this task, and each one sets it off.")
+    :twice => ("{name} happens twice", "It's done, and then done again, with no loop in between.")
     :left_behind => (
       "{name} leaves work behind",
       "The case ends while work still waits at {listed(chart, waiting_steps(chart, state))}.",

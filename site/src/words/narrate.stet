@@ -51,16 +51,15 @@ pub fn narrate_state(chart: Chart, playback: Playback) -> Text? {
     :ended(_) => "The case has ended, and work is left at {waiting}."
     :running if faults.any(it => it.trouble == :jam) =>
       "Nothing can move. Work is stuck at {waiting}."
+    :running if faults.is_empty() =>
+      "{quoted(chart, try playback.repeated_task())} has now been done twice."
     :running => narrate_doubled(chart, faults.map(fault => fault.step))
   }
 }
 
-fn narrate_doubled(chart: Chart, tasks: [Size]) -> Text? {
-  match Set.of(tasks).size {
-    0 => none
-    1 => "{listed(chart, tasks)} now has to be done twice."
-    else => "{listed(chart, tasks)} now have to be done twice."
-  }
+fn narrate_doubled(chart: Chart, tasks: [Size]) -> Text {
+  verb = if Set.of(tasks).size == 1 { "has" } else { "have" }
+  "{listed(chart, tasks)} now {verb} to be done twice."
 }
 
 // Why a step that has no move can't happen now.

@@ -20,9 +20,10 @@ test "at each moment of a replay, the story names just the steps that are in tro
     for position in 0..=finding.run.moves.size {
       playback.seek(position)
       story = narrate_state(chart, playback) else ""
-      for step in 0..chart.steps.size {
-        expect story.contains("“{step}”") == is_in_trouble(chart, playback, step)
-      }
+      steps = List.filled_by(chart.steps.size, step => Size(step))
+      var troubled = steps.filter(step => is_in_trouble(chart, playback, step))
+      if troubled.is_empty() and playback.repeated_task() is some(task) { troubled.push(task) }
+      expect steps.filter(step => story.contains("“{step}”")) == troubled
     }
   }
 }
