@@ -3,7 +3,7 @@ import random
 import ../rules/net { Kind, Net }
 import ./chart { Chart, Column, Row, Step, max_arrows, max_steps }
 import ./examples { refund }
-import ./sketch { call_off, sketch, step }
+import ./sketch { call_off, sketch, step, step_named }
 
 pub fn letter() -> Chart {
   steps = [
@@ -177,6 +177,30 @@ pub fn refund_calling_off(names: [Str] = []) -> Chart {
   var chart = refund()
   call_off(edit chart, "Undamaged?", "Explain the refusal", names)
   chart
+}
+
+// The example, whose refusal also starts a loop that has no way out.
+pub fn refund_with_chase() -> Chart {
+  var chart = refund()
+  chasing = chart.add_step(step(:task, "Chase", 1, 4, column: 1))
+  waiting = chart.add_step(step(:task, "Wait", 1, 5, column: 1))
+  chart.connect(chasing, waiting)
+  chart.connect(waiting, chasing)
+  chart.connect(step_named(chart, "Explain the refusal"), chasing)
+  chart
+}
+
+// One branch goes round and round, while the other closes the case.
+pub fn overdue() -> Chart {
+  steps = [
+    step(:start, "Due", 0, 0),
+    step(:task, "Chase", 0, 1),
+    step(:task, "Wait", 0, 2),
+    step(:choice, "Paid?", 1, 1),
+    step(:end, "Closed", 1, 2),
+  ]
+
+  sketch("Overdue", ["Sales", "Finance"], steps, ["Due > Chase > Wait > Chase", "Due > Paid? > Closed"])
 }
 
 // Each acceptance, with the name of its step.

@@ -1,6 +1,6 @@
 // Accepting and reopening faults, on the page.
 import test_tabs { BrowserTab, css, open_tab, role, wait }
-import ../chart/charts { chart_of, chase }
+import ../chart/charts { chart_of, chase, overdue, refund_with_chase }
 import ../driving { faults, is_judged, open_file, open_map, pick, step, story, verdict }
 import ../rules/faults as troubles { Fault }
 import ../rules/net { Kind }
@@ -118,6 +118,30 @@ test "a new fault shows beside an accepted one" {
   expect detail(tab) == "All 18 states were explored. 1 other fault is accepted."
   expect faults(tab) == ["“Send the money” is a dead end", refused]
   expect run_lengths(tab) == ["8 steps", "7 steps"] and tab.is_visible("Suggest a repair")
+}
+
+test "an accepted ending doesn't hide a loop that only it can stop" {
+  tab = open_tab("/")
+  open_file(tab, refund_with_chase())
+  tab.click("Accept fault 1")
+  expect is_judged(tab, "1 fault", "28") and accepted(tab) == [refused]
+  expect faults(tab) == ["“Wait” repeats forever", refused]
+  expect tab.texts(css(".finding button")) == ["Replay", "Replay", "Reopen"]
+
+  tab.click("Reopen {refused}")
+  expect is_judged(tab, "2 faults", "28")
+}
+
+test "a loop that an ending stops is endless, and one that's called off isn't" {
+  tab = open_tab("/")
+  open_file(tab, overdue())
+  expect is_judged(tab, "2 faults", "10")
+  expect faults(tab) == ["“Closed” leaves work behind", "“Wait” repeats forever"]
+
+  tab.press_in("Paid? → Closed", "enter")
+  tab.click(css(".call-off-menu"))
+  tab.click("Everything else")
+  expect is_judged(tab, "Sound", "6")
 }
 
 test "an acceptance is kept, but isn't shown, while its fault is absent" {
