@@ -200,7 +200,10 @@ pub fn overdue() -> Chart {
     step(:end, "Closed", 1, 2),
   ]
 
-  sketch("Overdue", ["Sales", "Finance"], steps, ["Due > Chase > Wait > Chase", "Due > Paid? > Closed"])
+  sketch("Overdue", ["Sales", "Finance"], steps, [
+    "Due > Chase > Wait > Chase",
+    "Due > Paid? > Closed",
+  ])
 }
 
 // Each acceptance, with the name of its step.

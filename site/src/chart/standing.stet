@@ -1,6 +1,6 @@
 // How a map stands once its accepted faults are set apart. The checker never hears of them.
 import ../rules/faults { Fault }
-import ../rules/loops { can_stop }
+import ../rules/loops { can_finish }
 import ../rules/net { Net }
 import ../rules/report { Report, Verdict, check, ends_with, is_finished, judge }
 import ../rules/run { Run }
@@ -46,11 +46,11 @@ spec fn is_lived_with(chart: Chart, fault: Fault) -> Bool {
     and any at, step in chart.steps { at == fault.step and step.accepted == fault.trouble }
 }
 
-// Every run can come to a stop and none jams, since neither of those faults is ever lived with.
+// No run has an endless loop or a jam, since neither of those faults is ever lived with.
 spec fn has_only_accepted_faults(chart: Chart, net: Net) -> Bool {
   every run: Run {
     if run.net == net {
-      can_stop(net, run.last())
+      can_finish(net, run.last())
         and every fault: Fault { not ends_with(run, fault) or is_lived_with(chart, fault) }
     }
   }

@@ -12,7 +12,9 @@ fn is_newer(finding: Finding) -> Bool {
 
 fn written(report: Report) -> Text {
   older = report.findings.filter(it => not is_newer(it))
-  verdict = if older.size == report.findings.size { report.verdict } else {
+  verdict = if older.size == report.findings.size {
+    report.verdict
+  } else {
     judge(not older.is_empty(), not report.hit_limit(), report.idle_steps.is_empty())
   }
 

@@ -1,5 +1,5 @@
 // Looks for a loop that work can enter and never leave.
-import ./net { Move, Net, State }
+import ./net { Move, Net, Scope, State }
 import ./run { Run }
 import ./space { Space }
 import ./traps { a_trap_has_no_way_out, always_comes_back, find_trap, is_closed }
@@ -8,14 +8,16 @@ import ./traps { a_trap_has_no_way_out, always_comes_back, find_trap, is_closed 
 pub fn find_endless_loop(space: Space) -> (Run, Size)? {
   claim if result is some((run, step)) { run.net == space.net and repeats_forever(run, step) }
   claim if result is none and space.is_complete() {
-    every state in space.states { can_stop(space.net, state) }
+    every state in space.states { can_stop(space.net, :whole_case, state) }
   }
 
   doomed = uncounted(moves_to_stop(space))
   if doomed.is_empty() { return none }
   trap = find_trap(space, doomed)
   proof a_trap_has_no_way_out(space, trap)
-  prove every count: Size { not stops_within(space.net, space.states[trap.home], count) } by {
+  prove every count: Size {
+    not stops_within(space.net, :whole_case, space.states[trap.home], count)
+  } by {
     never_stops(space, doomed, trap.home, count)
   }
 
@@ -56,7 +58,7 @@ fn count_for(space: Space, counts: [Size?], number: Size) -> Size? {
   proved require counts.size == space.states.size and number < counts.size
   proved require if space.is_complete() { are_enough(space, counts) }
   claim if space.is_complete() and result is some(count) {
-    stops_within(space.net, space.states[number], count)
+    stops_within(space.net, :whole_case, space.states[number], count)
   }
 
   edges = space.exits.get(number) else return 0
@@ -83,25 +85,32 @@ fn uncounted(counts: [Size?]) -> Set<Size> {
 
 // The run ends with a lap that begins at this step, of a loop that it can never stop in or leave.
 pub spec fn repeats_forever(run: Run, step: Size) -> Bool {
-  not can_stop(run.net, run.last())
+  not can_stop(run.net, :whole_case, run.last())
     and always_comes_back(run.net, run.last())
     and any at, move in run.moves {
       run.states[at] == run.last() and run.net.step_of(move) == step
     }
 }
 
-pub spec fn can_stop(net: Net, state: State) -> Bool {
-  any count: Size { stops_within(net, state, count) }
+// No work is in an endless loop: it can all come to a stop, and needs no ending to cut it short.
+pub spec fn can_finish(net: Net, state: State) -> Bool {
+  can_stop(net, :whole_case, state) and can_stop(net, :while_open, state)
 }
 
-pub spec fn stops_within(net: Net, state: State, count: Int) -> Bool {
+spec fn can_stop(net: Net, scope: Scope, state: State) -> Bool {
+  any count: Size { stops_within(net, scope, state, count) }
+}
+
+spec fn stops_within(net: Net, scope: Scope, state: State, count: Int) -> Bool {
   if count <= 0 {
-    return every move: Move { not net.allows(state, move) }
+    return every move: Move { not (net.allows(state, move) and net.is_within(scope, move)) }
   }
 
   any move: Move {
     any next: State {
-      net.leads(state, move, next) and stops_within(net, next, count - 1)
+      net.leads(state, move, next)
+        and net.is_within(scope, move)
+        and stops_within(net, scope, next, count - 1)
     }
   }
 }
@@ -109,7 +118,7 @@ pub spec fn stops_within(net: Net, state: State, count: Int) -> Bool {
 spec fn are_enough(space: Space, counts: [Size?]) -> Bool {
   every number, state in space.states {
     if number < counts.size and counts[number] is some(count) {
-      stops_within(space.net, state, count)
+      stops_within(space.net, :whole_case, state, count)
     }
   }
 }
@@ -130,14 +139,14 @@ spec fn is_settled_from(space: Space, counts: [Size?], first: Int) -> Bool {
 // Each legal move is one of the search's own, and so leads to another doomed state.
 proof fn never_stops(space: Space, doomed: Set<Size>, from: Size, count: Int) {
   require is_closed(space, doomed) and doomed.has(from)
-  claim not stops_within(space.net, space.states[from], count)
+  claim not stops_within(space.net, :whole_case, space.states[from], count)
   decreases max(count, 0)
 
   if count <= 0 { return }
   prove every move: Move {
     every next: State {
       if space.net.leads(space.states[from], move, next) {
-        not stops_within(space.net, next, count - 1)
+        not stops_within(space.net, :whole_case, next, count - 1)
       }
     }
   } by {

@@ -100,6 +100,14 @@ pub fn Net.step_of(self, move: Move) -> Size? {
   }
 }
 
+// The moves that count. `while_open` leaves out those in which an ending closes the case, and so
+// shows what the work would do if it weren't cut short.
+pub type Scope = whole_case | while_open
+
+pub fn Net.is_within(self, scope: Scope, move: Move) -> Bool {
+  scope == :whole_case or not (@step_of(move) is some(step) and @is_kind(step, :end))
+}
+
 pub fn Net.takes_from(self, move: Move, arrow: Size) -> Bool {
   match move {
     :begin(_) => false

@@ -117,14 +117,22 @@ pub fn enriched(plain: Net, seed: u64) -> Net {
 // branch may come to a step just as the other is taken away.
 pub fn racing_net(seed: u64) -> Net {
   var dice = random.new(seed), kinds: List<Kind> = [:start]
-  for _ in 0..3 + dice.below(4) { kinds.push(if dice.below(2) == 0 { :task } else { :choice }) }
+  for _ in 0..3 + dice.below(4) {
+    kinds.push(if dice.below(2) == 0 { :task } else { :choice })
+  }
+
   kinds.extend([:branch_end, if dice.below(2) == 0 { Kind.end } else { Kind.branch_end }])
 
   var links: List<Link> = [Link { from: 0, to: 1 }, Link { from: 0, to: 2 }]
   for from in 1..kinds.size - 2 {
     is_choice = kinds[from] == :choice
     for _ in 0..1 + Int(is_choice) {
-      to = if dice.below(4) == 0 { 1 + dice.below(from + 1) } else { from + 1 + dice.below(kinds.size - from - 1) }
+      to = if dice.below(4) == 0 {
+        1 + dice.below(from + 1)
+      } else {
+        from + 1 + dice.below(kinds.size - from - 1)
+      }
+
       call_off: CallOff? = if is_choice and dice.below(2) == 0 { CallOff.everything } else { none }
       if to != from { links.push(Link { from, to: Size(to), call_off }) }
     }

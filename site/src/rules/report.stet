@@ -2,7 +2,7 @@
 import ./count { has_states, the_count_is_right }
 import ./faults { Fault, faults_in, is_stuck, shows }
 import ./idle { can_happen, idle_steps_of }
-import ./loops { can_stop, find_endless_loop, repeats_forever }
+import ./loops { can_finish, find_endless_loop, repeats_forever }
 import ./losses { Loss, is_real, is_whole, lists_each_call_off, losses_in }
 import ./net { Net }
 import ./repeats { ends_with_repeat, find_repeats, never_repeats }
@@ -155,7 +155,7 @@ pub spec fn ends_with(run: Run, fault: Fault) -> Bool {
 pub spec fn never_goes_wrong(net: Net) -> Bool {
   every run: Run {
     if run.net == net {
-      can_stop(net, run.last()) and every fault: Fault { not ends_with(run, fault) }
+      can_finish(net, run.last()) and every fault: Fault { not ends_with(run, fault) }
     }
   }
 }
@@ -168,7 +168,7 @@ pub spec fn is_finished(net: Net) -> Bool {
 spec fn lists_every_fault(net: Net, findings: [Finding]) -> Bool {
   every run: Run {
     if run.net == net {
-      (can_stop(net, run.last()) or findings.any(finding => finding.fault.trouble == :endless))
+      (can_finish(net, run.last()) or findings.any(finding => finding.fault.trouble == :endless))
         and every fault: Fault { not ends_with(run, fault) or is_listed(findings, fault) }
     }
   }

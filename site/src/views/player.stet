@@ -11,7 +11,8 @@ import ./lane_tag { LaneTag }
 pub view Player(playback: Playback) {
   length = playback.run.moves.size
   has_gone_round = replay.fault?.trouble == :endless and playback.is_at_end()
-  is_wrong = has_gone_round or not playback.faults().is_empty() or playback.repeated_task() is not none
+  is_wrong =
+    has_gone_round or not playback.faults().is_empty() or playback.repeated_task() is not none
 
   <div class="controls">
     <IconButton

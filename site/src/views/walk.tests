@@ -76,7 +76,8 @@ test "a walk points out a task's second time, unless a loop came in between" {
 
   tab.click("Urgent? → Yes")
   tab.click(step("Pay supplier"))
-  expect story(tab) == if asks_again { "Pay supplier" } else { "“Pay supplier” has now been done twice." }
+  expect story(tab)
+    == if asks_again { "Pay supplier" } else { "“Pay supplier” has now been done twice." }
 }
 
 test "a counter that's called off is seen to go, and the story says where it was waiting" {
