@@ -4,10 +4,12 @@ import ./net { Net }
 import ./nets { enriched, nested_net, random_net }
 import ./report { Finding, Report, check, judge }
 
-// Those builds didn't look for a task that's done one time after the other.
+// Those builds didn't look for a task that's done one time after the other, or for a loop that
+// only an ending can stop.
 fn is_newer(finding: Finding) -> Bool {
   (net, last) = (finding.run.net, finding.run.last())
-  finding.fault.trouble == :twice and not faults_in(net, last, false).has(finding.fault)
+  finding.scope == :while_open
+    or (finding.fault.trouble == :twice and not faults_in(net, last, false).has(finding.fault))
 }
 
 fn written(report: Report) -> Text {

@@ -1,73 +1,61 @@
 // Looks for a loop that work can enter and never leave.
+import ./graph { distances_to_any }
 import ./net { Move, Net, Scope, State }
 import ./run { Run }
 import ./space { Space }
 import ./traps { a_trap_has_no_way_out, always_comes_back, find_trap, is_closed }
 
 // Returns a run that goes once round such a loop, and the step where that lap begins.
-pub fn find_endless_loop(space: Space) -> (Run, Size)? {
-  claim if result is some((run, step)) { run.net == space.net and repeats_forever(run, step) }
-  claim if result is none and space.is_complete() {
-    every state in space.states { can_stop(space.net, :whole_case, state) }
+pub fn find_endless_loop(space: Space, scope: Scope) -> (Run, Size)? {
+  claim if result is some((run, step)) {
+    run.net == space.net and repeats_forever(run, scope, step)
   }
 
-  doomed = uncounted(moves_to_stop(space))
+  claim if result is none and space.is_complete() {
+    every state in space.states { can_stop(space.net, scope, state) }
+  }
+
+  doomed = uncounted(moves_to_stop(space, scope))
   if doomed.is_empty() { return none }
-  trap = find_trap(space, doomed)
+  trap = find_trap(space, scope, doomed)
   proof a_trap_has_no_way_out(space, trap)
   prove every count: Size {
-    not stops_within(space.net, :whole_case, space.states[trap.home], count)
+    not stops_within(space.net, scope, space.states[trap.home], count)
   } by {
-    never_stops(space, doomed, trap.home, count)
+    never_stops(space, scope, doomed, trap.home, count)
   }
 
-  step = space.net.step_of(space.exits[trap.home][0].move) else panic("a legal move has a step")
-  (trap.lap(space), step)
+  trap.lap(space)
 }
 
 // For each state, a number of moves that's enough to bring it to a stop, or none if it can't stop.
-// A state that wasn't explored gets the benefit of the doubt.
-fn moves_to_stop(space: Space) -> List<Size?> {
+fn moves_to_stop(space: Space, scope: Scope) -> List<Size?> {
   claim result.size == space.states.size
-  claim if space.is_complete() { are_enough(space, result) }
-  claim is_settled_from(space, result, 0)
+  claim if space.is_complete() { are_enough(space, scope, result) }
+  claim is_settled(space, scope, result)
 
-  var counts = List<Size?>.filled(space.states.size, none)
-  var has_changed = true
-  while has_changed {
-    // A round that changes nothing has seen every state with its final neighbors.
-    invariant has_changed or is_settled_from(space, counts, 0)
-
-    has_changed = false
-
-    // Most moves lead to a later state, so going backward settles them in a few rounds.
-    for number in reverse 0..space.states.size {
-      invariant has_changed or is_settled_from(space, counts, number)
-
-      if counts[number] is none and count_for(space, counts, number) is some(count) {
-        counts[number] = count
-        has_changed = true
-      }
+  sources = space.sources(move => space.net.is_within(scope, move))
+  counts = distances_to_any(sources, stops_in(space, scope))
+  prove every number, state in space.states {
+    if space.is_complete() and counts[number] is some(count) {
+      stops_within(space.net, scope, state, count)
     }
+  } by {
+    if counts[number] is some(count) { each_count_is_enough(space, scope, counts, number, count) }
   }
 
   counts
 }
 
-fn count_for(space: Space, counts: [Size?], number: Size) -> Size? {
-  proved require counts.size == space.states.size and number < counts.size
-  proved require if space.is_complete() { are_enough(space, counts) }
-  claim if space.is_complete() and result is some(count) {
-    stops_within(space.net, :whole_case, space.states[number], count)
+// A state that wasn't explored gets the benefit of the doubt.
+fn stops_in(space: Space, scope: Scope) -> List<Size> {
+  claim every number: Size {
+    result.has(number) == (number < space.states.size and not space.can_move(scope, number))
   }
 
-  edges = space.exits.get(number) else return 0
-  if edges.is_empty() { return 0 }
-  for edge in edges {
-    if counts[edge.state] is some(count) { return count + 1 }
-  }
-
-  none
+  List
+    .filled_by(space.states.size, number => Size(number))
+    .filter(number => not space.can_move(scope, number))
 }
 
 fn uncounted(counts: [Size?]) -> Set<Size> {
@@ -84,9 +72,9 @@ fn uncounted(counts: [Size?]) -> Set<Size> {
 }
 
 // The run ends with a lap that begins at this step, of a loop that it can never stop in or leave.
-pub spec fn repeats_forever(run: Run, step: Size) -> Bool {
-  not can_stop(run.net, :whole_case, run.last())
-    and always_comes_back(run.net, run.last())
+pub spec fn repeats_forever(run: Run, scope: Scope, step: Size) -> Bool {
+  not can_stop(run.net, scope, run.last())
+    and always_comes_back(run.net, scope, run.last())
     and any at, move in run.moves {
       run.states[at] == run.last() and run.net.step_of(move) == step
     }
@@ -97,7 +85,7 @@ pub spec fn can_finish(net: Net, state: State) -> Bool {
   can_stop(net, :whole_case, state) and can_stop(net, :while_open, state)
 }
 
-spec fn can_stop(net: Net, scope: Scope, state: State) -> Bool {
+pub spec fn can_stop(net: Net, scope: Scope, state: State) -> Bool {
   any count: Size { stops_within(net, scope, state, count) }
 }
 
@@ -115,44 +103,80 @@ spec fn stops_within(net: Net, scope: Scope, state: State, count: Int) -> Bool {
   }
 }
 
-spec fn are_enough(space: Space, counts: [Size?]) -> Bool {
+spec fn are_enough(space: Space, scope: Scope, counts: [Size?]) -> Bool {
   every number, state in space.states {
     if number < counts.size and counts[number] is some(count) {
-      stops_within(space.net, :whole_case, state, count)
+      stops_within(space.net, scope, state, count)
     }
   }
 }
 
 // A state is left without a count only if it has moves, and they all lead to others like it.
-spec fn is_settled_from(space: Space, counts: [Size?], first: Int) -> Bool {
+spec fn is_settled(space: Space, scope: Scope, counts: [Size?]) -> Bool {
   every number, count in counts {
-    if number >= first and count is none {
-      number < space.exits.size
-        and not space.exits[number].is_empty()
-        and every edge in space.exits[number] {
+    if count is none {
+      space.can_move(scope, number) and every edge in space.exits[number] {
+        if space.net.is_within(scope, edge.move) {
           edge.state < counts.size and counts[edge.state] is none
         }
+      }
     }
   }
 }
 
+// A state that has a count is a stop, or has a move to one that's nearer.
+spec fn count_down(space: Space, scope: Scope, counts: [Size?]) -> Bool {
+  counts.size == space.states.size and every number, count in counts {
+    match count {
+      none => true
+      some(0) => not space.can_move(scope, number)
+      some(far) => number < space.exits.size and any edge in space.exits[number] {
+        space.net.is_within(scope, edge.move) and counts[edge.state] == far - 1
+      }
+    }
+  }
+}
+
+proof fn each_count_is_enough(
+  space: Space,
+  scope: Scope,
+  counts: [Size?],
+  from: Size,
+  count: Size,
+) {
+  require space.is_complete()
+    and count_down(space, scope, counts)
+    and from < counts.size
+    and counts[from] == count
+  claim stops_within(space.net, scope, space.states[from], count)
+  decreases count
+
+  if count == 0 { return }
+  if space.exits[from].first_where(
+    it => space.net.is_within(scope, it.move) and counts[it.state] == count - 1
+  ) is some(edge) {
+    each_count_is_enough(space, scope, counts, edge.state, count - 1)
+    prove space.net.leads(space.states[from], edge.move, space.states[edge.state])
+  }
+}
+
 // Each legal move is one of the search's own, and so leads to another doomed state.
-proof fn never_stops(space: Space, doomed: Set<Size>, from: Size, count: Int) {
-  require is_closed(space, doomed) and doomed.has(from)
-  claim not stops_within(space.net, :whole_case, space.states[from], count)
+proof fn never_stops(space: Space, scope: Scope, doomed: Set<Size>, from: Size, count: Int) {
+  require is_closed(space, scope, doomed) and doomed.has(from)
+  claim not stops_within(space.net, scope, space.states[from], count)
   decreases max(count, 0)
 
   if count <= 0 { return }
   prove every move: Move {
     every next: State {
-      if space.net.leads(space.states[from], move, next) {
-        not stops_within(space.net, :whole_case, next, count - 1)
+      if space.net.leads(space.states[from], move, next) and space.net.is_within(scope, move) {
+        not stops_within(space.net, scope, next, count - 1)
       }
     }
   } by {
     if space.exits[from].first_where(edge => edge.move == move) is some(edge) {
       prove next == space.states[edge.state]
-      never_stops(space, doomed, edge.state, count - 1)
+      never_stops(space, scope, doomed, edge.state, count - 1)
     }
   }
 }

@@ -2,8 +2,8 @@
 // sorted list of the arrows that have counters.
 import ./faults { Fault, Trouble }
 import ./losses { Loss }
-import ./net { Link, Net, State }
-import ./nets { enriched, nested_net, racing_net, random_net }
+import ./net { Kind, Link, Net, State }
+import ./nets { enriched, nested_net, racing_net, random_net, with_deadline }
 import ./report { Finding, Report, Verdict, check }
 import ./run { Run }
 import ./space { Limit }
@@ -83,6 +83,14 @@ fn reachable(net: Net, from: Plain, limit: Size) -> Map<Plain, Int> {
 }
 
 fn is_stopped(net: Net, state: Plain) -> Bool { next_states(net, state).is_empty() }
+
+// A start never takes a counter, so this map shows what the work does if no ending closes the case.
+fn never_closing(net: Net) -> Net {
+  Net {
+    kinds: net.kinds.map(kind => if kind == :end { Kind.start } else { kind }),
+    links: net.links,
+  }
+}
 
 // Crosses out the states that can come to a stop, and sees whether any are left.
 fn has_endless_loop(net: Net, states: [Plain]) -> Bool {
@@ -223,9 +231,14 @@ fn expect_real(net: Net, finding: Finding, distances: Map<Plain, Int>, limit: Li
   expect steps[states.find(last) else panic("it was just counted")] == finding.fault.step
 
   // Whatever happens next, the counters can come back to where they are.
-  later = reachable(net, last, limit)
+  open = if finding.scope == :while_open { never_closing(net) } else { net }
+  later = reachable(open, last, limit)
   expect later.size < limit
-  for state, _ in later { expect reachable(net, state, limit).has(last) }
+  for state, _ in later { expect reachable(open, state, limit).has(last) }
+
+  // It's said that an ending can stop it just if one can.
+  can_close = later.any((state, _) => next_states(net, state).any(next => next.ending is not none))
+  expect can_close == (finding.scope == :while_open)
 }
 
 // The steps that lose a counter if this arrow is taken now.
@@ -283,7 +296,8 @@ fn compare(net: Net, limit: Limit) -> ignorable Report {
     report.findings.filter(it => is_repeat(net, it)),
     it => (it.fault, Int(it.run.moves.size)),
   ) == repeats
-  expect found.count(fault => fault.trouble == :endless) == Int(has_endless_loop(net, states))
+  expect found.count(fault => fault.trouble == :endless)
+    == Int(has_endless_loop(net, states) or has_endless_loop(never_closing(net), states))
   expect report.idle_steps == idle_steps
   expect report.verdict == match (found.is_empty(), idle_steps.is_empty()) {
     (false, _) => Verdict.faulty
@@ -362,10 +376,29 @@ test "the checker agrees with a plain model on maps where two branches race" {
   expect repeating >= 50 and clear >= 50
 }
 
+test "the checker agrees with a plain model on maps where another branch closes the case" {
+  set_time_limit(120s)
+  var cut_short = 0, clear = 0
+  for seed in 0..1000 {
+    net = with_deadline(
+      if seed < 700 { racing_net(u64(seed)) } else { nested_net(u64(seed), 8) },
+      u64(seed),
+    )
+    report = compare(net, 100)
+    compare(net, Limit(report.state_count.ceil_div(2)))
+    if report.hit_limit() { continue }
+    if report.findings.any(it => it.scope == :while_open) { cut_short += 1 }
+    if report.findings.all(it => it.fault.trouble != :endless) { clear += 1 }
+  }
+
+  expect cut_short >= 30 and clear >= 30
+}
+
 // `stet test --for` goes on to new maps here.
 test "the checker agrees with a plain model on generated maps" (seed: u64, spare: u8) {
   compare(random_net(seed), Limit(1 + Int(spare) % 30))
   compare(nested_net(seed, 16), Limit(1 + Int(spare)))
   compare(enriched(nested_net(seed, 16), seed), Limit(1 + Int(spare)))
   compare(racing_net(seed), Limit(1 + Int(spare)))
+  compare(with_deadline(racing_net(seed), seed), Limit(1 + Int(spare)))
 }

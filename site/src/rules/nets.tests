@@ -140,3 +140,21 @@ pub fn racing_net(seed: u64) -> Net {
 
   Net { kinds, links }
 }
+
+// The start also leads to a choice between two endings, whose arrows may call off some of the work.
+pub fn with_deadline(net: Net, seed: u64) -> Net {
+  var dice = random.new(seed +% 2), links = copy net.links
+  choice = net.kinds.size
+  links.push(Link { from: 0, to: choice })
+  for to in choice + 1..=choice + 2 {
+    call_off: CallOff? = match dice.below(3) {
+      0 => none
+      1 => CallOff.everything
+      else => CallOff.steps([Size(dice.below(choice))])
+    }
+
+    links.push(Link { from: choice, to: Size(to), call_off })
+  }
+
+  Net { kinds: net.kinds + [Kind.choice, Kind.end, Kind.end], links }
+}

@@ -4,16 +4,22 @@ import ./faults { Fault, faults_in, is_stuck, shows }
 import ./idle { can_happen, idle_steps_of }
 import ./loops { can_finish, find_endless_loop, repeats_forever }
 import ./losses { Loss, is_real, is_whole, lists_each_call_off, losses_in }
-import ./net { Net }
+import ./net { Net, Scope }
 import ./repeats { ends_with_repeat, find_repeats, never_repeats }
 import ./run { Run }
 import ./space { Limit, Space, explore, nothing_is_missed, shorter_runs_end_earlier }
 
-pub type Finding { pub readonly fault: Fault, pub readonly run: Run }
+// An endless loop whose scope is `while_open` can be stopped, but only by an ending that closes the
+// case.
+pub type Finding {
+  pub readonly fault: Fault,
+  pub readonly run: Run,
+  pub readonly scope: Scope = :whole_case,
+}
   // Every reported jam comes with a legal sequence of steps that reaches it.
   claim if @fault.trouble == :jam { is_stuck(@run.net, @run.last()) }
   claim @fault.trouble == :endless or ends_with(@run, @fault)
-  claim if @fault.trouble == :endless { repeats_forever(@run, @fault.step) }
+  claim if @fault.trouble == :endless { repeats_forever(@run, @scope, @fault.step) }
   claim not shows(@run.net, @run.last(), @fault)
     or takes_at_least(@run.net, @fault, @run.moves.size)
 
@@ -69,17 +75,15 @@ pub fn check(net: Net, limit: Limit) -> Report {
   claim result.hit_limit() == (result.state_count >= limit)
   claim (result.verdict == :undecided) == (result.hit_limit() and result.findings.is_empty())
 
-  // No map makes it crash, however long its runs. These two add one to a count, which isn't proved
+  // No map makes it crash, however long its runs. This one adds one to a count, which isn't proved
   // to stay below 2^56.
-  claim never panics except [Net.state_after, loops.count_for]
+  claim never panics except [Net.state_after]
 
   space = explore(net, limit)
   proof the_count_is_right(space)
   var findings = findings_in(space)
   add_repeats(space, edit findings)
-  if find_endless_loop(space) is some((run, step)) {
-    findings.push(Finding { fault: Fault { trouble: :endless, step }, run })
-  }
+  if endless_loop_in(space) is some(finding) { findings.push(finding) }
 
   prove every run: Run {
     if space.is_complete() and run.net == net { space.states.has(run.last()) }
@@ -144,6 +148,24 @@ fn add_repeats(space: Space, edit findings: List<Finding>) {
   for (step, run) in find_repeats(space, doubled) {
     findings.push(Finding { fault: Fault { trouble: :twice, step }, run })
   }
+}
+
+// A loop that nothing can stop comes before one that only an ending can.
+fn endless_loop_in(space: Space) -> Finding? {
+  claim if result is some(finding) {
+    finding.run.net == space.net and finding.fault.trouble == :endless
+  }
+
+  claim if result is none and space.is_complete() {
+    every state in space.states { can_finish(space.net, state) }
+  }
+
+  for scope in [Scope.whole_case, Scope.while_open] {
+    (run, step) = find_endless_loop(space, scope) else continue
+    return Finding { fault: Fault { trouble: :endless, step }, run, scope }
+  }
+
+  none
 }
 
 // The run's last state shows the fault, or its last move does a task for the second time.

@@ -1,6 +1,6 @@
 // Explores the states that a map can reach, nearest first, up to a limit.
 import ./faults { is_stuck }
-import ./net { Move, Net, State, a_move_has_one_result }
+import ./net { Move, Net, Scope, State, a_move_has_one_result }
 import ./run { Run }
 
 // The most states to look at.
@@ -72,6 +72,11 @@ pub fn Space.is_jammed(self, number: Size) -> Bool {
   edges = @exits.get(number) else return false
   prove if edges.size > 0 { @net.allows(@states[number], edges[0].move) }
   edges.is_empty() and @states[number].phase == :running
+}
+
+// Whether the search found a move that counts, out of this state.
+pub fn Space.can_move(self, scope: Scope, number: Size) -> Bool {
+  number < @exits.size and @exits[number].any(edge => @net.is_within(scope, edge.move))
 }
 
 // Tries each move from the first state that's unexplored, unless the limit is hit on the way.

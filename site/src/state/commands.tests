@@ -107,4 +107,5 @@ test "the help says which faults can be accepted" {
   tab.press("?")
   expect tab.has_text(role(:dialog), "press “Accept” on that fault")
   expect tab.has_text(role(:dialog), "Jams, dead ends and endless loops can't be accepted.")
+  expect tab.has_text(role(:dialog), "left waiting at a join, even if that join could never fire.")
 }

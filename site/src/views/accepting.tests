@@ -127,6 +127,12 @@ test "an accepted ending doesn't hide a loop that only it can stop" {
   expect is_judged(tab, "1 fault", "28") and accepted(tab) == [refused]
   expect faults(tab) == ["“Wait” repeats forever", refused]
   expect tab.texts(css(".finding button")) == ["Replay", "Replay", "Reopen"]
+  expect tab.has_text(css(".finding:not(.accepted)"), "only when another branch closes the case.")
+
+  tab.click("Replay fault 1")
+  wait(15s)
+  expect tab.texts(css(".story.danger"))
+    == ["The counters have been here before, and only closing the case can stop them."]
 
   tab.click("Reopen {refused}")
   expect is_judged(tab, "2 faults", "28")

@@ -42,6 +42,11 @@ pub view Help(on.close) {
       "the accepted faults too."
     </p>
     <p>
+      "A loop is endless even if another branch can stop it by closing the case, so accepting that "
+      "ending doesn't hide it. But an ending's fault does cover work that's left waiting at a join, "
+      "even if that join could never fire."
+    </p>
+    <p>
       "A start or a task with several arrows out starts them all. Move a step by dragging it "
       "or with the arrow keys, and drag the knob at its side to draw an arrow. Drop a step at a "
       "lane's right edge to widen the lane."

@@ -2,9 +2,10 @@
 import icons
 import ../chart/chart { Chart }
 import ../rules/playback { Playback }
+import ../state/checker
 import ../state/desk
 import ../state/replay
-import ../words/narrate { narrate_call_off, narrate_move, narrate_state }
+import ../words/narrate { narrate_call_off, narrate_lap, narrate_move, narrate_state }
 import ./icon_button { IconButton }
 import ./lane_tag { LaneTag }
 
@@ -45,8 +46,9 @@ pub view Player(playback: Playback) {
     <button on.click={replay.stop()}>"Done"</button>
   </div>
   <p class="story" class.danger={is_wrong} role="status">
-    if has_gone_round {
-      "The counters have been here before, and can never reach an ending."
+    if has_gone_round
+        and checker.report.findings.first_where(it => it.fault == replay.fault) is some(finding) {
+      {narrate_lap(finding.scope)}
     } else if narrate_state(desk.chart, playback) is some(story) {
       {story}
     } else if playback.last_move() is some(move) {

@@ -67,6 +67,10 @@ pub fn explain_finding(chart: Chart, finding: Finding) -> Explanation {
       "{name} leaves work behind",
       "The case ends while work still waits at {listed(chart, waiting_steps(chart, state))}.",
     )
+    :endless if finding.scope == :while_open => (
+      "{name} repeats forever",
+      "Work in this loop can't get out, and isn't called off. It stops only when another branch closes the case.",
+    )
     :endless => ("{name} repeats forever", "Once work is in this loop, it has no way out.")
   }
 

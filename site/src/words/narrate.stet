@@ -1,6 +1,6 @@
 // Tells the story of a run, a move at a time.
 import ../chart/chart { Chart }
-import ../rules/net { Move }
+import ../rules/net { Move, Scope }
 import ../rules/playback { Playback }
 import ./explain { awaited_steps, waiting_steps }
 import ./names { listed, quoted, step_name }
@@ -60,6 +60,12 @@ pub fn narrate_state(chart: Chart, playback: Playback) -> Text? {
 fn narrate_doubled(chart: Chart, tasks: [Size]) -> Text {
   verb = if Set.of(tasks).size == 1 { "has" } else { "have" }
   "{listed(chart, tasks)} now {verb} to be done twice."
+}
+
+// How things stand after a lap of an endless loop.
+pub table narrate_lap(scope: Scope) -> Str {
+  :whole_case => "The counters have been here before, and can never reach an ending."
+  :while_open => "The counters have been here before, and only closing the case can stop them."
 }
 
 // Why a step that has no move can't happen now.
