@@ -1,7 +1,7 @@
 // Small maps for tests, and ways to read one back.
 import random
 import ../rules/net { Kind, Net }
-import ./chart { Chart, Column, Row, Step, max_arrows, max_steps }
+import ./chart { Chart, Column, Place, Row, Step, max_arrows, max_steps }
 import ./examples { refund }
 import ./sketch { call_off, sketch, step, step_named }
 
@@ -286,6 +286,20 @@ pub fn scattered(seed: u64, lanes: Int, columns: Int, rows: Int) -> Chart {
 
   while chart.arrows.size < max_arrows {
     chart.connect(dice.below(max_steps), dice.below(max_steps)) catch _ { continue }
+  }
+
+  chart
+}
+
+// Step 0 has these many arrows in and out, from and to steps that are thrown round it.
+pub fn hub(kind: Kind, ins: Int, outs: Int, seed: u64) -> Chart {
+  var dice = random.new(seed), chart = Chart("", "")
+  chart.add_step(Step { kind, name: "", place: Place { lane: 0, column: 2, row: 3 } })
+  rows = if seed % 2 == 0 { 3 } else { 7 }
+  while chart.steps.size <= ins + outs {
+    place = Place { lane: 0, column: Column(dice.below(6)), row: Row(dice.below(rows)) }
+    other = chart.add_step(Step { kind: :task, name: "", place }) catch _ { continue }
+    if other <= ins { chart.connect(other, 0) } else { chart.connect(0, other) }
   }
 
   chart

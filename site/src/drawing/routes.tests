@@ -1,6 +1,6 @@
 import random
-import ../chart/chart { Column, Place, Row }
-import ../chart/charts { letter, scattered }
+import ../chart/chart { Place }
+import ../chart/charts { hub, letter, scattered }
 import ../chart/examples
 import ../rules/net { Kind }
 import ./geometry { Area }
@@ -56,20 +56,6 @@ test "a full map's arrows are routed in good time, whatever its shape" {
   set_time_limit(30s)
   (lanes, columns, rows) = each((1, 1, 100), (12, 6, 2), (10, 1, 10), (12, 1, 100), (12, 6, 100))
   expect_tidy(scattered(u64(each(0..2)), lanes, columns, rows))
-}
-
-// Step 0 has these many arrows in and out, from and to steps that are thrown round it.
-fn hub(kind: Kind, ins: Int, outs: Int, seed: u64) -> Chart {
-  var dice = random.new(seed), chart = Chart("", "")
-  chart.add_step(Step { kind, name: "", place: Place { lane: 0, column: 2, row: 3 } })
-  rows = if seed % 2 == 0 { 3 } else { 7 }
-  while chart.steps.size <= ins + outs {
-    place = Place { lane: 0, column: Column(dice.below(6)), row: Row(dice.below(rows)) }
-    other = chart.add_step(Step { kind: :task, name: "", place }) catch _ { continue }
-    if other <= ins { chart.connect(other, 0) } else { chart.connect(0, other) }
-  }
-
-  chart
 }
 
 fn head_of(route: Route) -> Area {

@@ -1,10 +1,12 @@
 import test_tabs { BrowserTab, css, open_blank_tab }
 import ../chart/chart { Chart }
+import ../chart/charts { hub }
 import ../chart/examples { purchase }
-import ../drawing/geometry { Point }
+import ../drawing/geometry { Area, Point, Route }
 import ../drawing/grid { Grid }
 import ../drawing/routes { route_arrows }
-import ../driving { step }
+import ../driving { open_file, step }
+import ../rules/net { CallOff, Kind }
 
 with test_tabs
 
@@ -38,4 +40,30 @@ test "a click or a tap right on an arrow selects it, so Delete takes only that" 
   tab.press("delete")
   expect tab.count(css(".step")) == 13 and tab.count(css(".arrow")) == 14
   expect not tab.is_visible("Approved? → Place the order")
+}
+
+fn is_on(route: Route, point: Point) -> Bool {
+  route.legs()
+    .any(((from, to)) => Area.between(from, to, 6.0).overlaps(Area.between(point, point, 0.0)))
+}
+
+// An arrow's ends reach into the box round a diamond or a circle, and under a selected step's knob.
+test "wherever just one arrow is drawn, a click or a tap selects that one" {
+  set_time_limit(240s)
+  (kind, ins, outs) = each((Kind.choice, 3, 6), (Kind.end, 5, 0))
+  var chart = hub(kind, ins, outs, 1)
+  for arrow in ins..ins + outs by 2 { chart.set_call_off(arrow, CallOff.everything) }
+  is_touch = each(false, true)
+  tab = open_page(is_touch)
+  open_file(tab, chart)
+
+  routes = route_arrows(chart, Grid(chart))
+  for arrow, route in routes {
+    for point in [route.mark_point(), route.point_at(32.0), route.point_at(route.length() - 5.0)] {
+      if routes.count(other => is_on(other, point)) > 1 { continue }
+      tab.press_in(css("#step-0"), "enter")
+      press_at(tab, chart, point, is_touch)
+      expect tab.attribute(css("#map .selected"), "data-arrow") == "{arrow}"
+    }
+  }
 }
