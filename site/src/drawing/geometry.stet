@@ -27,6 +27,13 @@ pub fn Area.overlaps(self, other: Area) -> Bool {
     and (@center.y - other.center.y).abs() * 2.0 < @height + other.height
 }
 
+// How far it is across and down from one to the other, or 0 if they touch.
+pub fn Area.gap_to(self, other: Area) -> F64 {
+  across = (@center.x - other.center.x).abs() - (@width + other.width) / 2.0
+  down = (@center.y - other.center.y).abs() - (@height + other.height) / 2.0
+  max(across, 0.0) + max(down, 0.0)
+}
+
 // The corners of an arrow, from its tail to its tip.
 pub data Route { points: List<Point> }
 
@@ -49,6 +56,11 @@ pub fn Route.point_at(self, distance: F64) -> Point {
   @tip()
 }
 
+pub fn Route.gap_to(self, area: Area) -> F64 {
+  @legs().map(((from, to)) => Area.between(from, to, 0.0).gap_to(area)).min()
+    else panic("a route has a leg")
+}
+
 // A counter waits just behind the arrowhead.
 pub fn Route.resting_distance(self) -> F64 { @length() - 20.0 }
 
@@ -59,6 +71,12 @@ pub fn Route.mark_point(self) -> Point { @point_at(7.0) }
 
 const corner_radius = 8.0
 const head_length = 8.0
+
+pub fn Route.head_area(self) -> Area {
+  Area { center: @point_at(@length() - head_length / 2.0), width: head_length, height: head_length }
+}
+
+pub fn Route.mark_area(self) -> Area { Area { center: @mark_point(), width: 12.0, height: 12.0 } }
 
 // An SVG path with rounded corners. It stops short, so that the arrowhead stays sharp.
 pub fn Route.line_path(self) -> Text {

@@ -11,6 +11,9 @@ const widest_caption = 120.0
 // A name keeps this far from its step, clear of the outline round one that's selected or picked.
 const name_gap = 7.0
 
+// A click this near a line is on it. That allows for its rounded corners, and for whole pixels.
+const line_reach = 2.5
+
 // The side of its area that a caption's words keep to.
 pub type Alignment = left | center | right
 
@@ -40,14 +43,26 @@ pub fn Layout.new(chart: Chart, routes: [Route]) -> Layout {
   Layout { grid, routes, captions }
 }
 
+// The arrow whose line, head or cross is at this point. Of several, it's the one whose line is
+// nearest.
+pub fn Layout.arrow_at(self, chart: Chart, point: Point) -> Size? {
+  spot = Area { center: point, width: 0.0, height: 0.0 }
+  arrows = List.filled_by(@routes.size, arrow => Size(arrow)).filter(arrow => {
+    route = @routes[arrow]
+    route.gap_to(spot) <= line_reach
+      or route.head_area().overlaps(spot)
+      or (chart.arrows[arrow].call_off is not none and route.mark_area().overlaps(spot))
+  })
+
+  arrows.min_by(arrow => @routes[arrow].gap_to(spot))
+}
+
 fn obstacles(chart: Chart, grid: Grid, routes: [Route]) -> List<Area> {
   var areas = chart.steps.map(step => grid.area_of(step))
   for at, route in routes {
     areas.append(route.legs().map(((from, to)) => Area.between(from, to, 2.0)))
     areas.push(Area { center: route.resting_point(), width: 18.0, height: 18.0 })
-    if chart.arrows[at].call_off is not none {
-      areas.push(Area { center: route.mark_point(), width: 12.0, height: 12.0 })
-    }
+    if chart.arrows[at].call_off is not none { areas.push(route.mark_area()) }
   }
 
   // Lines just outside the map keep captions from being cut off.

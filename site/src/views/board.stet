@@ -20,7 +20,12 @@ pub view Board() {
   <section key={desk.shelf.position} id="board" aria-label="Map">
     <div class="sheet" style.--width={grid.width()} style.--height={grid.height()}>
       <LaneHeads chart={chart} grid={grid}/>
-      <div id="map" on.touchmove={if gesture.grip is not none { event.prevent_default() }}>
+      <div
+        id="map"
+        role="presentation"
+        on.click={select_arrow(event)}
+        on.touchmove={if gesture.grip is not none { event.prevent_default() }}
+      >
         <div class="lanes">
           for at, lane in chart.lanes {
             <div data-lane={lane.id} style.flex-grow={grid.widths[at]}></div>
@@ -59,12 +64,23 @@ pub view Board() {
 // A click that misses every step and arrow selects the place there, if it's empty.
 fn select_place(event: PointerEvent) {
   if not event.target_is_self { return }
-  grid = desk.layout.grid
-  scale = grid.width() / event.width
-  match grid.place_at(Point { x: event.x * scale, y: event.y * scale }) {
+  match desk.layout.grid.place_at(point_of(event)) {
     some(place) if desk.chart.step_at(place) is none => editor.select(:place(place))
     else => editor.select(:nothing)
   }
+}
+
+// An arrow's ends may lie under a step's box or its knob, or under the margin of another arrow. So
+// this has the last word on any click, unless that was made by a key.
+fn select_arrow(event: PointerEvent) {
+  if event.click_count == 0 { return }
+  editor.select(:arrow(desk.layout.arrow_at(desk.chart, point_of(event)) else return))
+}
+
+// The event's element has to be the size of the map.
+fn point_of(event: PointerEvent) -> Point {
+  scale = desk.layout.grid.width() / event.width
+  Point { x: event.x * scale, y: event.y * scale }
 }
 
 view LaneHeads(chart: Chart, grid: Grid) {

@@ -67,3 +67,22 @@ test "wherever just one arrow is drawn, a click or a tap selects that one" {
     }
   }
 }
+
+test "a step that's dropped where an arrow runs stays selected" {
+  (tab, chart) = (open_page(false), purchase())
+  map = tab.bounding_box(css("#map"))
+  scale = map.width / Grid(chart).width()
+  point = route_arrows(chart, Grid(chart))[6].point_at(200.0)
+  tab.hover(step("Paid"))
+  tab.pointer_down()
+  tab.point_at(css("#map"), point.x * scale, point.y * scale)
+  tab.pointer_up()
+  expect tab.is_enabled("Undo") and tab.attribute(css("#map .selected"), "aria-label") == "Paid"
+}
+
+test "a step that's chosen by key after a click on an arrow is the one that's selected" {
+  (tab, chart) = (open_page(false), purchase())
+  press_at(tab, chart, route_arrows(chart, Grid(chart))[4].point_at(30.0), false)
+  tab.press_in(step("Paid"), "enter")
+  expect tab.attribute(css("#map .selected"), "aria-label") == "Paid"
+}

@@ -84,6 +84,7 @@
 .halo:is(:hover, :focus-visible), .selected .halo { stroke: color-mix(in oklab, var(--primary) 22%, transparent) }
 .arrow.selected { color: var(--primary) }
 .head { fill: currentColor }
+.line, .head { pointer-events: none }
 
 .caption {
   display: flex;
