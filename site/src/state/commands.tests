@@ -1,5 +1,5 @@
 import test_tabs { css, open_tab, role }
-import ../driving { open_topic, step, verdict }
+import ../driving { lanes, open_topic, step, verdict }
 
 with test_tabs
 
@@ -20,6 +20,22 @@ test "a map is drawn from the keyboard, and letters in a name aren't shortcuts" 
   expect tab.count(css(".step")) == 2
   tab.press("ctrl+z")
   expect tab.is_visible("inspect → accept")
+}
+
+test "the key for Undo takes back a step that was just added, and leaves earlier typing alone" {
+  set_time_limit(120s)
+  tab = open_tab("/")
+  open_topic(tab, "Lanes")
+  tab.click("Add a lane")
+  (field, text) = each(("Name of lane 5", "Legal"), ("Title", "Purchase 2027"))
+  tab.type(field, text)
+  tab.click(step("Pay the supplier"))
+  for key in ["t", "ctrl+z"] { tab.press(key) }
+  expect tab.count(css(".step")) == 13 and tab.count(css(".arrow")) == 15
+  expect tab.value(field) == text and lanes(tab).size == 5
+
+  tab.press("ctrl+shift+z")
+  expect tab.count(css(".step")) == 14 and tab.value(field) == text
 }
 
 test "the arrow keys move the selected step, as far as the map's edge" {
