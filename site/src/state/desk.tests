@@ -40,6 +40,49 @@ test "in every field, each visit is one step of Undo" {
   expect tab.is_disabled("Undo") and not tab.screen().contains("1st")
 }
 
+// Types in every field and then adds a step. Returns the maps as they were, and after each change.
+fn make_changes(tab: BrowserTab) -> List<Shelf> {
+  var shelves: List<Shelf> = [saved_shelf(tab)]
+  open_topic(tab, "Lanes")
+  for field in ["Name", "Label", "Name of lane 1", "Title"] {
+    tab.press_in(
+      if field == "Label" { "Need arises → Write the request" } else { css("#step-11") },
+      "enter",
+    )
+    tab.type(field, "New")
+    shelves.push(saved_shelf(tab))
+  }
+
+  tab.click("Add task")
+  shelves + [saved_shelf(tab)]
+}
+
+fn put_focus_in(tab: BrowserTab, place: Str) {
+  tab.press_in(
+    if place == "Label" { "Need arises → Write the request" } else { css("#step-0") },
+    "enter",
+  )
+  if place is "Maps" | "Arrow to…" { tab.click(place) } else { tab.focus(place) }
+}
+
+test "wherever the focus is, the keys for Undo and Redo go one change back or on, and no further" {
+  set_time_limit(240s)
+  tab = open_tab("/")
+  shelves = make_changes(tab)
+  place =
+    each(["Name", "Label", "Title", "Name of lane 1", "Kind", "Maps", "Arrow to…", "Add a lane"])
+  var at = shelves.size - 1
+  for key in List.filled(6, "ctrl+z") + ["ctrl+shift+z", "ctrl+y"].flat_map(it => [it, it, it]) {
+    put_focus_in(tab, place)
+    tab.press(key)
+    at = (at + if key == "ctrl+z" { -1 } else { 1 }).clamp(0, shelves.size - 1)
+    shown = shelves[at].current()
+    expect saved_shelf(tab) == shelves[at]
+    expect tab.value("Title") == shown.title and tab.value("Name of lane 1") == shown.lanes[0].name
+    tab.press("escape")
+  }
+}
+
 test "Redo shows the map that it changes" {
   tab = open_tab("/")
   tab.type("Title", "Buying")
