@@ -56,10 +56,17 @@ pub var shows_help = false
 pub fn show_help(is_shown: Bool) { @shows_help = is_shown }
 
 pub fn press(key: KeyEvent) {
+  usable = (listed + unlisted).filter(command => applies(command.id))
+
+  // These work in a field or a menu too. The browser's own Undo would erase the last typing, even
+  // if that was somewhere else, and wasn't the last change.
+  history = usable.filter(command => command.id is :undo | :redo)
+  if @listener.press(KeyEvent { ..key, in_text_field: false }, history) is some(chosen) {
+    return perform(chosen)
+  }
+
   // An open menu passes on the keys that it has no use for, but they weren't meant for the map.
   if not Window.find("[role=menu]:focus, [role=menu] :focus", "role").is_empty() { return }
-
-  usable = (listed + unlisted).filter(command => applies(command.id))
   if @listener.press(key, usable) is some(chosen) { perform(chosen) }
 }
 

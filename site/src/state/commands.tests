@@ -95,7 +95,7 @@ test "Backspace, to correct the letters typed in “Arrow to…”, doesn't dele
   expect tab.count(css(".step")) == 13
 }
 
-test "no shortcut reaches the map from inside a menu" {
+test "no shortcut makes a new change from inside a menu" {
   set_time_limit(120s)
   tab = open_tab("/")
   tab.click(step("Receive the goods"))
