@@ -145,6 +145,27 @@ pub fn invoice(calls_off: Bool = false, can_ask_again: Bool = false) -> Chart {
   chart
 }
 
+// Two of the four outcomes leave the choice side by side.
+pub fn four_way_claim() -> Chart {
+  steps = [
+    step(:start, "Claim in", 2, 0),
+    step(:task, "Review", 2, 1),
+    step(:choice, "Decision?", 2, 2),
+    step(:task, "Ask the CFO", 2, 3),
+    step(:task, "Refuse it", 2, 4),
+    step(:task, "Hold it", 0, 2),
+    step(:task, "Pay it", 1, 2),
+    step(:end, "Done", 1, 5),
+  ]
+
+  sketch("Claim", ["Staff", "Manager", "Finance"], steps, [
+    "Claim in > Review > Decision? > Approve: Pay it > Done",
+    "Decision? > Reject: Refuse it > Done",
+    "Decision? > Defer: Hold it > Done",
+    "Decision? > Escalate: Ask the CFO > Done",
+  ])
+}
+
 // Row 1 of the second lane is full.
 pub fn crowded() -> Chart {
   row = List.filled_by(6, at => step(:task, "Task {at}", 1, 1, Column(at)))

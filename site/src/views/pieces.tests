@@ -1,5 +1,6 @@
 import test_tabs { BrowserTab, css, open_tab }
-import ../driving { step }
+import ../chart/charts { four_way_claim }
+import ../driving { is_judged, open_file, step }
 
 with test_tabs
 
@@ -22,4 +23,15 @@ test "a long task name is shown whole on hover or focus, even if that scrolls th
 
   if each(true, false) { tab.hover(step(long_name)) } else { tab.press("tab") }
   expect spread_of(tab, long_name) > 1.7
+}
+
+test "each label of a four-way choice can be read" {
+  tab = open_tab("/")
+  open_file(tab, four_way_claim())
+  expect is_judged(tab, "Sound", "12")
+  expect tab.texts(css(".on-arrow")) == ["Approve", "Reject", "Defer", "Escalate"]
+  boxes = tab.bounding_boxes(css(".caption span, .step"))
+  for label in tab.bounding_boxes(css(".on-arrow span")) {
+    expect boxes.count(box => box.overlaps(label)) == 1
+  }
 }
