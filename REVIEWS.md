@@ -1,5 +1,7 @@
 # Reviews
 
+The five bugs below have since been fixed, and the owner has settled the questions. README.md says what holds today.
+
 ## 2027-01-08, at 2dcf766
 
 Two bugs were found, and each gives a green verdict to a map that goes wrong. The program wasn't changed. All of this was seen on the built site, in Chromium.
