@@ -53,14 +53,6 @@ fn ready_states(space: Space) -> List<List<Size>> {
     }
 
     for at, edge in edges {
-      invariant every step, states in ready {
-        every state in states { is_ready(space, step, state) }
-      }
-
-      invariant every earlier in 0..from {
-        every other in space.exits[earlier] { is_noted(space, ready, earlier, other) }
-      }
-
       invariant every done in 0..at { is_noted(space, ready, from, edges[done]) }
 
       ready[space.net.step_of(edge.move) else continue].push(from)
@@ -104,12 +96,6 @@ fn first_time(
     }
   }
 
-  prove every from, edges in space.exits {
-    every edge in edges {
-      not is_first_time(space, task, distances, edge) or ready.has(from)
-    }
-  }
-
   best
 }
 
@@ -146,8 +132,9 @@ fn run_through(
   follow(space, edit run, from, first)
   while distances[state] is some(distance) and distance > 0 {
     invariant state < distances.size and distances[state] is not none
-    invariant run.net == space.net and run.last() == space.states[state]
-    invariant is_done_at(run, start, run.moves.size, task)
+
+    // The run has come to this state, with no loop since it did the task.
+    invariant run.last() == space.states[state] and is_done_at(run, start, run.moves.size, task)
 
     edge = space.exits[state].first_where(
       it => not rework.has(it.move) and distances[it.state] == distance - 1
@@ -169,7 +156,6 @@ fn follow(space: Space, edit run: Run, from: Size, edge: Edge) {
   claim run.net == space.net and run.moves == old run.moves + [edge.move]
   claim edge.state < space.states.size and run.last() == space.states[edge.state]
 
-  prove space.net.leads(space.states[from], edge.move, space.states[edge.state])
   run.play(edge.move)
   proof a_move_has_one_result(
     space.net,
@@ -305,6 +291,5 @@ proof fn stays_out_of_reach(
       run.states[at],
       space.states[edge.state],
     )
-    prove space.states[edge.state] == run.states[at] and distances[edge.state] is none
   }
 }

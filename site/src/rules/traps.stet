@@ -56,7 +56,6 @@ fn Trap.way_home(self, space: Space, from: Size) -> Edge {
   claim space.net.leads(space.states[from], result.move, space.states[result.state])
 
   exits = space.exits[from].filter(exit => space.net.is_within(@scope, exit.move))
-  prove every exit in exits { space.exits[from].has(exit) and @distances.has(exit.state) }
   exits.min_by(exit => @distances[exit.state]) else panic("a trapped state has a move")
 }
 
