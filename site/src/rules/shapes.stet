@@ -110,6 +110,17 @@ pub proof fn no_counter_just_goes(net: Net, from: State, move: Move, to: State, 
   claim is_called_off or to.counters[arrow] >= from.counters[arrow] - Int(net.step_of(move) == step)
 }
 
+// The proofs about endless loops rest on this: all that's ever left out is an ending's move, which
+// closes the case.
+pub proof fn what_a_scope_leaves_out(net: Net, from: State, move: Move, to: State) {
+  require net.leads(from, move, to)
+
+  spec is_closed = to.phase is :ended(step) and net.kinds.get(step) == Kind.end
+
+  claim net.is_within(:whole_case, move)
+  claim net.is_within(:while_open, move) == not is_closed
+}
+
 // Whether this arrow is set to call off the step.
 pub spec fn stops_work_at(net: Net, arrow: Size, step: Size) -> Bool {
   link = net.links.get(arrow) else return false
