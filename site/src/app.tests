@@ -1,4 +1,3 @@
-import json
 import test_tabs { BoundingBox, css, open_blank_tab, open_tab }
 import ./chart/charts { largest, scattered }
 import ./chart/examples { purchase }
@@ -65,8 +64,7 @@ test "the map that was open is still open after a reload" {
 test "a map with the most steps can be checked and renamed, and takes no more" {
   set_time_limit(120s)
   tab = open_tab("/")
-  tab.add_file("map.json", "application/json", json.encode(largest()).bytes)
-  tab.type("Map file", "map.json")
+  open_file(tab, largest())
   tab.click(step("Split"))
   tab.type("Name", "Everything at once")
   tab.click("Add task")

@@ -1,6 +1,6 @@
 // Steps and questions that the page tests share.
 import json
-import test_tabs { BrowserTab, css, role }
+import test_tabs { BrowserTab, css, open_tab, role }
 import ./chart/chart { Chart }
 import ./drawing/grid { cell_height, cell_width }
 import ./words/names { arrow_name }
@@ -12,9 +12,21 @@ pub fn pick(tab: BrowserTab, item: Str) {
 
 pub fn open_map(tab: BrowserTab, title: Str) { pick(tab, role(:menuitemradio, title)) }
 
-pub fn open_file(tab: BrowserTab, chart: Chart) {
-  tab.add_file("map.json", "application/json", json.encode(chart).bytes)
-  tab.type("Map file", "map.json")
+pub fn open_file(tab: BrowserTab, chart: Chart) { open_bytes(tab, json.encode(chart)) }
+
+// Opens a file that may hold anything.
+pub fn open_bytes(tab: BrowserTab, body: [u8], name: Str = "map.json") {
+  tab.add_file(name, "application/json", body)
+  tab.type("Map file", name)
+}
+
+// Downloads the open map, and returns a tab of another browser that has opened that file.
+pub fn open_in_another_browser(tab: BrowserTab) -> BrowserTab {
+  pick(tab, "Download this map")
+  file = tab.downloads()[0]
+  other = open_tab("/", browser: "other")
+  open_bytes(other, file.body, file.name)
+  other
 }
 
 pub fn step(name: Str) -> Text { css(".step[aria-label=\"{name}\"]") }
@@ -25,7 +37,10 @@ pub fn verdict(tab: BrowserTab) -> Text { tab.texts(css(".verdict h2")).join("")
 
 // Whether the search finished with this verdict and this many states.
 pub fn is_judged(tab: BrowserTab, headline: Str, states: Str) -> Bool {
-  verdict(tab) == headline and tab.has_text(css(".verdict"), "All {states} states were explored")
+  explored = "All {states} states were explored"
+  verdict(tab) == headline
+    and tab.has_text(css(".verdict"), explored)
+    and (headline != "Sound" or tab.is_visible("{explored}, and no run goes wrong."))
 }
 
 pub fn faults(tab: BrowserTab) -> List<Text> { tab.texts(css(".finding h3")) }

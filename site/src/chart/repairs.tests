@@ -4,6 +4,12 @@ import ./charts { add_numbered, arrows_of, branching, call_offs_of, chart_of, pl
 import ./examples { new_hire, purchase }
 import ./sketch { call_off, sketch, step }
 
+fn repairs_for(chart: Chart) -> List<Repair> {
+  find_repairs(chart, check(chart.net(), 500)).repairs
+}
+
+fn changes_for(chart: Chart) -> List<Change> { repairs_for(chart).map(repair => repair.change) }
+
 test "branches that meet at an ending get a join, which takes the ending's place" {
   steps = [step(:start, "Begin", 0, 0), step(:task, "Sign", 1, 1), step(:end, "Done", 0, 1)]
   chart = sketch("", ["Sales", "Legal"], steps, ["Begin > Sign > signed: Done", "Begin > Done"])
@@ -66,13 +72,9 @@ test "however many branches there are, their join is tried" {
     chart.connect(added, 1)
   }
 
-  repairs = find_repairs(chart, check(chart.net(), 500)).repairs
+  repairs = repairs_for(chart)
   expect not repairs.is_empty()
   expect arrows_into(repairs[0].mended, chart.steps.size) == arrows_into(chart, 1)[1..]
-}
-
-fn changes_for(chart: Chart) -> List<Change> {
-  find_repairs(chart, check(chart.net(), 500)).repairs.map(repair => repair.change)
 }
 
 test "a jam is mended even if the first fault is at a later join, which only waits for it" {
@@ -118,10 +120,6 @@ test "branch endings may still work if the limit hid one of the endings that nee
     report = check(chart.net(), Limit(limit))
     if report.findings.size == 1 { expect find_repairs(chart, report).is_undecided }
   }
-}
-
-fn repairs_for(chart: Chart) -> List<Repair> {
-  find_repairs(chart, check(chart.net(), 500)).repairs
 }
 
 test "a new diamond's arrows in keep their call-offs, and their choice stays a choice" {

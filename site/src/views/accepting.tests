@@ -1,7 +1,9 @@
 // Accepting and reopening faults, on the page.
 import test_tabs { BrowserTab, css, open_tab, role, wait }
 import ../chart/charts { chart_of, chase, overdue, refund_with_chase }
-import ../driving { faults, is_judged, open_file, open_map, pick, step, story, verdict }
+import ../driving {
+  faults, is_judged, open_file, open_in_another_browser, open_map, pick, step, story, verdict,
+}
 import ../rules/faults as troubles { Fault }
 import ../rules/net { Kind }
 import ../rules/nets { net_of }
@@ -98,12 +100,7 @@ test "an acceptance outlasts renaming, edits elsewhere, a reload, a copy and a d
   match each(["edited", "reloaded", "copied", "downloaded"]) {
     "reloaded" => tab.reload()
     "copied" => pick(tab, "Copy this map")
-    "downloaded" => {
-      pick(tab, "Download this map")
-      shown = open_tab("/", browser: "other")
-      shown.add_file("map.json", "application/json", tab.downloads()[0].body)
-      shown.type("Map file", "map.json")
-    }
+    "downloaded" => shown = open_in_another_browser(tab)
     else => {}
   }
 

@@ -5,8 +5,8 @@ import ../chart/examples { month_end, purchase, refund }
 import ../chart/sketch { call_off, step_named }
 import ../rules/net { CallOff }
 import ../driving {
-  arrows_with, faults, is_judged, open_file, open_map, pick, step, steps_with, story, toggle_picks,
-  verdict,
+  arrows_with, faults, is_judged, open_file, open_in_another_browser, open_map, pick, step,
+  steps_with, story, toggle_picks, verdict,
 }
 
 with test_tabs
@@ -144,11 +144,8 @@ test "picks spare the work that has to go on, and are kept by a reload, a copy a
   toggle_picks(tab, ["Write case"])
   tab.reload()
   pick(tab, "Copy this map")
-  pick(tab, "Download this map")
 
-  other = open_tab("/", browser: "other")
-  other.add_file("map.json", "application/json", tab.downloads()[0].body)
-  other.type("Map file", "map.json")
+  other = open_in_another_browser(tab)
   for shown in [tab, other] {
     expect is_judged(shown, "Sound", "31") and lost_to_legal(shown) == finance_review
     expect shown.is_visible(

@@ -1,7 +1,10 @@
 import json
 import test_tabs { css, open_tab, role }
 import ../chart/charts { letter }
-import ../driving { faults, is_judged, lanes, open_map, open_topic, pick, step, story, verdict }
+import ../driving {
+  faults, is_judged, lanes, open_bytes, open_in_another_browser, open_map, open_topic, pick, step,
+  story, verdict,
+}
 
 with test_tabs
 
@@ -52,12 +55,10 @@ test "a downloaded map opens in another browser" {
   tab = open_tab("/")
   tab.click(step("Ready to pay"))
   tab.type("Name", "Matched")
-  pick(tab, "Download this map")
-  file = tab.downloads()[0]
+  other = open_in_another_browser(tab)
 
-  other = open_tab("/", browser: "other")
-  other.add_file(file.name, "application/json", file.body)
-  for _ in 0..2 { other.type("Map file", "Purchase.json") }
+  // The same file can be chosen again.
+  other.type("Map file", "Purchase.json")
   expect other.value("Title") == "Purchase 3" and faults(other) == ["“Matched” waits forever"]
 }
 
@@ -82,8 +83,7 @@ test "a file that breaks a map's rules is refused" {
   ])
 
   tab = open_tab("/")
-  tab.add_file("map.json", "application/json", json.encode(letter()).replace(good, bad).bytes)
-  tab.type("Map file", "map.json")
+  open_bytes(tab, json.encode(letter()).replace(good, bad))
   expect tab.is_visible("That file isn't a map that was downloaded from this page.")
   expect tab.value("Title") == "Purchase"
 }
@@ -103,8 +103,7 @@ fn first_version(title: Str, more_arrows: Str = "") -> Text {
 
 test "a file that the first version downloaded still opens" {
   tab = open_tab("/")
-  tab.add_file("map.json", "application/json", first_version("Offer").bytes)
-  tab.type("Map file", "map.json")
+  open_bytes(tab, first_version("Offer"))
   expect tab.value("Title") == "Offer" and verdict(tab) == "Sound"
 }
 

@@ -1,4 +1,3 @@
-import json
 import test_tabs { css, open_tab, role, wait }
 import ../chart/charts { chase }
 import ../chart/examples { new_hire, purchase, refund }
@@ -117,8 +116,7 @@ test "an endless loop is replayed for one lap, and an edit ends the replay" {
 
 test "the replay of an endless loop leaves the rework, and goes round the trap" {
   tab = open_tab("/")
-  tab.add_file("map.json", "application/json", json.encode(chase()).bytes)
-  tab.type("Map file", "map.json")
+  open_file(tab, chase())
   expect faults(tab) == ["“Wait” repeats forever"]
 
   tab.click("Replay fault 1")

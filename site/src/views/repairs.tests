@@ -12,11 +12,6 @@ fn suggestions(tab: BrowserTab) -> List<Text> {
   tab.texts(css(".repair p"))
 }
 
-fn is_sound_with(tab: BrowserTab, states: Str) -> Bool {
-  verdict(tab) == "Sound"
-    and tab.is_visible("All {states} states were explored, and no run goes wrong.")
-}
-
 test "the purchase is mended by merging the two sides of its choice" {
   tab = open_tab("/")
   expect suggestions(tab) == [
@@ -45,7 +40,7 @@ test "three branches get one join, in one step of Undo" {
   open_file(tab, onboarding(["Laptop", "Desk", "Badge"]))
   expect suggestions(tab) == [join_of_three, "Make “Kick off” a choice."]
   tab.click("Apply repair 1")
-  expect is_sound_with(tab, "13")
+  expect is_judged(tab, "Sound", "13")
   tab.click("Undo")
   expect verdict(tab) == "2 faults" and tab.count(css(".step")) == 7
 }
@@ -55,7 +50,7 @@ test "branches that split at a task get a join too" {
   open_file(tab, onboarding(["Laptop", "Desk", "Badge"], split: :task))
   expect suggestions(tab) == [join_of_three]
   tab.click("Apply repair 1")
-  expect is_sound_with(tab, "13")
+  expect is_judged(tab, "Sound", "13")
 }
 
 test "ten branches get one join, if the limit lets it be checked" {
@@ -73,7 +68,7 @@ test "ten branches get one join, if the limit lets it be checked" {
   ]
   expect not tab.is_visible(note)
   tab.click("Apply repair 1")
-  expect is_sound_with(tab, "1,029")
+  expect is_judged(tab, "Sound", "1,029")
 }
 
 test "three sides of a choice are merged, and the branch beside them is left alone" {
@@ -84,7 +79,7 @@ test "three sides of a choice are merged, and the branch beside them is left alo
     "Make “Pay how?” a parallel diamond.",
   ]
   tab.click("Apply repair 1")
-  expect is_sound_with(tab, "19") and tab.is_visible("Receive goods → All done")
+  expect is_judged(tab, "Sound", "19") and tab.is_visible("Receive goods → All done")
 }
 
 test "an arrow that loops back is left out of a join" {
@@ -92,7 +87,7 @@ test "an arrow that loops back is left out of a join" {
   open_file(tab, onboarding(["Laptop", "Desk", "Badge"], can_repeat: true))
   expect suggestions(tab) == [join_of_three, "Make “Kick off” a choice."]
   tab.click("Apply repair 1")
-  expect is_sound_with(tab, "15") and tab.is_visible("Went well? → First day")
+  expect is_judged(tab, "Sound", "15") and tab.is_visible("Went well? → First day")
 }
 
 test "a dead end is offered an ending, and the offer goes when the map changes" {
@@ -137,7 +132,7 @@ test "the refund is mended by calling off the other branch" {
   open_map(tab, "Refund")
   expect suggestions(tab) == ["{refusal_calls_off}."]
   tab.click("Apply repair 1")
-  expect is_sound_with(tab, "17")
+  expect is_judged(tab, "Sound", "17")
 }
 
 test "a repair that widens picks says so" {
@@ -154,7 +149,7 @@ test "two refusals call off each other's review, in one step of Undo" {
     "Have the “No” arrows from “Terms OK?” and “In budget?” to “Refused” call off everything else.",
   ]
   tab.click("Apply repair 1")
-  expect is_sound_with(tab, "17") and tab.count(css(".calls-off")) == 2
+  expect is_judged(tab, "Sound", "17") and tab.count(css(".calls-off")) == 2
   tab.click("Undo")
   expect is_judged(tab, "1 fault", "29") and tab.count(css(".calls-off")) == 0
 }
@@ -164,7 +159,7 @@ test "the endings that leave work behind become branch endings, in one step of U
   open_file(tab, side_branch())
   expect suggestions(tab) == ["Make “Paid” and “Told” branch endings."]
   tab.click("Apply repair 1")
-  expect is_sound_with(tab, "11")
+  expect is_judged(tab, "Sound", "11")
   tab.click("Undo")
   expect verdict(tab) == "2 faults"
 
