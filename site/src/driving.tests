@@ -2,6 +2,7 @@
 import json
 import test_tabs { BrowserTab, css, open_tab, role }
 import ./chart/chart { Chart }
+import ./drawing/geometry { Point }
 import ./drawing/grid { cell_height, cell_width }
 import ./words/names { arrow_name }
 
@@ -68,12 +69,38 @@ pub fn toggle_picks(tab: BrowserTab, names: [Str]) {
 
 pub fn open_topic(tab: BrowserTab, label: Str) { tab.click(css("[role=tab]", showing: label)) }
 
-// `column` counts from the left of the whole map.
-pub fn point_at_cell(tab: BrowserTab, column: Int, row: Int) {
-  tab.point_at(css("#arrows"), (F64(column) + 0.5) * cell_width, (F64(row) + 0.5) * cell_height)
-}
-
 pub fn steps_with(tab: BrowserTab, chart: Chart, mark: Str) -> List<Text> {
   names = chart.steps.map(it => it.name)
   names.filter(name => tab.count(css(".step.{mark}[aria-label=\"{name}\"]")) > 0)
+}
+
+// The middle of a cell. `column` counts from the left of the whole map.
+pub fn cell(column: Int, row: Int) -> Point {
+  Point { x: (F64(column) + 0.5) * cell_width, y: (F64(row) + 0.5) * cell_height }
+}
+
+pub fn point_at(tab: BrowserTab, point: Point) {
+  (x, y) = in_pixels(tab, point)
+  tab.point_at(css("#map"), x, y)
+}
+
+// Clicks or taps whatever is at this point of the map.
+pub fn press_at(tab: BrowserTab, point: Point, is_touch: Bool = false) {
+  if is_touch {
+    (x, y) = in_pixels(tab, point)
+    tab.finger_down(css("#map"), x, y)
+    tab.finger_up()
+  } else {
+    point_at(tab, point)
+    tab.pointer_down()
+    tab.pointer_up()
+  }
+}
+
+// The map is scaled to fit its pane.
+fn in_pixels(tab: BrowserTab, point: Point) -> (F64, F64) {
+  view_box = (tab.attribute(css("#arrows"), "viewBox") else "").split(' ').list()
+  width = view_box[2].to_float() else panic("a view box has numbers")
+  scale = tab.bounding_box(css("#map")).width / width
+  (point.x * scale, point.y * scale)
 }

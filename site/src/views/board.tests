@@ -5,7 +5,7 @@ import ../chart/examples { purchase }
 import ../drawing/geometry { Area, Point, Route }
 import ../drawing/grid { Grid }
 import ../drawing/routes { route_arrows }
-import ../driving { open_file, step }
+import ../driving { open_file, point_at, press_at, step }
 import ../rules/net { CallOff, Kind }
 
 with test_tabs
@@ -17,26 +17,13 @@ fn open_page(is_touch: Bool) -> BrowserTab {
   tab
 }
 
-// Clicks or taps whatever is at this point of the map.
-fn press_at(tab: BrowserTab, chart: Chart, point: Point, is_touch: Bool) {
-  scale = tab.bounding_box(css("#map")).width / Grid(chart).width()
-  if is_touch {
-    tab.finger_down(css("#map"), point.x * scale, point.y * scale)
-    tab.finger_up()
-  } else {
-    tab.point_at(css("#map"), point.x * scale, point.y * scale)
-    tab.pointer_down()
-    tab.pointer_up()
-  }
-}
-
 test "a click or a tap right on an arrow selects it, so Delete takes only that" {
   set_time_limit(120s)
   (is_touch, is_on_head) = each((false, false), (false, true), (true, false))
   (tab, chart) = (open_page(is_touch), purchase())
   yes = route_arrows(chart, Grid(chart))[4]
   tab.click(step("Approved?"))
-  press_at(tab, chart, yes.point_at(yes.length() - if is_on_head { 5.0 } else { 30.0 }), is_touch)
+  press_at(tab, yes.point_at(yes.length() - if is_on_head { 5.0 } else { 30.0 }), is_touch)
   tab.press("delete")
   expect tab.count(css(".step")) == 13 and tab.count(css(".arrow")) == 14
   expect not tab.is_visible("Approved? → Place the order")
@@ -62,7 +49,7 @@ test "wherever just one arrow is drawn, a click or a tap selects that one" {
     for point in [route.mark_point(), route.point_at(32.0), route.point_at(route.length() - 5.0)] {
       if routes.count(other => is_on(other, point)) > 1 { continue }
       tab.press_in(css("#step-0"), "enter")
-      press_at(tab, chart, point, is_touch)
+      press_at(tab, point, is_touch)
       expect tab.attribute(css("#map .selected"), "data-arrow") == "{arrow}"
     }
   }
@@ -70,19 +57,17 @@ test "wherever just one arrow is drawn, a click or a tap selects that one" {
 
 test "a step that's dropped where an arrow runs stays selected" {
   (tab, chart) = (open_page(false), purchase())
-  map = tab.bounding_box(css("#map"))
-  scale = map.width / Grid(chart).width()
   point = route_arrows(chart, Grid(chart))[6].point_at(200.0)
   tab.hover(step("Paid"))
   tab.pointer_down()
-  tab.point_at(css("#map"), point.x * scale, point.y * scale)
+  point_at(tab, point)
   tab.pointer_up()
   expect tab.is_enabled("Undo") and tab.attribute(css("#map .selected"), "aria-label") == "Paid"
 }
 
 test "a step that's chosen by key after a click on an arrow is the one that's selected" {
   (tab, chart) = (open_page(false), purchase())
-  press_at(tab, chart, route_arrows(chart, Grid(chart))[4].point_at(30.0), false)
+  press_at(tab, route_arrows(chart, Grid(chart))[4].point_at(30.0))
   tab.press_in(step("Paid"), "enter")
   expect tab.attribute(css("#map .selected"), "aria-label") == "Paid"
 }

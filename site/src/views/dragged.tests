@@ -1,6 +1,7 @@
 import test_tabs { BrowserTab, css, open_tab, wait }
 import ../chart/charts { crowded }
-import ../driving { open_file, point_at_cell, step }
+import ../drawing/geometry { Point }
+import ../driving { cell, open_file, point_at, press_at, step }
 
 with test_tabs
 
@@ -13,14 +14,14 @@ fn draw_arrow(tab: BrowserTab, name: Str, column: Int, row: Int) {
   tab.click(step(name))
   tab.hover(css(".selected ~ .knob"))
   tab.pointer_down()
-  point_at_cell(tab, column, row)
+  point_at(tab, cell(column, row))
   tab.pointer_up()
 }
 
 test "a step is dragged into another lane" {
   tab = open_tab("/")
   pick_up(tab, "Receive the goods")
-  point_at_cell(tab, 2, 4)
+  point_at(tab, cell(2, 4))
   expect tab.bounding_box(css(".placed.outline"))
     .overlaps(tab.bounding_box(step("Receive the goods")))
   tab.pointer_up()
@@ -30,7 +31,7 @@ test "a step is dragged into another lane" {
 test "a step that's dropped at a lane's edge widens the lane" {
   tab = open_tab("/")
   pick_up(tab, "Need arises")
-  tab.point_at(css("#arrows"), 160.0, 39.0)
+  point_at(tab, Point { x: 160.0, y: 39.0 })
   tab.pointer_up()
   widths = tab.bounding_boxes(css(".lanes > div")).map(box => box.width)
   expect tab.value("Lane") == "0" and (widths[0] / widths[1]).round() == 2.0
@@ -40,7 +41,7 @@ test "a step that's dropped on one in another lane goes beside it" {
   tab = open_tab("/")
   before = tab.bounding_boxes(css(".step"))
   pick_up(tab, "Receive the goods")
-  point_at_cell(tab, 2, 2)
+  point_at(tab, cell(2, 2))
   tab.pointer_up()
   expect tab.value("Lane") == "2"
   tab.click(step("Place the order"))
@@ -59,7 +60,7 @@ test "a step that's dropped on one in its own lane swaps with it" {
   (from, to) =
     (tab.bounding_box(step("Receive the goods")), tab.bounding_box(step("Write the request")))
   pick_up(tab, "Receive the goods")
-  point_at_cell(tab, 0, 1)
+  point_at(tab, cell(0, 1))
   expect tab.bounding_box(css(".placed.outline")).overlaps(to)
   tab.pointer_up()
   expect tab.bounding_box(step("Receive the goods")) == to
@@ -71,10 +72,10 @@ test "over a step in another lane, the mark is where the dragged step will go" {
   pick_up(tab, "Receive the goods")
 
   // Purchasing would have to widen, but Finance has an empty place at the left.
-  point_at_cell(tab, 2, 2)
+  point_at(tab, cell(2, 2))
   expect tab.count(css(".placed.outline")) == 0
   expect tab.bounding_box(css(".new-column")).overlaps(tab.bounding_boxes(css(".lanes > div"))[2])
-  point_at_cell(tab, 4, 6)
+  point_at(tab, cell(4, 6))
   promised = tab.bounding_box(css(".placed.outline"))
   tab.pointer_up()
   expect tab.bounding_box(step("Receive the goods")).overlaps(promised)
@@ -87,7 +88,7 @@ test "a step that's dropped on a full row of another lane stays where it was" {
   tab.reload()
   before = tab.bounding_boxes(css(".step"))
   pick_up(tab, "Outsider")
-  point_at_cell(tab, 3, 1)
+  point_at(tab, cell(3, 1))
   expect tab.count(css(".held")) == 1 and tab.count(css(".placed.outline, .new-column")) == 0
   tab.pointer_up()
   expect tab.is_visible("There's no room for a step there.")
@@ -96,12 +97,10 @@ test "a step that's dropped on a full row of another lane stays where it was" {
 
 test "an empty place that's selected has no outline while a step is dragged" {
   tab = open_tab("/")
-  point_at_cell(tab, 1, 6)
-  tab.pointer_down()
-  tab.pointer_up()
+  press_at(tab, cell(1, 6))
   expect tab.count(css(".placed.outline")) == 1
   pick_up(tab, "Receive the goods")
-  point_at_cell(tab, 2, 2)
+  point_at(tab, cell(2, 2))
   expect tab.count(css(".new-column")) == 1 and tab.count(css(".placed.outline")) == 0
 }
 
@@ -109,8 +108,8 @@ test "a drag changes nothing if it's escaped, or let go off the board" {
   tab = open_tab("/")
   before = tab.bounding_box(step("Paid"))
   pick_up(tab, "Paid")
-  point_at_cell(tab, 1, 6)
-  if each([true, false]) { tab.press("escape") } else { point_at_cell(tab, 6, 6) }
+  point_at(tab, cell(1, 6))
+  if each([true, false]) { tab.press("escape") } else { point_at(tab, cell(6, 6)) }
   tab.pointer_up()
   expect tab.bounding_box(step("Paid")) == before and tab.is_disabled("Undo")
 }
@@ -118,7 +117,7 @@ test "a drag changes nothing if it's escaped, or let go off the board" {
 test "a drag ends if another tab deletes the step" {
   (first, second) = (open_tab("/"), open_tab("/"))
   pick_up(first, "Paid")
-  point_at_cell(first, 1, each([6, 1]))
+  point_at(first, cell(1, each([6, 1])))
   second.click(step("Paid"))
   second.click("Delete step")
   first.pointer_up()

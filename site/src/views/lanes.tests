@@ -1,5 +1,5 @@
 import test_tabs { css, open_tab }
-import ../driving { lanes, open_topic, point_at_cell, step }
+import ../driving { cell, lanes, open_topic, press_at, step }
 
 with test_tabs
 
@@ -11,9 +11,7 @@ test "a lane is added and named, and can be removed even while a place in it is 
   tab.type("Name of lane 5", "Legal")
   expect lanes(tab).last() == "Legal" and tab.is_visible("Lanes 5")
 
-  point_at_cell(tab, 5, 1)
-  tab.pointer_down()
-  tab.pointer_up()
+  press_at(tab, cell(5, 1))
   expect tab.is_visible("Add here")
   tab.click("Remove Legal")
   expect lanes(tab).size == 4 and not tab.is_visible("Add here")

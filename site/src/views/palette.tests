@@ -1,5 +1,5 @@
 import test_tabs { css, open_tab }
-import ../driving { faults, open_map, point_at_cell, step, verdict }
+import ../driving { cell, faults, open_map, point_at, step, verdict }
 
 with test_tabs
 
@@ -28,8 +28,8 @@ test "a new branch is a dead end until it gets an ending" {
 test "a double click puts a task in an empty place, where no run reaches it" {
   tab = open_tab("/")
   open_map(tab, "Expense claim")
-  point_at_cell(tab, 0, 5)
-  tab.double_click(css("#arrows"))
+  point_at(tab, cell(0, 5))
+  tab.double_click(css("#map"))
   expect tab.value("Lane") == "0" and verdict(tab) == "Unfinished"
   expect tab.texts(css("article.idle")) == ["1 step never happens No run gets through “Task 6”."]
   expect tab.bounding_box(step("Task 6")).y == tab.bounding_box(step("Pay it back")).y
