@@ -1,4 +1,4 @@
-import ../rules/nets { enriched, nested_net, net_of, random_net }
+import ../rules/nets { enriched, mixed_net, nested_net, net_of, random_net }
 import ../rules/space { Limit }
 import ./charts { add_numbered, arrows_of, branching, call_offs_of, chart_of, places_of }
 import ./examples { new_hire, purchase }
@@ -175,8 +175,7 @@ test "every call-off or change to branch endings that mends a map is offered, wh
   set_time_limit(120s)
   var offered = List<Change>()
   for seed in 0..3000 {
-    plain = if seed < 2000 { random_net(u64(seed)) } else { nested_net(u64(seed), 10) }
-    chart = chart_of(if seed % 2 == 0 { plain } else { enriched(plain, u64(seed)) })
+    chart = chart_of(mixed_net(seed, nested_from: 2000, size: 10, is_enriched: seed % 2 == 1))
     report = check(chart.net(), 100)
     if report.verdict != :faulty or report.hit_limit() { continue }
 

@@ -1,5 +1,5 @@
 import ../rules/faults { Trouble }
-import ../rules/nets { enriched, nested_net, net_of, random_net }
+import ../rules/nets { mixed_net, net_of }
 import ../rules/report { check }
 import ../rules/space { Limit }
 import ./charts { chart_of }
@@ -40,8 +40,7 @@ test "on random maps, accepting a fault moves just that one, and reopening puts 
   set_time_limit(120s)
   var verdicts = List<Verdict>()
   for seed in 0..600 {
-    plain = if seed < 300 { random_net(u64(seed)) } else { nested_net(u64(seed), 10) }
-    var chart = chart_of(if seed % 3 == 0 { enriched(plain, u64(seed)) } else { plain })
+    var chart = chart_of(mixed_net(seed, nested_from: 300, size: 10, is_enriched: seed % 3 == 0))
     report = check(chart.net(), 40)
     found = report.findings.map(finding => finding.fault)
     before = standing_of(chart, report)

@@ -1,7 +1,6 @@
 // Maps have to keep the answers that earlier builds gave. The numbers here were taken from those.
 import ./faults { faults_in }
-import ./net { Net }
-import ./nets { enriched, nested_net, random_net }
+import ./nets { mixed_net }
 import ./report { Finding, Report, check, judge }
 
 // Those builds didn't look for a task that's done one time after the other, or for a loop that
@@ -27,27 +26,23 @@ fn written(report: Report) -> Text {
   "{verdict.name} {report.state_count} {report.idle_steps} {findings}"
 }
 
-fn digest_of(nets: [Net]) -> Int {
+fn digest_of_maps(is_enriched: Bool) -> Int {
   var digest = 0
-  for net in nets {
+  for seed in 0..1000 {
+    net = mixed_net(seed, nested_from: 500, size: 6 + seed % 20, is_enriched)
     for byte in written(check(net, 200)).bytes { digest = (digest * 257 + byte) % 1_000_000_007 }
   }
 
   digest
 }
 
-fn plain_net(seed: Int) -> Net {
-  if seed < 500 { random_net(u64(seed)) } else { nested_net(u64(seed), 6 + seed % 20) }
-}
-
 // That build had no call-offs or branch endings.
 test "plain maps keep their verdicts, faults, runs and counts of states" {
   set_time_limit(120s)
-  expect digest_of(List.filled_by(1000, seed => plain_net(seed))) == 68_278_806
+  expect digest_of_maps(is_enriched: false) == 68_278_806
 }
 
 test "so do maps with call-offs and branch endings" {
   set_time_limit(120s)
-  expect digest_of(List.filled_by(1000, seed => enriched(plain_net(seed), u64(seed))))
-    == 129_891_150
+  expect digest_of_maps(is_enriched: true) == 129_891_150
 }

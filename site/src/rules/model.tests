@@ -3,7 +3,7 @@
 import ./faults { Fault, Trouble }
 import ./losses { Loss }
 import ./net { Kind, Link, Net, State }
-import ./nets { enriched, nested_net, racing_net, random_net, with_deadline }
+import ./nets { enriched, mixed_net, nested_net, racing_net, random_net, with_deadline }
 import ./report { Finding, Report, Verdict, check }
 import ./run { Run }
 import ./space { Limit }
@@ -322,7 +322,7 @@ test "the checker agrees with a plain model on small random maps, wherever it's 
   set_time_limit(120s)
   var reports = List<Report>()
   for seed in 0..1000 {
-    net = if seed < 600 { random_net(u64(seed)) } else { nested_net(u64(seed), 6 + seed % 8) }
+    net = mixed_net(seed, nested_from: 600, size: 6 + seed % 8)
     whole = compare(net, 60)
     for limit in 1..=whole.state_count + 1 { reports.push(compare(net, Limit(limit))) }
   }
@@ -350,8 +350,7 @@ test "the checker agrees with a plain model on maps with call-offs and branch en
   set_time_limit(120s)
   var reports = List<Report>()
   for seed in 0..1000 {
-    plain = if seed < 400 { random_net(u64(seed)) } else { nested_net(u64(seed), 6 + seed % 12) }
-    net = enriched(plain, u64(seed))
+    net = mixed_net(seed, nested_from: 400, size: 6 + seed % 12, is_enriched: true)
     whole = compare(net, 60)
     for limit in 1..=whole.state_count + 1 { reports.push(compare(net, Limit(limit))) }
   }

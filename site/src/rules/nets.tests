@@ -113,6 +113,13 @@ pub fn enriched(plain: Net, seed: u64) -> Net {
   Net { kinds, links }
 }
 
+// One of a series of maps, which are wholly random before the seed `nested_from`, and from then on
+// nested, with this many steps.
+pub fn mixed_net(seed: Int, nested_from: Int, size: Int, is_enriched: Bool = false) -> Net {
+  plain = if seed < nested_from { random_net(u64(seed)) } else { nested_net(u64(seed), size) }
+  if is_enriched { enriched(plain, u64(seed)) } else { plain }
+}
+
 // Two branches start together. Each step leads on or back, and choices often call work off, so one
 // branch may come to a step just as the other is taken away.
 pub fn racing_net(seed: u64) -> Net {
