@@ -1,6 +1,7 @@
 import test_tabs { BoundingBox, css, open_blank_tab, open_tab }
-import ./chart/charts { largest, scattered }
 import ./chart/examples { purchase }
+import ./chart/large_charts { largest }
+import ./chart/random_charts { scattered }
 import ./driving { lanes, open_file, open_map, step, verdict }
 
 with test_tabs

@@ -1,4 +1,5 @@
-import ./charts { arrows_of, letter, places_of }
+import ./charts { letter }
+import ./readers { arrows_of, places_of }
 
 test "a step after a task goes on its arrow, and moves the rest down if it has to" {
   var chart = letter()

@@ -1,4 +1,6 @@
-import ./charts { acceptances_of, arrows_of, largest, letter, places_of }
+import ./charts { letter }
+import ./large_charts { largest }
+import ./readers { acceptances_of, arrows_of, places_of }
 
 test "removing a step removes its arrows, and leaves the others on their steps" {
   var chart = letter()

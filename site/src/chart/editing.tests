@@ -1,4 +1,6 @@
-import ./charts { arrows_of, largest, letter, places_of }
+import ./charts { letter }
+import ./large_charts { largest }
+import ./readers { arrows_of, places_of }
 
 test "deleting a step in a chain joins its neighbors, but not one where arrows meet" {
   var chart = letter()

@@ -3,8 +3,10 @@ import ../rules/net { Kind }
 import ../rules/nets { enriched, nested_net }
 import ./adding { add_step }
 import ./chart { Chart, Refusal }
-import ./charts { call_offs_of, chart_of, refund_calling_off }
+import ./charts { refund_calling_off }
 import ./editing { delete_step }
+import ./random_charts { chart_of }
+import ./readers { call_offs_of }
 import ./sketch { step_named }
 
 test "a deleted step is no longer picked, and with no picks left the arrow is plain" {

@@ -1,7 +1,8 @@
 import ../rules/nets { enriched, mixed_net, nested_net, net_of, random_net }
 import ../rules/space { Limit }
-import ./charts { add_numbered, arrows_of, branching, call_offs_of, chart_of, places_of }
 import ./examples { new_hire, purchase }
+import ./random_charts { add_numbered, branching, chart_of }
+import ./readers { arrows_of, call_offs_of, places_of }
 import ./sketch { call_off, sketch, step }
 
 fn repairs_for(chart: Chart) -> List<Repair> {

@@ -2,8 +2,8 @@ import ../rules/faults { Trouble }
 import ../rules/nets { mixed_net, net_of }
 import ../rules/report { check }
 import ../rules/space { Limit }
-import ./charts { chart_of }
 import ./examples { new_hire }
+import ./random_charts { chart_of }
 
 fn twice(step: Size) -> Fault { Fault { trouble: :twice, step } }
 

@@ -1,7 +1,8 @@
 import random
 import ../chart/chart { Place }
-import ../chart/charts { hub, letter, scattered }
+import ../chart/charts { letter }
 import ../chart/examples
+import ../chart/random_charts { hub, scattered }
 import ../rules/net { Kind }
 import ./geometry { Area }
 

@@ -1,6 +1,7 @@
 // Accepting and reopening faults, on the page.
 import test_tabs { BrowserTab, css, open_tab, role, wait }
-import ../chart/charts { chart_of, chase, overdue, refund_with_chase }
+import ../chart/charts { chase, overdue, refund_with_chase }
+import ../chart/random_charts { chart_of }
 import ../driving {
   faults, is_judged, open_file, open_in_another_browser, open_map, pick, step, story, verdict,
 }

@@ -1,7 +1,6 @@
 import test_tabs { BrowserTab, css, open_blank_tab }
-import ../chart/chart { Chart }
-import ../chart/charts { hub }
 import ../chart/examples { purchase }
+import ../chart/random_charts { hub }
 import ../drawing/geometry { Area, Point, Route }
 import ../drawing/grid { Grid }
 import ../drawing/routes { route_arrows }

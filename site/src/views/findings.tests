@@ -1,7 +1,8 @@
 import test_tabs { BrowserTab, css, open_tab, role, wait }
 import ../chart/chart { Chart }
-import ../chart/charts { invoice, odometer, refund_calling_off, two_reviews }
+import ../chart/charts { invoice, refund_calling_off, two_reviews }
 import ../chart/examples { month_end, purchase, refund }
+import ../chart/large_charts { odometer }
 import ../chart/sketch { call_off, step_named }
 import ../rules/net { CallOff }
 import ../driving {

@@ -1,4 +1,4 @@
-import ../chart/charts { chart_of }
+import ../chart/random_charts { chart_of }
 import ../rules/nets { nested_net }
 import ../rules/report { check }
 
