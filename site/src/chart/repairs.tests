@@ -149,10 +149,11 @@ test "a choice that has to wait gets a join before it, if changing its kind woul
   expect changes_for(chart) == [:gather([3, 6], :parallel), :set_kind(2, :choice)]
 }
 
-fn is_newer(change: Change) -> Bool { change is :call_off(_) | :end_branches(_) }
+fn calls_off_or_ends_branches(change: Change) -> Bool { change is :call_off(_) | :end_branches(_) }
 
-// Both newer repairs, wherever they could go.
-fn every_newer_map(chart: Chart, report: Report) -> List<Chart> {
+// For each step, the map in which the decisions that lead to it call off everything else. Last
+// comes the map whose endings that leave work behind are branch endings.
+fn maps_that_call_off_or_end_branches(chart: Chart, report: Report) -> List<Chart> {
   var maps = List<Chart>(), ended = copy chart
   for target in 0..chart.steps.size {
     var next = copy chart
@@ -181,18 +182,19 @@ test "every call-off or change to branch endings that mends a map is offered, wh
     if report.verdict != :faulty or report.hit_limit() { continue }
 
     repairs = find_repairs(chart, report).repairs
-    newer = repairs.filter(repair => is_newer(repair.change))
-    sound = every_newer_map(chart, report).filter(it => check(it.net(), 100).verdict == :sound)
-    expect newer.all(repair => sound.has(repair.mended))
-    expect newer.size == min(sound.size, 3 - (repairs.size - newer.size))
-    offered.extend(newer.map(repair => repair.change))
+    listed = repairs.filter(repair => calls_off_or_ends_branches(repair.change))
+    sound = maps_that_call_off_or_end_branches(chart, report)
+      .filter(it => check(it.net(), 100).verdict == :sound)
+    expect listed.all(repair => sound.has(repair.mended))
+    expect listed.size == min(sound.size, 3 - (repairs.size - listed.size))
+    offered.extend(listed.map(repair => repair.change))
   }
 
   expect offered.count(change => change is :call_off(_)) >= 5
   expect offered.count(change => change is :end_branches(_)) >= 5
 }
 
-test "the newer repairs are still tried when the others have used up their tries" {
+test "call-offs and branch endings are still tried when the other repairs have used up their tries" {
   // Twelve arrows into one ending make 66 pairs, and it would take two diamonds to mend them.
   var chart = sketch("", ["A", "B", "C"], [], [])
   for kind in [Kind.start, :end, :choice] { _ = add_numbered(edit chart, kind) }

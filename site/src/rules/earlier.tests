@@ -5,21 +5,21 @@ import ./report { Finding, Report, check, judge }
 
 // Those builds didn't look for a task that's done one time after the other, or for a loop that
 // only an ending can stop.
-fn is_newer(finding: Finding) -> Bool {
+fn is_repeat_or_stoppable_loop(finding: Finding) -> Bool {
   (net, last) = (finding.run.net, finding.run.last())
   finding.scope == :while_open
     or (finding.fault.trouble == :twice and not faults_in(net, last, false).has(finding.fault))
 }
 
 fn written(report: Report) -> Text {
-  older = report.findings.filter(it => not is_newer(it))
-  verdict = if older.size == report.findings.size {
+  looked_for = report.findings.filter(it => not is_repeat_or_stoppable_loop(it))
+  verdict = if looked_for.size == report.findings.size {
     report.verdict
   } else {
-    judge(not older.is_empty(), not report.hit_limit(), report.idle_steps.is_empty())
+    judge(not looked_for.is_empty(), not report.hit_limit(), report.idle_steps.is_empty())
   }
 
-  findings = older.map(
+  findings = looked_for.map(
     it => "{it.fault.trouble.name} {it.fault.step} {it.run.moves} {it.run.last().counters}"
   )
 

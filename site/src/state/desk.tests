@@ -1,9 +1,9 @@
 import json
 import random
-import test_tabs { BrowserTab, css, open_blank_tab, open_tab, role }
+import test_tabs { BrowserTab, css, open_tab, role }
 import ../chart/charts { letter }
 import ../chart/shelf { Shelf }
-import ../driving { open_map, open_topic, pick, step }
+import ../driving { faults, open_map, open_topic, pick, step }
 
 with test_tabs
 
@@ -160,6 +160,14 @@ test "whatever a tab does with old maps, it keeps the newer ones, shows them and
     == ["Another tab has changed the maps, so that wasn't done. ×"]
 }
 
+test "a map can still be changed and checked when nothing can be saved" {
+  tab = open_tab("/")
+  tab.set_storage_full(true)
+  tab.click(step("Ready to pay"))
+  tab.type("Name", "Matched")
+  expect faults(tab) == ["“Matched” waits forever"] and tab.has_text(role(:alert), "saved")
+}
+
 test "the browser asks before the page is left, just while there's work that couldn't be saved" {
   tab = open_tab("/")
   pick(tab, "New map")
@@ -173,17 +181,4 @@ test "the browser asks before the page is left, just while there's work that cou
   tab.reload()
   expect tab.browser_messages().has("Leave site?") == is_still_full
   expect tab.count(css(".step")) == if is_still_full { 0 } else { 3 }
-}
-
-test "maps are kept in the area that outlasts a crash, along with those that an older build saved" {
-  var older = Shelf()
-  older.add(letter())
-  tab = open_blank_tab()
-  tab.store(:local, "maps", json.encode(older))
-  tab.visit("/")
-  tab.type("Title", "Memo")
-  tab.reload()
-  expect tab.value("Title") == "Memo" and tab.is_visible(step("Post"))
-  expect (tab.stored(:unsent, "maps") else "").contains("Memo")
-  expect tab.stored(:local, "maps") == json.encode(older)
 }

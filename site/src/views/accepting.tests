@@ -1,6 +1,6 @@
 // Accepting and reopening faults, on the page.
 import test_tabs { BrowserTab, css, open_tab, role, wait }
-import ../chart/charts { chase, overdue, refund_with_chase }
+import ../chart/charts { chase, refund_with_chase }
 import ../chart/random_charts { chart_of }
 import ../driving {
   faults, is_judged, open_file, open_in_another_browser, open_map, pick, step, story, verdict,
@@ -134,18 +134,6 @@ test "an accepted ending doesn't hide a loop that only it can stop" {
 
   tab.click("Reopen {refused}")
   expect is_judged(tab, "2 faults", "28")
-}
-
-test "a loop that an ending stops is endless, and one that's called off isn't" {
-  tab = open_tab("/")
-  open_file(tab, overdue())
-  expect is_judged(tab, "2 faults", "10")
-  expect faults(tab) == ["“Closed” leaves work behind", "“Wait” repeats forever"]
-
-  tab.press_in("Paid? → Closed", "enter")
-  tab.click(css(".call-off-menu"))
-  tab.click("Everything else")
-  expect is_judged(tab, "Sound", "6")
 }
 
 test "an acceptance is kept, but isn't shown, while its fault is absent" {

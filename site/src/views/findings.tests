@@ -1,6 +1,6 @@
 import test_tabs { BrowserTab, css, open_tab, role, wait }
 import ../chart/chart { Chart }
-import ../chart/charts { invoice, refund_calling_off, two_reviews }
+import ../chart/charts { invoice, overdue, refund_calling_off, two_reviews }
 import ../chart/examples { month_end, purchase, refund }
 import ../chart/large_charts { odometer }
 import ../chart/sketch { call_off, step_named }
@@ -67,6 +67,18 @@ test "a task that's done again after the case is sent back is rework" {
   tab = open_tab("/")
   open_map(tab, "Joint review")
   expect is_judged(tab, "Sound", "25")
+}
+
+test "a loop that an ending stops is endless, and one that's called off isn't" {
+  tab = open_tab("/")
+  open_file(tab, overdue())
+  expect is_judged(tab, "2 faults", "10")
+  expect faults(tab) == ["“Closed” leaves work behind", "“Wait” repeats forever"]
+
+  tab.press_in("Paid? → Closed", "enter")
+  tab.click(css(".call-off-menu"))
+  tab.click("Everything else")
+  expect is_judged(tab, "Sound", "6")
 }
 
 // It takes 38 steps to set the digits up, five for each of 4,095 counts, and two more to jam.

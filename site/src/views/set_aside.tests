@@ -17,6 +17,13 @@ fn damaged() -> Text {
   saved_with_letter().replace(`"from":11,"to":12`, `"from":11,"to":99`)
 }
 
+test "the page says so if what was saved can't be read" {
+  tab = open_tab("/")
+  tab.store(:local, "maps", "nonsense")
+  tab.reload()
+  expect tab.is_visible("Some saved maps couldn't be read, and have been set aside.")
+}
+
 test "one damaged map doesn't take the others with it" {
   tab = open_tab("/")
   tab.store(:unsent, "maps", damaged())
