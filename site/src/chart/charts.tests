@@ -110,6 +110,18 @@ pub fn invoice(calls_off: Bool = false, can_ask_again: Bool = false) -> Chart {
   chart
 }
 
+// A payment may have to be tried again, and an urgent invoice goes to be paid as well.
+pub fn invoice_with_retry() -> Chart {
+  var chart = invoice(calls_off: true)
+  (paying, paid) = (step_named(chart, "Pay supplier"), step_named(chart, "Paid"))
+  chart.disconnect(1)
+  went_through = chart.add_step(step(:choice, "Went through?", 0, 3, column: 1))
+  chart.connect(paying, went_through)
+  chart.connect(went_through, paying)
+  chart.connect(went_through, paid)
+  chart
+}
+
 // A side branch runs beside the real work, and each has an ending.
 pub fn side_branch() -> Chart {
   steps = [
@@ -123,6 +135,28 @@ pub fn side_branch() -> Chart {
   sketch("Side branch", ["Finance", "Support"], steps, [
     "Approved > Pay > Paid",
     "Approved > Tell requester > Told",
+  ])
+}
+
+// The join can't fire after “Cash”, but another branch always closes the case.
+pub fn cash_order() -> Chart {
+  steps = [
+    step(:start, "Order in", 0, 0),
+    step(:task, "Ship", 0, 1),
+    step(:task, "Check credit", 1, 1),
+    step(:choice, "Pay how?", 2, 1),
+    step(:end, "Closed", 0, 2),
+    step(:task, "Card", 2, 2),
+    step(:branch_end, "Cash", 2, 2, column: 1),
+    step(:parallel, "Ready", 1, 3),
+    step(:branch_end, "Booked", 1, 4),
+  ]
+
+  sketch("Cash order", ["Stores", "Finance", "Sales"], steps, [
+    "Order in > Ship > Closed",
+    "Order in > Check credit > Ready > Booked",
+    "Order in > Pay how? > Card > Ready",
+    "Pay how? > Cash",
   ])
 }
 
@@ -204,4 +238,25 @@ pub fn refund_with_chase() -> Chart {
   chart.connect(waiting, chasing)
   chart.connect(step_named(chart, "Explain the refusal"), chasing)
   chart
+}
+
+// An ending can stop the chasing. Nothing can stop the arguing, unless it leads to “Settled”.
+pub fn dispute(can_settle: Bool) -> Chart {
+  var steps: List<Step> = [
+    step(:start, "Due", 0, 0),
+    step(:choice, "Disputed?", 0, 1),
+    step(:task, "Remind", 0, 2),
+    step(:task, "Argue", 1, 2),
+    step(:task, "Chase", 0, 3),
+    step(:end, "Closed", 0, 3, column: 1),
+    step(:task, "Wait", 0, 4),
+    step(:task, "Escalate", 1, 3),
+  ]
+  if can_settle { steps.push(step(:end, "Settled", 1, 4)) }
+
+  sketch("Dispute", ["Sales", "Legal"], steps, [
+    "Due > Disputed? > Remind > Chase > Wait > Chase",
+    "Remind > Closed",
+    "Disputed? > Argue > Escalate > {if can_settle { "Settled" } else { "Argue" }}",
+  ])
 }

@@ -38,6 +38,19 @@ test "the key for Undo takes back a step that was just added, and leaves earlier
   expect tab.count(css(".step")) == 14 and tab.value(field) == text
 }
 
+test "the key for Undo does nothing while the help is open" {
+  tab = open_tab("/")
+  tab.click(step("Paid"))
+  tab.click("Delete step")
+  tab.click("How it works")
+  tab.press("ctrl+z")
+  tab.click("Close")
+  expect tab.count(css(".step")) == 12 and tab.count(css(".arrow")) == 14
+
+  tab.press("ctrl+z")
+  expect tab.count(css(".step")) == 13 and tab.count(css(".arrow")) == 15
+}
+
 test "the arrow keys move the selected step, as far as the map's edge" {
   tab = open_tab("/")
   tab.click(step("Need arises"))

@@ -1,9 +1,11 @@
 import json
-import test_tabs { css, open_tab }
+import test_tabs { css, open_tab, role }
 import ../chart/charts { letter }
-import ../driving { faults, open_bytes, open_in_another_browser, step }
+import ../driving { faults, open_bytes, open_in_another_browser, pick, step }
 
 with test_tabs
+
+const refusal = "That file isn't a map that was downloaded from this page."
 
 test "a downloaded map opens in another browser" {
   tab = open_tab("/")
@@ -38,6 +40,22 @@ test "a file that breaks a map's rules is refused" {
 
   tab = open_tab("/")
   open_bytes(tab, json.encode(letter()).replace(good, bad))
-  expect tab.is_visible("That file isn't a map that was downloaded from this page.")
+  expect tab.is_visible(refusal)
   expect tab.value("Title") == "Purchase"
+}
+
+test "a file can have 200,000 bytes, and no more" {
+  (size, title) = each((200_000, "Letter"), (200_001, "Purchase"))
+  tab = open_tab("/")
+  open_bytes(tab, json.encode(letter()).pad_end(size))
+  expect tab.value("Title") == title and tab.is_visible(refusal) == (size > 200_000)
+}
+
+test "a map with no title is listed and downloaded as “Untitled”" {
+  tab = open_tab("/")
+  tab.type("Title", "")
+  pick(tab, "Download this map")
+  expect tab.downloads().map(file => file.name) == ["Untitled.json"]
+  tab.click("Maps")
+  expect tab.texts(role(:menuitemradio))[..2] == ["Untitled", "New hire"]
 }

@@ -1,6 +1,6 @@
 // Accepting and reopening faults, on the page.
 import test_tabs { BrowserTab, css, open_tab, role, wait }
-import ../chart/charts { chase, refund_with_chase }
+import ../chart/charts { cash_order, chase, refund_with_chase }
 import ../chart/random_charts { chart_of }
 import ../driving {
   faults, is_judged, open_file, open_in_another_browser, open_map, pick, step, story, verdict,
@@ -134,6 +134,13 @@ test "an accepted ending doesn't hide a loop that only it can stop" {
 
   tab.click("Reopen {refused}")
   expect is_judged(tab, "2 faults", "28")
+}
+
+test "an accepted ending covers work that waits at a join, even one that can never fire" {
+  tab = open_tab("/")
+  open_file(tab, cash_order())
+  tab.click("Accept fault 1")
+  expect is_judged(tab, apart_from_one, "37") and faults(tab) == ["“Closed” leaves work behind"]
 }
 
 test "an acceptance is kept, but isn't shown, while its fault is absent" {

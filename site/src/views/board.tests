@@ -4,7 +4,7 @@ import ../chart/random_charts { hub }
 import ../drawing/geometry { Area, Point, Route }
 import ../drawing/grid { Grid }
 import ../drawing/routes { route_arrows }
-import ../driving { open_file, point_at, press_at, step }
+import ../driving { open_file, point_at, press_at, step, story }
 import ../rules/net { CallOff, Kind }
 
 with test_tabs
@@ -26,6 +26,17 @@ test "a click or a tap right on an arrow selects it, so Delete takes only that" 
   tab.press("delete")
   expect tab.count(css(".step")) == 13 and tab.count(css(".arrow")) == 14
   expect not tab.is_visible("Approved? → Place the order")
+}
+
+test "a click right on an arrow selects nothing during a walk" {
+  (tab, chart) = (open_page(false), purchase())
+  yes = route_arrows(chart, Grid(chart))[4]
+  tab.click("Walk through it")
+  press_at(tab, yes.point_at(yes.length() - 30.0))
+  tab.press("delete")
+  expect tab.count(css("#map .selected")) == 0
+  expect tab.count(css(".step")) == 13 and tab.count(css(".arrow")) == 15
+  expect story(tab) == "Click a glowing step to make it happen."
 }
 
 fn is_on(route: Route, point: Point) -> Bool {

@@ -1,6 +1,8 @@
 import test_tabs { BrowserTab, css, open_tab, role, wait }
 import ../chart/chart { Chart }
-import ../chart/charts { invoice, overdue, refund_calling_off, two_reviews }
+import ../chart/charts {
+  dispute, invoice, invoice_with_retry, overdue, refund_calling_off, two_reviews,
+}
 import ../chart/examples { month_end, purchase, refund }
 import ../chart/large_charts { odometer }
 import ../chart/sketch { call_off, step_named }
@@ -63,6 +65,26 @@ test "a task that's done twice with no loop in between happens twice, and can be
   expect is_judged(tab, "Sound, apart from 1 accepted fault", states)
 }
 
+test "a task that's on a loop itself still happens twice, if a second counter comes from outside" {
+  tab = open_tab("/")
+  open_file(tab, invoice_with_retry())
+  expect is_judged(tab, "1 fault", "23") and faults(tab) == ["“Pay supplier” happens twice"]
+  expect tab.texts(css(".finding small")) == ["5 steps"]
+  expect tab.texts(css(".finding p"))
+    == ["It's done, and then done again, with no loop in between."]
+}
+
+test "a task that's doubled in both ways has the card and the run of two counters that meet" {
+  tab = open_tab("/")
+  open_map(tab, "New hire")
+  expect tab.texts(css(".finding p"))[0]
+    == "Two counters reach this task, and each one sets it off."
+
+  tab.click("Replay fault 1")
+  moves = tab.texts(css(".moves li"))
+  expect moves.size == 8 and moves.count(move => move == "All set (lets one through) HR") == 2
+}
+
 test "a task that's done again after the case is sent back is rework" {
   tab = open_tab("/")
   open_map(tab, "Joint review")
@@ -79,6 +101,20 @@ test "a loop that an ending stops is endless, and one that's called off isn't" {
   tab.click(css(".call-off-menu"))
   tab.click("Everything else")
   expect is_judged(tab, "Sound", "6")
+}
+
+test "a loop that nothing can stop is listed in place of one that an ending can" {
+  tab = open_tab("/")
+  open_file(tab, dispute(can_settle: false))
+  expect is_judged(tab, "2 faults", "12")
+  expect faults(tab) == ["“Closed” leaves work behind", "“Escalate” repeats forever"]
+  expect tab.texts(css(".finding p"))[1] == "Once work is in this loop, it has no way out."
+
+  open_file(tab, dispute(can_settle: true))
+  expect is_judged(tab, "2 faults", "13")
+  expect faults(tab) == ["“Closed” leaves work behind", "“Wait” repeats forever"]
+  expect tab.texts(css(".finding p"))[1]
+    .ends_with("stops only when another branch closes the case.")
 }
 
 // It takes 38 steps to set the digits up, five for each of 4,095 counts, and two more to jam.

@@ -26,6 +26,15 @@ test "a map isn't called sound until the limit lets the search finish" {
   expect verdict(tab) == "Undecided" and tab.has_text(css(".verdict"), "limit of 500 states")
 }
 
+test "the limit goes back to 5,000 states at each visit" {
+  tab = open_tab("/")
+  open_map(tab, "Month-end close")
+  tab.type("Explore up to", "50,000 states")
+  expect verdict(tab) == "Sound"
+  tab.reload()
+  expect verdict(tab) == "Undecided" and tab.has_text(css(".verdict"), "limit of 5,000 states")
+}
+
 test "a fault that's found before the limit is reported, as perhaps not the only one" {
   tab = open_tab("/")
   open_map(tab, "Month-end close")
