@@ -1,6 +1,6 @@
 import test_tabs { css, open_tab, role, wait }
 import ../chart/charts { chase }
-import ../chart/examples { new_hire, purchase, refund }
+import ../chart/examples { month_end, new_hire, purchase, refund }
 import ../chart/sketch
 import ../driving { arrows_with, faults, open_file, open_map, step, steps_with, story }
 
@@ -131,4 +131,23 @@ test "the replay of an endless loop leaves the rework, and goes round the trap" 
 
   tab.type("Place in the run", "6")
   expect arrows_with(tab, chase(), "counter") == ["Chase → Wait"]
+}
+
+test "a lap isn't called endless once a lower limit has taken its loop off the list" {
+  set_time_limit(120s)
+  var chart = month_end()
+  closed = sketch.step_named(chart, "Books closed")
+  chart.set_kind(closed, :task)
+  audit = chart.add_step(sketch.step(:task, "Audit", 2, 8))
+  chart.connect(closed, audit)
+  chart.connect(audit, closed)
+
+  tab = open_tab("/")
+  open_file(tab, chart)
+  tab.type("Explore up to", "50,000 states")
+  tab.click("Replay fault 1")
+  tab.type("Place in the run", "30")
+  expect story(tab) == "The counters have been here before, and can never reach an ending."
+  tab.type("Explore up to", "500 states")
+  expect faults(tab).is_empty() and tab.texts(css(".story.danger")) == ["Books closed"]
 }

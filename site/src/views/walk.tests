@@ -1,5 +1,5 @@
 import test_tabs { BrowserTab, css, open_tab, wait }
-import ../chart/charts { invoice, refund_calling_off, side_branch }
+import ../chart/charts { invoice, onboarding, refund_calling_off, side_branch }
 import ../chart/examples { expense_claim, purchase, refund }
 import ../driving { arrows_with, open_file, open_map, step, story }
 
@@ -78,6 +78,23 @@ test "a walk points out a task's second time, unless a loop came in between" {
   tab.click(step("Pay supplier"))
   expect story(tab)
     == if asks_again { "Pay supplier" } else { "“Pay supplier” has now been done twice." }
+}
+
+test "counters are marked while two wait at a task, and not just because it was done twice" {
+  tab = open_tab("/")
+  open_file(tab, onboarding(["Laptop", "Desk", "Badge", "Keys"]))
+  tab.click("Walk through it")
+  click_steps(tab, [
+    "Offer signed", "Kick off", "Laptop", "Desk", "Badge", "Keys", "First day", "First day",
+  ])
+  wait(1s)
+  expect tab.texts(css(".story.danger")) == ["“First day” now has to be done twice."]
+  expect tab.count(css(".counter.at-fault")) == 2
+
+  tab.click(step("First day"))
+  wait(1s)
+  expect tab.texts(css(".story.danger")) == ["“First day” has now been done twice."]
+  expect tab.count(css(".counter")) == 2 and tab.count(css(".counter.at-fault")) == 0
 }
 
 test "a counter that's called off is seen to go, and the story says where it was waiting" {
