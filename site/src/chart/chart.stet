@@ -238,12 +238,13 @@ pub fn Chart.set_kind(edit self, step: Size, kind: Kind) {
 
 pub fn Chart.accept(edit self, fault: Fault) {
   claim succeeds
-    == ((old @steps[fault.step].kind, fault.trouble) is (:task, :twice) | (:end, :left_behind))
-  claim if fails { self == old self } else { @steps[fault.step].accepted == fault.trouble }
+    == ((old @steps[fault.step].kind, fault.symptom) is (:task, :twice_together | :twice_in_turn)
+      | (:end, :left_behind))
+  claim if fails { self == old self } else { @steps[fault.step].accepted == fault.trouble() }
   claim differs_only_in_acceptance(self, old self, fault.step)
 
-  if not can_accept(@steps[fault.step].kind, fault.trouble) { fail Refusal.cannot_accept }
-  @steps[fault.step].accepted = fault.trouble
+  if not can_accept(@steps[fault.step].kind, fault.trouble()) { fail Refusal.cannot_accept }
+  @steps[fault.step].accepted = fault.trouble()
 }
 
 pub fn Chart.reopen(edit self, step: Size) {

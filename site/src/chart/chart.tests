@@ -1,3 +1,4 @@
+import ../rules/faults { Symptom }
 import ./charts { letter }
 import ./large_charts { largest }
 import ./readers { acceptances_of, arrows_of, places_of }
@@ -83,24 +84,32 @@ test "no arrow leaves a branch ending, whether it's drawn or in a file" {
 
 fn accepting_letter() -> Chart {
   var chart = letter()
-  chart.accept(Fault { trouble: :twice, step: 2 })
-  chart.accept(Fault { trouble: :left_behind, step: 3 })
+  chart.accept(Fault { symptom: :twice_together, step: 2 })
+  chart.accept(Fault { symptom: :left_behind, step: 3 })
   chart
 }
 
 test "only a doubled task or an early ending can be accepted, by hand or in a file" {
-  (kind, trouble) = (each(Kind.all), each(Trouble.all))
+  kind = each(Kind.all)
+  (symptom, trouble) = each<(Symptom, Trouble)>(
+    (:jam, :jam),
+    (:twice_together, :twice),
+    (:twice_in_turn, :twice),
+    (:left_behind, :left_behind),
+    (:endless(:whole_case), :endless),
+    (:endless(:while_open), :endless),
+  )
   is_allowed = (kind, trouble) is (:task, :twice) | (:end, :left_behind)
   var chart = Chart("", "Only")
   chart.add_step(Step { kind, name: "A", place: Place { lane: 0, row: 0 } })
   file = json.encode(chart).replace(`"name":"A"`, `"name":"A","accepted":"` + trouble.name + `"`)
 
   if is_allowed {
-    chart.accept(Fault { trouble, step: 0 })
+    chart.accept(Fault { symptom, step: 0 })
     expect acceptances_of(chart) == ["{trouble.name} at A"]
     expect json.encode(chart).size == file.size and json.try_decode<Chart>(file) == chart
   } else {
-    expect chart.accept(Fault { trouble, step: 0 }) fails Refusal.cannot_accept
+    expect chart.accept(Fault { symptom, step: 0 }) fails Refusal.cannot_accept
     expect json.try_decode<Chart>(file) is none
   }
 }

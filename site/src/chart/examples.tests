@@ -2,7 +2,7 @@ import ../rules/report { check }
 
 fn faults_of(chart: Chart) -> List<Text> {
   findings = check(chart.net(), 500).findings
-  findings.map(it => "{it.fault.trouble.name} at {chart.steps[it.fault.step].name}")
+  findings.map(it => "{it.fault.trouble().name} at {chart.steps[it.fault.step].name}")
 }
 
 test "each example shows what it's meant to" {

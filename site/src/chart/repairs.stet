@@ -139,7 +139,7 @@ fn call_offs_to_try(chart: Chart, report: Report) -> List<Change> {
 
 // Any other kind of fault comes before the case ends, so branch endings would leave it as it is.
 fn only_ends_early(report: Report) -> Bool {
-  report.verdict == :faulty and report.findings.all(it => it.fault.trouble == :left_behind)
+  report.verdict == :faulty and report.findings.all(it => it.fault.symptom == :left_behind)
 }
 
 // Any repair has to mend the first fault, so these are the steps of its run, nearest first. A jam
@@ -148,7 +148,7 @@ fn suspects(report: Report) -> List<Size> {
   finding = report.findings.first() else return []
   var steps: List<Size> = [finding.fault.step]
   for arrow, link in report.net.links {
-    is_stuck = finding.fault.trouble == :jam and finding.run.last().holds(arrow)
+    is_stuck = finding.fault.symptom == :jam and finding.run.last().holds(arrow)
     if is_stuck and not steps.has(link.to) { steps.push(link.to) }
   }
 

@@ -167,7 +167,7 @@ fn maps_that_call_off_or_end_branches(chart: Chart, report: Report) -> List<Char
   }
 
   for finding in report.findings {
-    if finding.fault.trouble == :left_behind { ended.set_kind(finding.fault.step, :branch_end) }
+    if finding.fault.trouble() == :left_behind { ended.set_kind(finding.fault.step, :branch_end) }
   }
 
   maps + [ended]

@@ -1,5 +1,5 @@
 // How a map stands once its accepted faults are set apart. The checker never hears of them.
-import ../rules/faults { Fault }
+import ../rules/faults { Fault, Trouble }
 import ../rules/loops { can_finish }
 import ../rules/net { Net }
 import ../rules/report { Report, Verdict, check, ends_with, is_finished, judge }
@@ -33,7 +33,7 @@ pub fn standing_of(chart: Chart, report: Report) -> Standing {
   var open = List<Fault>(), accepted = List<Fault>()
   for finding in report.findings {
     fault = finding.fault
-    is_accepted = chart.steps.get(fault.step)?.accepted == fault.trouble
+    is_accepted = chart.steps.get(fault.step)?.accepted == fault.trouble()
     if is_accepted { accepted.push(fault) } else { open.push(fault) }
   }
 
@@ -42,8 +42,13 @@ pub fn standing_of(chart: Chart, report: Report) -> Standing {
 }
 
 spec fn is_lived_with(chart: Chart, fault: Fault) -> Bool {
-  fault.trouble is :twice | :left_behind
-    and any at, step in chart.steps { at == fault.step and step.accepted == fault.trouble }
+  any at, step in chart.steps {
+    at == fault.step and match fault.symptom {
+      :twice_together | :twice_in_turn => step.accepted == Trouble.twice
+      :left_behind => step.accepted == Trouble.left_behind
+      :jam | :endless(_) => false
+    }
+  }
 }
 
 // No run has an endless loop or a jam, since neither of those faults is ever lived with.
@@ -69,6 +74,10 @@ pub proof fn green_hides_nothing(chart: Chart, limit: Limit) {
     }
 
     standing = standing_of(chart, report)
+    prove if standing.open.is_empty() {
+      every finding in report.findings { is_lived_with(chart, finding.fault) }
+    }
+
     prove if standing.open.first() is some(fault) { standing.open.has(fault) }
     prove if report.idle_steps.first() is some(step) { report.idle_steps.has(step) }
   }

@@ -5,9 +5,9 @@ import ../rules/space { Limit }
 import ./examples { new_hire }
 import ./random_charts { chart_of }
 
-fn twice(step: Size) -> Fault { Fault { trouble: :twice, step } }
+fn twice(step: Size) -> Fault { Fault { symptom: :twice_together, step } }
 
-fn left_behind(step: Size) -> Fault { Fault { trouble: :left_behind, step } }
+fn left_behind(step: Size) -> Fault { Fault { symptom: :left_behind, step } }
 
 fn accepting(take chart: Chart, faults: [Fault], limit: Limit = 100) -> Standing {
   for fault in faults { chart.accept(fault) }
@@ -28,7 +28,7 @@ test "a search that hits its limit isn't sound, though all that it found is acce
 test "a doubled task that's accepted is still a dead end" {
   chart = chart_of(net_of([:start, :task, :task], [(0, 1), (0, 2), (1, 2)]))
   expect accepting(chart, [twice(2)])
-    == Standing { verdict: :faulty, open: [Fault { trouble: :jam, step: 2 }], accepted: [twice(2)] }
+    == Standing { verdict: :faulty, open: [Fault { symptom: :jam, step: 2 }], accepted: [twice(2)] }
 }
 
 test "work that's always left behind never happens, so accepting that leaves the map unfinished" {
@@ -48,7 +48,7 @@ test "on random maps, accepting a fault moves just that one, and reopening puts 
 
     var moved = List<Fault>()
     for fault in reverse found {
-      if fault.trouble is :jam | :endless { continue }
+      if fault.trouble() is :jam | :endless { continue }
       chart.accept(fault)
       moved.insert(0, fault)
       standing = standing_of(chart, check(chart.net(), 40))

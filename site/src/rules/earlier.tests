@@ -1,14 +1,11 @@
 // Maps have to keep the answers that earlier builds gave. The numbers here were taken from those.
-import ./faults { faults_in }
 import ./nets { mixed_net }
 import ./report { Finding, Report, check, judge }
 
 // Those builds didn't look for a task that's done one time after the other, or for a loop that
 // only an ending can stop.
 fn is_repeat_or_stoppable_loop(finding: Finding) -> Bool {
-  (net, last) = (finding.run.net, finding.run.last())
-  finding.scope == :while_open
-    or (finding.fault.trouble == :twice and not faults_in(net, last, false).has(finding.fault))
+  finding.fault.symptom is :twice_in_turn | :endless(:while_open)
 }
 
 fn written(report: Report) -> Text {
@@ -20,7 +17,7 @@ fn written(report: Report) -> Text {
   }
 
   findings = looked_for.map(
-    it => "{it.fault.trouble.name} {it.fault.step} {it.run.moves} {it.run.last().counters}"
+    it => "{it.fault.trouble().name} {it.fault.step} {it.run.moves} {it.run.last().counters}"
   )
 
   "{verdict.name} {report.state_count} {report.idle_steps} {findings}"

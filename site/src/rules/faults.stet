@@ -1,7 +1,8 @@
 // What it means for something to go wrong.
 import json { Json }
-import ./net { Kind, Move, Net, State }
+import ./net { Kind, Move, Net, Scope, State }
 
+// The kinds of fault, as a saved acceptance names them.
 pub type Trouble = jam | twice | left_behind | endless
 pub Trouble is Json
 
@@ -12,7 +13,26 @@ pub table can_accept(kind: Kind, trouble: Trouble) -> Bool {
   _     | _            => false
 }
 
-pub data Fault { trouble: Trouble, step: Size }
+// Just how something goes wrong. A task is set off by two counters that wait at it together, or is
+// done one time after the other. An endless loop whose scope is `while_open` can be stopped, but
+// only by an ending that closes the case.
+pub type Symptom = jam | twice_together | twice_in_turn | left_behind | endless(Scope)
+
+pub data Fault { symptom: Symptom, step: Size }
+
+pub fn Fault.trouble(self) -> Trouble {
+  match @symptom {
+    :jam => :jam
+    :twice_together | :twice_in_turn => :twice
+    :left_behind => :left_behind
+    :endless(_) => :endless
+  }
+}
+
+// A report lists only one of the faults that are alike.
+pub fn Fault.is_like(self, other: Fault) -> Bool {
+  @step == other.step and @trouble() == other.trouble()
+}
 
 pub spec fn is_stuck(net: Net, state: State) -> Bool {
   state.phase == :running and every move: Move { not net.allows(state, move) }
@@ -45,12 +65,12 @@ fn has_company(net: Net, state: State, arrow: Size, step: Size) -> Bool {
 // and repeats.stet look for those.
 pub spec fn shows(net: Net, state: State, fault: Fault) -> Bool {
   step = fault.step
-  match fault.trouble {
+  match fault.symptom {
     :jam => is_stuck(net, state) and has_counter(net, state, step)
-    :twice =>
+    :twice_together =>
       state.phase == :running and net.is_kind(step, :task) and has_two_counters(net, state, step)
     :left_behind => state.phase == :ended(step) and any count in state.counters { count > 0 }
-    :endless => false
+    :twice_in_turn | :endless(_) => false
   }
 }
 
@@ -58,16 +78,16 @@ pub spec fn shows(net: Net, state: State, fault: Fault) -> Bool {
 pub fn faults_in(net: Net, state: State, is_jammed: Bool) -> List<Fault> {
   proved require if is_jammed { is_stuck(net, state) }
   claim every fault in result {
-    shows(net, state, fault) and (is_jammed or fault.trouble != :jam)
+    shows(net, state, fault) and (is_jammed or fault.symptom != :jam)
   }
 
   claim every fault: Fault {
-    if shows(net, state, fault) and (is_jammed or fault.trouble != :jam) { result.has(fault) }
+    if shows(net, state, fault) and (is_jammed or fault.symptom != :jam) { result.has(fault) }
   }
 
   match state.phase {
     :ended(step) if state.counters.any(count => count > 0) => [
-      Fault { trouble: :left_behind, step },
+      Fault { symptom: :left_behind, step },
     ]
     :running => faults_under_way(net, state, is_jammed)
     else => []
@@ -81,9 +101,9 @@ fn faults_under_way(net: Net, state: State, is_jammed: Bool) -> List<Fault> {
 
     if not state.holds(arrow) { continue }
     step = link.to
-    if is_jammed { faults.push(Fault { trouble: :jam, step }) }
+    if is_jammed { faults.push(Fault { symptom: :jam, step }) }
     if net.is_kind(step, :task) and has_company(net, state, arrow, step) {
-      faults.push(Fault { trouble: :twice, step })
+      faults.push(Fault { symptom: :twice_together, step })
     }
   }
 
@@ -101,6 +121,6 @@ spec fn lists_faults_of(
 
   step = net.links[arrow].to
   is_doubled = net.is_kind(step, :task) and has_company(net, state, arrow, step)
-  (not is_jammed or faults.has(Fault { trouble: :jam, step }))
-    and (not is_doubled or faults.has(Fault { trouble: :twice, step }))
+  (not is_jammed or faults.has(Fault { symptom: :jam, step }))
+    and (not is_doubled or faults.has(Fault { symptom: :twice_together, step }))
 }

@@ -160,22 +160,21 @@ fn plain_repeats(net: Net, states: [Plain]) -> Map<Fault, Int> {
   var repeats = Map<Fault, Int>()
   for step, kind in net.kinds {
     if kind != :task { continue }
-    repeats[Fault { trouble: :twice, step }] = fewest_moves_to_repeat(turns, step) else continue
+    fault = Fault { symptom: :twice_in_turn, step }
+    repeats[fault] = fewest_moves_to_repeat(turns, step) else continue
   }
 
   repeats
 }
 
-fn is_repeat(net: Net, finding: Finding) -> Bool {
-  finding.fault.trouble == :twice
-    and not plain_faults(net, as_plain(finding.run.last())).has(finding.fault)
-}
+fn together(task: Size) -> Fault { Fault { symptom: :twice_together, step: task } }
 
 fn expect_repeat(net: Net, run: Run, task: Size) {
   (steps, loops) = (run.steps(), loop_arrows(net))
   last = steps.size - 1
   first = steps[..last].find_last_where(step => step == task) else panic("it's done only once")
   expect steps[last] == task and net.kinds[task] == :task
+  expect not plain_faults(net, as_plain(run.last())).has(together(task))
   for at in first + 1..last {
     (before, after) = (as_plain(run.states[at]), as_plain(run.states[at + 1]))
     expect turns_from(net, before, loops)
@@ -187,10 +186,10 @@ fn plain_faults(net: Net, state: Plain) -> List<Fault> {
   var faults = List<Fault>()
   waiting_at = state.counters.map(arrow => net.links[arrow].to)
   for step in waiting_at {
-    if state.ending is some(ending) { return [Fault { trouble: :left_behind, step: ending }] }
-    if is_stopped(net, state) { faults.push(Fault { trouble: :jam, step }) }
+    if state.ending is some(ending) { return [Fault { symptom: :left_behind, step: ending }] }
+    if is_stopped(net, state) { faults.push(Fault { symptom: :jam, step }) }
     if net.kinds[step] == :task and waiting_at.count(other => other == step) > 1 {
-      faults.push(Fault { trouble: :twice, step })
+      faults.push(together(step))
     }
   }
 
@@ -214,8 +213,9 @@ fn expect_real(net: Net, finding: Finding, distances: Map<Plain, Int>, limit: Li
   expect_legal(net, finding.run)
   (states, steps) = (finding.run.states.map(as_plain), finding.run.steps())
   last = states[steps.size]
-  if is_repeat(net, finding) { return expect_repeat(net, finding.run, finding.fault.step) }
-  if finding.fault.trouble != :endless {
+  symptom = finding.fault.symptom
+  if symptom == :twice_in_turn { return expect_repeat(net, finding.run, finding.fault.step) }
+  if symptom is not :endless(_) {
     expect plain_faults(net, last).has(finding.fault)
     expect steps.size
       == distances
@@ -231,14 +231,14 @@ fn expect_real(net: Net, finding: Finding, distances: Map<Plain, Int>, limit: Li
   expect steps[states.find(last) else panic("it was just counted")] == finding.fault.step
 
   // Whatever happens next, the counters can come back to where they are.
-  open = if finding.scope == :while_open { never_closing(net) } else { net }
+  open = if symptom == :endless(:while_open) { never_closing(net) } else { net }
   later = reachable(open, last, limit)
   expect later.size < limit
   for state, _ in later { expect reachable(open, state, limit).has(last) }
 
   // It's said that an ending can stop it just if one can.
   can_close = later.any((state, _) => next_states(net, state).any(next => next.ending is not none))
-  expect can_close == (finding.scope == :while_open)
+  expect can_close == (symptom == :endless(:while_open))
 }
 
 // The steps that lose a counter if this arrow is taken now.
@@ -272,7 +272,7 @@ fn compare(net: Net, limit: Limit) -> ignorable Report {
   found = report.findings.map(finding => finding.fault)
   expect report.state_count == min(distances.size, limit)
   expect report.hit_limit() == (distances.size >= limit)
-  expect Set.of(found).size == found.size
+  expect Set.of(found.map(fault => (fault.trouble(), fault.step))).size == found.size
   for finding in report.findings { expect_real(net, finding, distances, limit) }
   expect report.losses.map(loss => loss.arrow)
     == arrows_where(net, link => link.call_off is not none)
@@ -285,18 +285,18 @@ fn compare(net: Net, limit: Limit) -> ignorable Report {
 
   states = distances.keys()
   faults = Set.of(states.flat_map(state => plain_faults(net, state)))
-  repeats = plain_repeats(net, states).filter((fault, _) => not faults.has(fault))
+  repeats = plain_repeats(net, states).filter((fault, _) => not faults.has(together(fault.step)))
   idle_steps = List
     .filled_by(net.kinds.size, step => Size(step))
     .filter(step => states.all(state => results_of(net, state, step).is_empty()))
 
-  expect Set.of(found.filter(fault => fault.trouble != :endless and not repeats.has(fault)))
+  expect Set.of(found.filter(fault => fault.trouble() != :endless and not repeats.has(fault)))
     == faults
   expect Map.of(
-    report.findings.filter(it => is_repeat(net, it)),
+    report.findings.filter(it => it.fault.symptom == :twice_in_turn),
     it => (it.fault, Int(it.run.moves.size)),
   ) == repeats
-  expect found.count(fault => fault.trouble == :endless)
+  expect found.count(fault => fault.trouble() == :endless)
     == Int(has_endless_loop(net, states) or has_endless_loop(never_closing(net), states))
   expect report.idle_steps == idle_steps
   expect report.verdict == match (found.is_empty(), idle_steps.is_empty()) {
@@ -312,7 +312,7 @@ fn compare(net: Net, limit: Limit) -> ignorable Report {
 fn expect_variety(reports: [Report]) {
   for verdict in Verdict.all { expect reports.count(it => it.verdict == verdict) >= 5 }
   for trouble in Trouble.all {
-    troubled = reports.filter(it => it.findings.any(finding => finding.fault.trouble == trouble))
+    troubled = reports.filter(it => it.findings.any(finding => finding.fault.trouble() == trouble))
     expect troubled.count(it => it.hit_limit()) >= 5
     expect troubled.count(it => not it.hit_limit()) >= 5
   }
@@ -368,8 +368,8 @@ test "the checker agrees with a plain model on maps where two branches race" {
     report = compare(net, 100)
     compare(net, Limit(report.state_count.ceil_div(2)))
     if report.hit_limit() { continue }
-    if report.findings.any(it => is_repeat(net, it)) { repeating += 1 }
-    if report.findings.all(it => it.fault.trouble != :twice) { clear += 1 }
+    if report.findings.any(it => it.fault.symptom == :twice_in_turn) { repeating += 1 }
+    if report.findings.all(it => it.fault.trouble() != :twice) { clear += 1 }
   }
 
   expect repeating >= 50 and clear >= 50
@@ -386,8 +386,8 @@ test "the checker agrees with a plain model on maps where another branch closes 
     report = compare(net, 100)
     compare(net, Limit(report.state_count.ceil_div(2)))
     if report.hit_limit() { continue }
-    if report.findings.any(it => it.scope == :while_open) { cut_short += 1 }
-    if report.findings.all(it => it.fault.trouble != :endless) { clear += 1 }
+    if report.findings.any(it => it.fault.symptom == :endless(:while_open)) { cut_short += 1 }
+    if report.findings.all(it => it.fault.trouble() != :endless) { clear += 1 }
   }
 
   expect cut_short >= 30 and clear >= 30

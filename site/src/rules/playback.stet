@@ -28,29 +28,37 @@ pub fn Playback.arrows_called_off(self) -> List<Size> {
 
 pub fn Playback.next_moves(self) -> List<Move> { @run.net.moves_from(@state()) }
 
-// What has gone wrong at this moment.
+// What has gone wrong at this moment. No one moment shows that a loop is endless.
 pub fn Playback.faults(self) -> List<Fault> {
+  claim every fault: Fault {
+    is_second_time = fault.symptom == :twice_in_turn and repeats(@run, @position, fault.step)
+    result.has(fault) == (shows(@run.net, @state(), fault) or is_second_time)
+  }
+
+  var faults = @faults_of_counters()
+  if repeated_task(@run, @position) is some(step) {
+    faults.push(Fault { symptom: :twice_in_turn, step })
+  }
+
+  faults
+}
+
+// The faults that can be seen in where the counters lie, and so are marked on them.
+pub fn Playback.faults_of_counters(self) -> List<Fault> {
   claim every fault: Fault { result.has(fault) == shows(@run.net, @state(), fault) }
 
   is_jammed = @state().phase == :running and @next_moves().is_empty()
   faults_in(@run.net, @state(), is_jammed)
 }
 
-// The task that the last move did for the second time, unless that was rework.
-pub fn Playback.repeated_task(self) -> Size? {
-  claim every task: Size { (result == task) == repeats(@run, @position, task) }
-
-  repeated_task(@run, @position)
-}
-
 // The empty arrows that a jammed join will wait on forever.
 pub fn Playback.awaited_arrows(self) -> List<Size> {
-  (net, faults) = (@run.net, @faults())
+  (net, faults) = (@run.net, @faults_of_counters())
   var arrows = List<Size>()
   for arrow, link in net.links {
     is_join = net.is_kind(link.to, :parallel) and net.has_way_out(link.to)
     if is_join
-        and faults.has(Fault { trouble: :jam, step: link.to })
+        and faults.has(Fault { symptom: :jam, step: link.to })
         and not @state().holds(arrow) {
       arrows.push(arrow)
     }

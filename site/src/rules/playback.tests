@@ -10,7 +10,7 @@ test "a jam shows only at the end of its run, with the arrow that stays empty" {
 
   playback.seek(99)
   expect playback.position == 3 and playback.last_step() == 2
-  expect playback.faults() == [Fault { trouble: :jam, step: 4 }]
+  expect playback.faults() == [Fault { symptom: :jam, step: 4 }]
   expect playback.awaited_arrows() == [4]
 
   playback.seek(-1)

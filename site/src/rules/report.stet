@@ -9,19 +9,19 @@ import ./repeats { ends_with_repeat, find_repeats, never_repeats }
 import ./run { Run }
 import ./space { Limit, Space, explore, nothing_is_missed, shorter_runs_end_earlier }
 
-// An endless loop whose scope is `while_open` can be stopped, but only by an ending that closes the
-// case.
-pub type Finding {
-  pub readonly fault: Fault,
-  pub readonly run: Run,
-  pub readonly scope: Scope = :whole_case,
-}
+// A fault, and a run that leads to it.
+pub type Finding { pub readonly fault: Fault, pub readonly run: Run }
   // Every reported jam comes with a legal sequence of steps that reaches it.
-  claim if @fault.trouble == :jam { is_stuck(@run.net, @run.last()) }
-  claim @fault.trouble == :endless or ends_with(@run, @fault)
-  claim if @fault.trouble == :endless { repeats_forever(@run, @scope, @fault.step) }
+  claim if @fault.symptom == :jam { is_stuck(@run.net, @run.last()) }
+  claim match @fault.symptom {
+    :endless(scope) => repeats_forever(@run, scope, @fault.step)
+    else => ends_with(@run, @fault)
+  }
   claim not shows(@run.net, @run.last(), @fault)
     or takes_at_least(@run.net, @fault, @run.moves.size)
+  claim if @fault.symptom == :twice_in_turn {
+    not shows(@run.net, @run.last(), Fault { symptom: :twice_together, step: @fault.step })
+  }
 
 // A map is `unfinished` if no run goes wrong, but it has no start or has steps that never happen.
 pub type Verdict = sound | faulty | undecided | unfinished
@@ -140,20 +140,20 @@ fn add_repeats(space: Space, edit findings: List<Finding>) {
 
   claim if space.is_complete() {
     every task: Size {
-      never_repeats(space.net, task) or is_listed(findings, Fault { trouble: :twice, step: task })
+      never_repeats(space.net, task) or is_listed_as_twice(findings, task)
     }
   }
 
-  doubled = findings.filter(it => it.fault.trouble == :twice).map(it => it.fault.step)
+  doubled = findings.filter(it => it.fault.symptom == :twice_together).map(it => it.fault.step)
   for (step, run) in find_repeats(space, doubled) {
-    findings.push(Finding { fault: Fault { trouble: :twice, step }, run })
+    findings.push(Finding { fault: Fault { symptom: :twice_in_turn, step }, run })
   }
 }
 
 // A loop that nothing can stop comes before one that only an ending can.
 fn endless_loop_in(space: Space) -> Finding? {
   claim if result is some(finding) {
-    finding.run.net == space.net and finding.fault.trouble == :endless
+    finding.run.net == space.net and finding.fault.symptom is :endless(_)
   }
 
   claim if result is none and space.is_complete() {
@@ -162,7 +162,7 @@ fn endless_loop_in(space: Space) -> Finding? {
 
   for scope in [Scope.whole_case, Scope.while_open] {
     (run, step) = find_endless_loop(space, scope) else continue
-    return Finding { fault: Fault { trouble: :endless, step }, run, scope }
+    return Finding { fault: Fault { symptom: :endless(scope), step }, run }
   }
 
   none
@@ -171,7 +171,7 @@ fn endless_loop_in(space: Space) -> Finding? {
 // The run's last state shows the fault, or its last move does a task for the second time.
 pub spec fn ends_with(run: Run, fault: Fault) -> Bool {
   shows(run.net, run.last(), fault)
-    or (fault.trouble == :twice and ends_with_repeat(run, fault.step))
+    or (fault.symptom == :twice_in_turn and ends_with_repeat(run, fault.step))
 }
 
 pub spec fn never_goes_wrong(net: Net) -> Bool {
@@ -186,12 +186,16 @@ pub spec fn is_finished(net: Net) -> Bool {
   net.kinds.has(:start) and every step in 0..net.kinds.size { can_happen(net, step) }
 }
 
-// One endless loop stands for them all.
+// One endless loop stands for them all, and a task that happens twice in both ways is listed once.
 spec fn lists_every_fault(net: Net, findings: [Finding]) -> Bool {
   every run: Run {
     if run.net == net {
-      (can_finish(net, run.last()) or findings.any(finding => finding.fault.trouble == :endless))
-        and every fault: Fault { not ends_with(run, fault) or is_listed(findings, fault) }
+      (can_finish(net, run.last()) or findings.any(finding => finding.fault.symptom is :endless(_)))
+        and every fault: Fault {
+          not ends_with(run, fault)
+            or is_listed(findings, fault)
+            or (fault.symptom == :twice_in_turn and is_listed_as_twice(findings, fault.step))
+        }
     }
   }
 }
@@ -200,11 +204,16 @@ spec fn is_listed(findings: [Finding], fault: Fault) -> Bool {
   any finding in findings { finding.fault == fault }
 }
 
+spec fn is_listed_as_twice(findings: [Finding], step: Size) -> Bool {
+  is_listed(findings, Fault { symptom: :twice_together, step })
+    or is_listed(findings, Fault { symptom: :twice_in_turn, step })
+}
+
 // A jam is only seen in a state that has been explored.
 spec fn lists_faults_up_to(space: Space, findings: [Finding], count: Size) -> Bool {
   every number, state in space.states {
     every fault: Fault {
-      is_seen = number < count and (fault.trouble != :jam or number < space.exits.size)
+      is_seen = number < count and (fault.symptom != :jam or number < space.exits.size)
       if is_seen and shows(space.net, state, fault) { is_listed(findings, fault) }
     }
   }

@@ -4,7 +4,7 @@ import ./nets { net_of, two_branches }
 
 // Each fault, with its step and the steps of its run.
 fn found(report: Report) -> List<(Trouble, Size, List<Size>)> {
-  report.findings.map(finding => (finding.fault.trouble, finding.fault.step, finding.run.steps()))
+  report.findings.map(finding => (finding.fault.trouble(), finding.fault.step, finding.run.steps()))
 }
 
 test "branches that meet as they split are sound" {
@@ -57,7 +57,8 @@ test "rework beside an endless loop isn't blamed for it" {
     [(0, 1), (1, 2), (2, 1), (2, 3), (0, 4), (4, 5), (5, 4)],
   )
 
-  expect check(net, 100).findings.map(it => it.fault) == [Fault { trouble: :endless, step: 5 }]
+  expect check(net, 100).findings.map(it => it.fault)
+    == [Fault { symptom: :endless(:whole_case), step: 5 }]
 }
 
 test "a loop is endless if every side of its choice comes back" {
@@ -90,7 +91,7 @@ fn many_doomed_states() -> Net {
 test "a trap is found behind 50,000 states of rework" {
   report = check(many_doomed_states(), 60_000)
   expect report.state_count == 15 * 15 * 15 * 15 + 1
-  expect report.findings.map(it => it.fault) == [Fault { trouble: :endless, step: 10 }]
+  expect report.findings.map(it => it.fault) == [Fault { symptom: :endless(:whole_case), step: 10 }]
 }
 
 test "several starts are alternatives" {

@@ -1,8 +1,9 @@
 // The run that's being played on the map, if there is one.
 import ../rules/faults { Fault }
-import ../rules/net { Move, Net }
+import ../rules/net { Move, Net, Scope }
 import ../rules/playback { Playback }
 import ../rules/run { Run }
+import ./checker
 import ./editor
 
 const milliseconds_a_move = 800.0
@@ -13,7 +14,7 @@ pub var playback: Playback? = none
 pub type Subject = by_hand | fault(Fault) | call_off(arrow: Size)
 
 pub var subject = Subject.by_hand
-pub live fault: Fault? = if @subject is :fault(found) { found } else { none }
+live fault: Fault? = if @subject is :fault(found) { found } else { none }
 
 // How far the counters have got through the last move, from 0 to 1.
 pub var progress = 1.0
@@ -100,6 +101,17 @@ pub live offers: Map<Size, List<Move>> = if @playback is some(shown) and not @is
   shown.offers()
 } else {
   Map()
+}
+
+pub fn is_about(listed: Fault) -> Bool { @fault is some(found) and found.is_like(listed) }
+
+// A lower limit can take a fault off the list while it's being replayed.
+pub live is_about_open_fault = checker.standing.open.any(listed => is_about(listed))
+
+// The scope of the endless loop that the replay has just gone round.
+pub live lap: Scope? = match @fault?.symptom {
+  some(:endless(scope)) if @playback?.is_at_end() == true => scope
+  else => none
 }
 
 // The end of a replay is about the step at fault, which may not have made the last move.

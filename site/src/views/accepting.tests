@@ -217,7 +217,7 @@ test "a map with the most steps can have every fault accepted" {
   kinds = [Kind.start] + List.filled(98, Kind.task) + [Kind.end]
   links = List.filled_by(99, at => (Size(at), Size(at + 1)))
   var chart = chart_of(net_of(kinds, links + [(0, 2)]))
-  for at in 2..99 { chart.accept(Fault { trouble: :twice, step: at }) }
+  for at in 2..99 { chart.accept(Fault { symptom: :twice_together, step: at }) }
 
   tab = open_tab("/")
   tab.type("Explore up to", "50,000 states")

@@ -5,7 +5,7 @@ import ../state/replay
 
 // The counters of a run, and a ring on each arrow where one is waited for in vain.
 pub view Counters(playback: Playback, routes: [Route]) {
-  live faults = playback.faults()
+  live faults = playback.faults_of_counters()
 
   is_still = replay.progress >= 1.0
 
@@ -21,7 +21,7 @@ pub view Counters(playback: Playback, routes: [Route]) {
   for at, counter in counters_of(playback, routes, replay.progress) key at {
     step = playback.run.net.links[counter.arrow].to
     is_at_fault =
-      is_still and @faults.any(fault => fault.trouble == :left_behind or fault.step == step)
+      is_still and @faults.any(fault => fault.symptom == :left_behind or fault.step == step)
 
     <g
       class="counter"

@@ -84,7 +84,7 @@ view FindingCard(fault: Fault, number: Int?) {
         >
           "Reopen"
         </button>
-      } else if can_accept(step.kind, fault.trouble) {
+      } else if can_accept(step.kind, fault.trouble()) {
         <button
           id="accept-{fault.step}"
           class="end"
@@ -95,7 +95,7 @@ view FindingCard(fault: Fault, number: Int?) {
         </button>
       }
     </div>
-    if replay.fault == fault and replay.playback is some(playback) {
+    if replay.is_about(fault) and replay.playback is some(playback) {
       <MoveList chart={desk.chart} playback={playback}/>
     }
   </article>

@@ -2,18 +2,17 @@
 import icons
 import ../chart/chart { Chart }
 import ../rules/playback { Playback }
-import ../state/checker
 import ../state/desk
 import ../state/replay
-import ../words/narrate { narrate_call_off, narrate_lap, narrate_move, narrate_state }
+import ../words/narrate {
+  narrate_call_off, narrate_faults, narrate_lap, narrate_move, narrate_phase,
+}
 import ./icon_button { IconButton }
 import ./lane_tag { LaneTag }
 
 pub view Player(playback: Playback) {
   length = playback.run.moves.size
-  has_gone_round = replay.fault?.trouble == :endless and playback.is_at_end()
-  is_wrong =
-    has_gone_round or not playback.faults().is_empty() or playback.repeated_task() is not none
+  alarm = narrate_faults(desk.chart, playback)
 
   <div class="controls">
     <IconButton
@@ -45,11 +44,12 @@ pub view Player(playback: Playback) {
     <span class="place muted">"{playback.position} of {length}"</span>
     <button on.click={replay.stop()}>"Done"</button>
   </div>
-  <p class="story" class.danger={is_wrong} role="status">
-    if has_gone_round
-        and checker.report.findings.first_where(it => it.fault == replay.fault) is some(finding) {
-      {narrate_lap(finding.scope)}
-    } else if narrate_state(desk.chart, playback) is some(story) {
+  <p class="story" class.danger={replay.lap is not none or alarm is not none} role="status">
+    if replay.lap is some(scope) and replay.is_about_open_fault {
+      {narrate_lap(scope)}
+    } else if alarm is some(story) {
+      {story}
+    } else if narrate_phase(playback) is some(story) {
       {story}
     } else if playback.last_move() is some(move) {
       {narrate_move(desk.chart, move)}

@@ -2,7 +2,6 @@
 import ../chart/chart { Chart }
 import ../chart/repairs { Change }
 import ../chart/standing { Standing }
-import ../rules/faults { faults_in }
 import ../rules/losses { Loss }
 import ../rules/net { Kind, State }
 import ../rules/report { Finding, Report }
@@ -52,7 +51,7 @@ pub fn explain_verdict(report: Report, standing: Standing) -> Explanation {
 pub fn explain_finding(chart: Chart, finding: Finding) -> Explanation {
   (step, state) = (finding.fault.step, finding.run.last())
   name = quoted(chart, step)
-  (headline, detail) = match finding.fault.trouble {
+  (headline, detail) = match finding.fault.symptom {
     :jam if not finding.run.net.has_way_out(step) =>
       ("{name} is a dead end", "Work gets here, and no arrow leads on.")
     :jam => (
@@ -60,18 +59,20 @@ pub fn explain_finding(chart: Chart, finding: Finding) -> Explanation {
       "It needs a counter on every arrow, and in this run none can come from "
         + "{listed(chart, awaited_steps(chart, state, step), "or")}.",
     )
-    :twice if faults_in(finding.run.net, state, false).has(finding.fault) =>
+    :twice_together =>
       ("{name} happens twice", "Two counters reach this task, and each one sets it off.")
-    :twice => ("{name} happens twice", "It's done, and then done again, with no loop in between.")
+    :twice_in_turn =>
+      ("{name} happens twice", "It's done, and then done again, with no loop in between.")
     :left_behind => (
       "{name} leaves work behind",
       "The case ends while work still waits at {listed(chart, waiting_steps(chart, state))}.",
     )
-    :endless if finding.scope == :while_open => (
+    :endless(:while_open) => (
       "{name} repeats forever",
       "Work in this loop can't get out, and isn't called off. It stops only when another branch closes the case.",
     )
-    :endless => ("{name} repeats forever", "Once work is in this loop, it has no way out.")
+    :endless(:whole_case) =>
+      ("{name} repeats forever", "Once work is in this loop, it has no way out.")
   }
 
   Explanation { headline, detail }

@@ -40,20 +40,31 @@ fn narrate_parallel(chart: Chart, step: Size) -> Text {
   }
 }
 
-// How things stand, if there's more to say than the last move.
-pub fn narrate_state(chart: Chart, playback: Playback) -> Text? {
-  waiting = listed(chart, waiting_steps(chart, playback.state()))
-  faults = playback.faults()
+// How things stand before the first move, and after a clean end.
+pub fn narrate_phase(playback: Playback) -> Str? {
   match playback.state().phase {
     :unstarted if playback.next_moves().is_empty() => "A run needs a start with an arrow out of it."
     :unstarted => "Click a glowing step to make it happen."
-    :ended(_) if faults.is_empty() => "The case has ended cleanly."
-    :ended(_) => "The case has ended, and work is left at {waiting}."
-    :running if faults.any(it => it.trouble == :jam) =>
-      "Nothing can move. Work is stuck at {waiting}."
-    :running if faults.is_empty() =>
-      "{quoted(chart, try playback.repeated_task())} has now been done twice."
-    :running => narrate_doubled(chart, faults.map(fault => fault.step))
+    :ended(_) if playback.faults().is_empty() => "The case has ended cleanly."
+    :running | :ended(_) => none
+  }
+}
+
+// The worst of what has gone wrong, or none if nothing has.
+pub fn narrate_faults(chart: Chart, playback: Playback) -> Text? {
+  faults = playback.faults()
+  waiting = listed(chart, waiting_steps(chart, playback.state()))
+  doubled = faults.filter(it => it.symptom == :twice_together).map(it => it.step)
+  if faults.any(it => it.symptom == :left_behind) {
+    "The case has ended, and work is left at {waiting}."
+  } else if faults.any(it => it.symptom == :jam) {
+    "Nothing can move. Work is stuck at {waiting}."
+  } else if not doubled.is_empty() {
+    narrate_doubled(chart, doubled)
+  } else if faults.first_where(it => it.symptom == :twice_in_turn) is some(repeat) {
+    "{quoted(chart, repeat.step)} has now been done twice."
+  } else {
+    none
   }
 }
 

@@ -1,5 +1,6 @@
 import ../chart/random_charts { chart_of }
 import ../rules/nets { nested_net }
+import ../rules/repeats { repeated_task }
 import ../rules/report { check }
 
 // Once nothing can move, that's wherever work waits. Until then, it's the tasks that are doubled.
@@ -19,10 +20,13 @@ test "at each moment of a replay, the story names just the steps that are in tro
     var playback = Playback(finding.run)
     for position in 0..=finding.run.moves.size {
       playback.seek(position)
-      story = narrate_state(chart, playback) else ""
+      story = narrate_faults(chart, playback) else ""
       steps = List.filled_by(chart.steps.size, step => Size(step))
       var troubled = steps.filter(step => is_in_trouble(chart, playback, step))
-      if troubled.is_empty() and playback.repeated_task() is some(task) { troubled.push(task) }
+      if troubled.is_empty() and repeated_task(finding.run, position) is some(task) {
+        troubled.push(task)
+      }
+
       expect steps.filter(step => story.contains("“{step}”")) == troubled
     }
   }
