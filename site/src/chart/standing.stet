@@ -2,7 +2,7 @@
 import ../rules/faults { Fault, Trouble }
 import ../rules/loops { can_finish }
 import ../rules/net { Net }
-import ../rules/report { Report, Verdict, check, ends_with, is_finished, judge }
+import ../rules/report { Report, Verdict, check, ends_with, is_finished, is_fully_drawn, judge }
 import ../rules/run { Run }
 import ../rules/space { Limit }
 import ./chart { Chart }
@@ -37,7 +37,7 @@ pub fn standing_of(chart: Chart, report: Report) -> Standing {
     if is_accepted { accepted.push(fault) } else { open.push(fault) }
   }
 
-  is_drawn = report.idle_steps.is_empty() and report.net.kinds.has(:start)
+  is_drawn = is_fully_drawn(report.net, report.idle_steps)
   Standing { verdict: judge(not open.is_empty(), not report.hit_limit(), is_drawn), open, accepted }
 }
 

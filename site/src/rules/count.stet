@@ -1,7 +1,7 @@
 // What the count of states means. Without this, a checker could give up at once and call any map
 // undecided.
-import ./idle { comes_after, each_state_comes, no_other_state_comes }
 import ./net { Net, State }
+import ./reach { comes_after, each_state_comes, no_other_state_comes }
 import ./space { Space }
 
 // The map has at least this many different states, and if `is_all`, no more.

@@ -1,27 +1,17 @@
 // Finds the steps that never happen.
 import ./net { Move, Net, State }
-import ./space { Space, every_move_is_followed }
+import ./reach { comes_after, each_state_comes, no_other_state_comes }
+import ./space { Space }
 
 pub spec fn can_happen(net: Net, step: Size) -> Bool {
   any count: Size {
     any state: State {
-      comes_after(net, count, state) and is_ready(net, state, step)
+      comes_after(net, count, state) and allows_step(net, state, step)
     }
   }
 }
 
-// Whether this many legal moves can lead to the state, from the very beginning.
-pub spec fn comes_after(net: Net, count: Int, state: State) -> Bool {
-  if count <= 0 { return net.is_first(state) }
-
-  any move: Move {
-    any earlier: State {
-      comes_after(net, count - 1, earlier) and net.leads(earlier, move, state)
-    }
-  }
-}
-
-spec fn is_ready(net: Net, state: State, step: Size) -> Bool {
+spec fn allows_step(net: Net, state: State, step: Size) -> Bool {
   any move: Move { net.allows(state, move) and net.step_of(move) == step }
 }
 
@@ -75,30 +65,5 @@ proof fn the_search_sees_what_can_happen(space: Space, step: Size) {
     }
   } by {
     no_other_state_comes(space, count, state)
-  }
-}
-
-pub proof fn each_state_comes(space: Space, number: Size) {
-  require number < space.states.size
-  claim comes_after(space.net, space.depth_of(number), space.states[number])
-  decreases number
-
-  if number > 0 { each_state_comes(space, space.arrivals[number - 1].state) }
-}
-
-pub proof fn no_other_state_comes(space: Space, count: Size, state: State) {
-  require space.is_complete() and comes_after(space.net, count, state)
-  claim space.states.has(state)
-
-  if count == 0 { return }
-  prove every move: Move {
-    every earlier: State {
-      if comes_after(space.net, count - 1, earlier) and space.net.leads(earlier, move, state) {
-        space.states.has(state)
-      }
-    }
-  } by {
-    no_other_state_comes(space, count - 1, earlier)
-    if space.states.find(earlier) is some(from) { every_move_is_followed(space, from, move, state) }
   }
 }

@@ -1,6 +1,6 @@
 // What each arrow that's set to call work off really calls off.
-import ./idle { comes_after, each_state_comes, no_other_state_comes }
 import ./net { Move, Net, State }
+import ./reach { comes_after, each_state_comes, no_other_state_comes }
 import ./run { Run }
 import ./shapes { stops_work_at }
 import ./space { Space, shorter_runs_end_earlier }

@@ -72,7 +72,8 @@ fn Net.has_every_counter(self, state: State, step: Size) -> Bool {
   every arrow, link in @links { link.to != step or state.holds(arrow) }
 }
 
-// Only an ending may swallow a counter, so any other step needs a way out before it can move.
+// Each kind of step but the two endings sends a counter on, even a choice that calls others off. So
+// it needs a way out before it can move.
 pub fn Net.allows(self, state: State, move: Move) -> Bool {
   if state.phase != (if move is :begin(_) { Phase.unstarted } else { Phase.running }) {
     return false

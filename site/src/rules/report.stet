@@ -92,10 +92,13 @@ pub fn check(net: Net, limit: Limit) -> Report {
   }
 
   idle_steps = if space.is_complete() { idle_steps_of(space) } else { [] }
-  is_drawn = idle_steps.is_empty() and net.kinds.has(:start)
-  verdict = judge(not findings.is_empty(), space.is_complete(), is_drawn)
+  verdict = judge(not findings.is_empty(), space.is_complete(), is_fully_drawn(net, idle_steps))
   losses = losses_in(space)
   Report { net, verdict, findings, idle_steps, losses, state_count: space.states.size, limit }
+}
+
+pub fn is_fully_drawn(net: Net, idle_steps: [Size]) -> Bool {
+  net.kinds.has(:start) and idle_steps.is_empty()
 }
 
 pub table judge(has_faults: Bool, is_complete: Bool, is_drawn: Bool) -> Verdict {

@@ -37,7 +37,7 @@ pub fn Rework.has(self, move: Move) -> Bool {
 }
 
 fn can_get_to(net: Net, sources: [List<Size>], from: Size, to: Size) -> Bool {
-  proved require are_sources(net, sources) and from < sources.size and to < sources.size
+  proved require are_steps_before(net, sources) and from < sources.size and to < sources.size
   claim result == has_path(net, from, to)
 
   distances = distances_to_any(sources, [to])
@@ -76,7 +76,7 @@ spec fn has_path_of(net: Net, from: Size, to: Size, count: Int) -> Bool {
   }
 }
 
-spec fn are_sources(net: Net, sources: [List<Size>]) -> Bool {
+spec fn are_steps_before(net: Net, sources: [List<Size>]) -> Bool {
   sources.size == net.kinds.size and every to, froms in sources {
     every from: Size {
       froms.has(from) == any link in net.links { link.from == from and link.to == to }

@@ -93,7 +93,7 @@ fn Space.explore_next(edit self, limit: Limit) {
     invariant edges.size == at and every done in 0..at { edges[done].move == moves[done] }
     invariant are_legal(@net, @states, @states[from], edges)
 
-    edges.push(Edge { move, state: @follow(from, move) })
+    edges.push(Edge { move, state: @number_after(from, move) })
     if @states.size == limit { return }
   }
 
@@ -101,7 +101,7 @@ fn Space.explore_next(edit self, limit: Limit) {
 }
 
 // Returns the number of the state that a move leads to, and adds that state if it's new.
-fn Space.follow(edit self, from: Size, move: Move) -> Size {
+fn Space.number_after(edit self, from: Size, move: Move) -> Size {
   proved require from == @exits.size and from < @states.size and @net.allows(@states[from], move)
   claim @net == old @net and @exits == old @exits
   claim old @states.size <= @states.size <= old @states.size + 1
