@@ -1,6 +1,7 @@
 // Finds the steps that never happen.
 import ./net { Move, Net, State }
 import ./reach { comes_after, each_state_comes, no_other_state_comes }
+import ./ready { ready_states }
 import ./space { Space }
 
 pub spec fn can_happen(net: Net, step: Size) -> Bool {
@@ -21,23 +22,12 @@ pub fn idle_steps_of(space: Space) -> List<Size> {
     result.has(step) == (step < space.net.kinds.size and not can_happen(space.net, step))
   }
 
-  busy = busy_steps(space)
-  prove every step: Size { busy.has(step) == can_happen(space.net, step) } by {
+  ready = ready_states(space)
+  prove every step, states in ready { states.is_empty() == not can_happen(space.net, step) } by {
     the_search_sees_what_can_happen(space, step)
   }
 
-  List.filled_by(space.net.kinds.size, step => Size(step)).filter(step => not busy.has(step))
-}
-
-fn busy_steps(space: Space) -> Set<Size> {
-  claim every step: Size { result.has(step) == was_seen(space, step) }
-
-  var busy = Set<Size>()
-  for edges in space.exits {
-    for edge in edges { busy.add(space.net.step_of(edge.move) else continue) }
-  }
-
-  busy
+  List.filled_by(space.net.kinds.size, step => Size(step)).filter(step => ready[step].is_empty())
 }
 
 spec fn was_seen(space: Space, step: Size) -> Bool {

@@ -74,7 +74,7 @@ fn first_loss_to(space: Space, arrow: Size) -> Run? {
       if steps_lost(space.net, space.states[from], edge.move).is_empty() { continue }
       proof the_first_loss_is_nearest(space, from, arrow)
       var run = space.run_to(from)
-      run.play(edge.move)
+      space.follow(edit run, edge)
       return run
     }
   }

@@ -1,6 +1,7 @@
 // Looks for a task that's done twice, one time after the other, and not as rework.
 import ./graph { distances_to_any }
 import ./net { Net, a_move_has_one_result }
+import ./ready { are_ready, is_ready, ready_states }
 import ./rework { Rework, goes_round }
 import ./run { Run }
 import ./space { Edge, Space, nothing_is_missed }
@@ -35,35 +36,6 @@ pub fn find_repeats(space: Space, known: [Size]) -> List<(Size, Run)> {
   }
 
   found
-}
-
-// For each step, the states in which it can move.
-fn ready_states(space: Space) -> List<List<Size>> {
-  claim result.size == space.net.kinds.size
-  claim every step, ready in result { are_ready(space, step, ready) }
-
-  var ready = List.filled(space.net.kinds.size, List<Size>())
-  for from, edges in space.exits {
-    invariant every step, states in ready {
-      every state in states { is_ready(space, step, state) }
-    }
-
-    invariant every earlier in 0..from {
-      every edge in space.exits[earlier] { is_noted(space, ready, earlier, edge) }
-    }
-
-    for at, edge in edges {
-      invariant every done in 0..at { is_noted(space, ready, from, edges[done]) }
-
-      ready[space.net.step_of(edge.move) else continue].push(from)
-    }
-  }
-
-  ready
-}
-
-spec fn is_noted(space: Space, ready: [List<Size>], from: Size, edge: Edge) -> Bool {
-  if space.net.step_of(edge.move) is some(step) { step < ready.size and ready[step].has(from) }
 }
 
 // The move that does the task for the first time in a shortest run, and the state before it.
@@ -129,7 +101,7 @@ fn run_through(
 
   var run = space.run_to(from), state = first.state
   spec start = run.moves.size
-  follow(space, edit run, from, first)
+  space.follow(edit run, first)
   while distances[state] is some(distance) and distance > 0 {
     invariant state < distances.size and distances[state] is not none
 
@@ -139,31 +111,15 @@ fn run_through(
     edge = space.exits[state].first_where(
       it => not rework.has(it.move) and distances[it.state] == distance - 1
     ) else panic("one move comes nearer")
-    follow(space, edit run, state, edge)
+    space.follow(edit run, edge)
     state = edge.state
   }
 
   second = space.exits[state].first_where(it => space.net.step_of(it.move) == task)
     else panic("the task is ready")
-  follow(space, edit run, state, second)
+  space.follow(edit run, second)
   prove is_done_at(run, start, run.moves.size - 1, task)
   run
-}
-
-fn follow(space: Space, edit run: Run, from: Size, edge: Edge) {
-  proved require from < space.exits.size and space.exits[from].has(edge)
-  proved require run.net == space.net and run.last() == space.states[from]
-  claim run.net == space.net and run.moves == old run.moves + [edge.move]
-  claim edge.state < space.states.size and run.last() == space.states[edge.state]
-
-  run.play(edge.move)
-  proof a_move_has_one_result(
-    space.net,
-    space.states[from],
-    edge.move,
-    run.last(),
-    space.states[edge.state],
-  )
 }
 
 // The task that the last of the run's first `count` moves does for the second time, if there's one.
@@ -205,15 +161,6 @@ spec fn is_done_at(run: Run, first: Int, end: Int, task: Size) -> Bool {
     and every at, move in run.moves {
       if first < at < end { not goes_round(run.net, move) }
     }
-}
-
-spec fn is_ready(space: Space, step: Size, state: Size) -> Bool {
-  state < space.exits.size
-    and any edge in space.exits[state] { space.net.step_of(edge.move) == step }
-}
-
-spec fn are_ready(space: Space, step: Size, ready: [Size]) -> Bool {
-  every state: Size { ready.has(state) == is_ready(space, step, state) }
 }
 
 // From a state that has a distance, the task can be done, or a move comes nearer with no loop.

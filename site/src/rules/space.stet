@@ -141,6 +141,19 @@ pub fn Space.sources(self, is_wanted: fn(Move) -> Bool) -> List<List<Size>> {
   sources
 }
 
+// Plays one of the search's edges onto a run that has come to the state that it leaves.
+pub fn Space.follow(self, edit run: Run, edge: Edge) {
+  proved require run.net == @net and edge.state < @states.size
+  proved require @net.leads(run.last(), edge.move, @states[edge.state])
+  claim run.net == @net and run.moves == old run.moves + [edge.move]
+  claim run.last() == @states[edge.state]
+  claim every at, state in old run.states { run.states[at] == state }
+
+  spec before = run.last()
+  run.play(edge.move)
+  proof a_move_has_one_result(@net, before, edge.move, run.last(), @states[edge.state])
+}
+
 // A shortest run to the state with this number.
 pub fn Space.run_to(self, number: Size) -> Run {
   require number < @states.size
@@ -165,15 +178,7 @@ pub fn Space.run_to(self, number: Size) -> Run {
     invariant run.net == @net and run.last() == @states[way[at]]
     invariant run.moves.size == @depth_of(way[at])
 
-    spec before = run.last()
-    run.play(@arrivals[way[at] - 1].move)
-    proof a_move_has_one_result(
-      @net,
-      before,
-      @arrivals[way[at] - 1].move,
-      run.last(),
-      @states[way[at]],
-    )
+    @follow(edit run, Edge { move: @arrivals[way[at] - 1].move, state: way[at] })
   }
 
   run

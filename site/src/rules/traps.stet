@@ -44,7 +44,7 @@ pub fn Trap.lap(self, space: Space) -> (Run, Size) {
     invariant start <= run.moves.size and run.states[start] == space.states[@home]
     invariant (run.moves.get(start) else edge.move) == first.move
 
-    run.play(edge.move)
+    space.follow(edit run, edge)
     if edge.state == @home { return (run, step) }
     edge = @way_home(space, edge.state)
   }
