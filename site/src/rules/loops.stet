@@ -3,7 +3,7 @@ import ./graph { distances_to_any }
 import ./net { Move, Net, Scope, State }
 import ./run { Run }
 import ./space { Space }
-import ./traps { a_trap_has_no_way_out, always_comes_back, find_trap, is_closed }
+import ./traps { a_trap_has_no_way_out, always_comes_back, find_trap, is_closed, is_doomed }
 
 // Returns a run that goes once round such a loop, and the step where that lap begins.
 pub fn find_endless_loop(space: Space, scope: Scope) -> (Run, Size)? {
@@ -15,14 +15,15 @@ pub fn find_endless_loop(space: Space, scope: Scope) -> (Run, Size)? {
     every state in space.states { can_stop(space.net, scope, state) }
   }
 
-  doomed = uncounted(moves_to_stop(space, scope))
-  if doomed.is_empty() { return none }
-  trap = find_trap(space, scope, doomed)
+  counts = moves_to_stop(space, scope)
+  doomed = try counts.find_where(count => count is none)
+  spec to_stop = counts
+  trap = find_trap(space, scope, counts, doomed)
   proof a_trap_has_no_way_out(space, trap)
   prove every count: Size {
     not stops_within(space.net, scope, space.states[trap.home], count)
   } by {
-    never_stops(space, scope, doomed, trap.home, count)
+    never_stops(space, scope, to_stop, trap.home, count)
   }
 
   trap.lap(space)
@@ -32,7 +33,7 @@ pub fn find_endless_loop(space: Space, scope: Scope) -> (Run, Size)? {
 fn moves_to_stop(space: Space, scope: Scope) -> List<Size?> {
   claim result.size == space.states.size
   claim if space.is_complete() { are_enough(space, scope, result) }
-  claim is_settled(space, scope, result)
+  claim is_closed(space, scope, result)
 
   sources = space.sources(move => space.net.is_within(scope, move))
   counts = distances_to_any(sources, stops_in(space, scope))
@@ -56,19 +57,6 @@ fn stops_in(space: Space, scope: Scope) -> List<Size> {
   List
     .filled_by(space.states.size, number => Size(number))
     .filter(number => not space.can_move(scope, number))
-}
-
-fn uncounted(counts: [Size?]) -> Set<Size> {
-  claim every number: Size {
-    result.has(number) == (number < counts.size and counts[number] is none)
-  }
-
-  var numbers = Set<Size>()
-  for at, count in counts {
-    if count is none { numbers.add(at) }
-  }
-
-  numbers
 }
 
 // The run ends with a lap that begins at this step, of a loop that it can never stop in or leave.
@@ -111,19 +99,6 @@ spec fn are_enough(space: Space, scope: Scope, counts: [Size?]) -> Bool {
   }
 }
 
-// A state is left without a count only if it has moves, and they all lead to others like it.
-spec fn is_settled(space: Space, scope: Scope, counts: [Size?]) -> Bool {
-  every number, count in counts {
-    if count is none {
-      space.can_move(scope, number) and every edge in space.exits[number] {
-        if space.net.is_within(scope, edge.move) {
-          edge.state < counts.size and counts[edge.state] is none
-        }
-      }
-    }
-  }
-}
-
 // A state that has a count is a stop, or has a move to one that's nearer.
 spec fn count_down(space: Space, scope: Scope, counts: [Size?]) -> Bool {
   counts.size == space.states.size and every number, count in counts {
@@ -161,8 +136,8 @@ proof fn each_count_is_enough(
 }
 
 // Each legal move is one of the search's own, and so leads to another doomed state.
-proof fn never_stops(space: Space, scope: Scope, doomed: Set<Size>, from: Size, count: Int) {
-  require is_closed(space, scope, doomed) and doomed.has(from)
+proof fn never_stops(space: Space, scope: Scope, counts: [Size?], from: Size, count: Int) {
+  require is_closed(space, scope, counts) and is_doomed(counts, from)
   claim not stops_within(space.net, scope, space.states[from], count)
   decreases max(count, 0)
 
@@ -176,7 +151,7 @@ proof fn never_stops(space: Space, scope: Scope, doomed: Set<Size>, from: Size, 
   } by {
     if space.exits[from].first_where(edge => edge.move == move) is some(edge) {
       prove next == space.states[edge.state]
-      never_stops(space, scope, doomed, edge.state, count - 1)
+      never_stops(space, scope, counts, edge.state, count - 1)
     }
   }
 }

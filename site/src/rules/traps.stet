@@ -1,27 +1,32 @@
 // A state that can never stop may still be in a loop that has a way out, such as rework that comes
 // before the real trouble. This finds a loop that has none.
+import ./graph { search_back }
 import ./net { Move, Net, Scope, State }
 import ./run { Run }
 import ./space { Edge, Space }
 
-// No move within the scope leaves the states in `distances`, which says how many moves each one is
+// No move within the scope leaves `states`. For those, `distances` says how many moves each one is
 // from `home`.
-pub data Trap { scope: Scope, home: Size, distances: Map<Size, Size> }
+pub data Trap { scope: Scope, home: Size, states: List<Size>, distances: List<Size?> }
 
-// `doomed` has the numbers of the states that can never stop. Each round sets aside those that it
-// has looked at, so all the rounds together look at each move about once.
-pub fn find_trap(space: Space, scope: Scope, doomed: Set<Size>) -> Trap {
-  proved require not doomed.is_empty() and is_closed(space, scope, doomed)
-  claim is_trap(space, result) and doomed.has(result.home) and result.scope == scope
+// The doomed states, which can never stop, are those that have no distance yet, and `first` is one.
+// Each round gives one to those that can get to its home. If a move leads out of them, the next
+// round begins there. So all the rounds together look at each move about once.
+pub fn find_trap(space: Space, scope: Scope, take distances: List<Size?>, first: Size) -> Trap {
+  proved require is_closed(space, scope, distances) and is_doomed(distances, first)
+  claim is_trap(space, result) and is_doomed(old distances, result.home) and result.scope == scope
 
   sources = space.sources(move => space.net.is_within(scope, move))
-  var home = doomed.key_at(0), left = copy doomed
+  var home = first
   loop {
-    invariant doomed.has(home) and every number in left { doomed.has(number) }
+    invariant is_closed(space, scope, distances) and is_doomed(distances, home)
+    invariant every number, distance in distances {
+      distance is not none or is_doomed(old distances, number)
+    }
 
-    distances = distances_to(space, scope, home, sources, left)
-    home = way_out(space, scope, distances) else return Trap { scope, home, distances }
-    for number, _ in distances { left.swap_remove(number) }
+    states = search_back(sources, [home], edit distances)
+    home = way_out(space, scope, states, distances)
+      else return Trap { scope, home, states, distances }
   }
 }
 
@@ -39,7 +44,7 @@ pub fn Trap.lap(self, space: Space) -> (Run, Size) {
   var run = space.run_to(@home), edge = first
   spec start = run.moves.size
   loop {
-    invariant run.net == space.net and @distances.has(edge.state)
+    invariant run.net == space.net and @states.has(edge.state)
     invariant space.net.leads(run.last(), edge.move, space.states[edge.state])
     invariant start <= run.moves.size and run.states[start] == space.states[@home]
     invariant (run.moves.get(start) else edge.move) == first.move
@@ -51,49 +56,21 @@ pub fn Trap.lap(self, space: Space) -> (Run, Size) {
 }
 
 fn Trap.way_home(self, space: Space, from: Size) -> Edge {
-  proved require is_trap(space, self) and @distances.has(from)
-  claim @distances.has(result.state)
+  proved require is_trap(space, self) and @states.has(from)
+  claim @states.has(result.state)
   claim space.net.leads(space.states[from], result.move, space.states[result.state])
 
   exits = space.exits[from].filter(exit => space.net.is_within(@scope, exit.move))
-  exits.min_by(exit => @distances[exit.state]) else panic("a trapped state has a move")
+  exits.min_by(exit => @distances[exit.state] else panic("no move leaves the trap"))
+    else panic("a trapped state has a move")
 }
 
-// Searches backward from `home`, through the states in `among`.
-fn distances_to(
-  space: Space,
-  scope: Scope,
-  home: Size,
-  sources: [List<Size>],
-  among: Set<Size>,
-) -> Map<Size, Size> {
-  proved require home < space.states.size and are_sources(space, scope, sources)
-  claim result.has(home) and are_distances(space, scope, home, result)
-  claim every number, _ in result { number == home or among.has(number) }
-
-  var distances = Map<Size, Size>(), done = 0
-  distances[home] = 0
-  while done < distances.size {
-    invariant every number, distance in distances {
-      number < sources.size and distance < distances.size
-    }
-
-    (number, distance) = (distances.key_at(done), distances.value_at(done))
-    for source in sources[number] {
-      if among.has(source) and not distances.has(source) { distances[source] = distance + 1 }
-    }
-
-    done += 1
-  }
-
-  distances
-}
-
-// A state that's one move beyond these, if there is one.
-fn way_out(space: Space, scope: Scope, inside: Map<Size, Size>) -> Size? {
-  proved require every number, _ in inside { number < space.exits.size }
+// A state that's still doomed, one move beyond these, if there is one.
+fn way_out(space: Space, scope: Scope, inside: [Size], distances: [Size?]) -> Size? {
+  proved require distances.size == space.states.size
+  proved require every number in inside { number < space.exits.size }
   claim if result is some(beyond) {
-    any number, _ in inside {
+    is_doomed(distances, beyond) and any number in inside {
       any edge in space.exits[number] {
         edge.state == beyond and space.net.is_within(scope, edge.move)
       }
@@ -101,16 +78,18 @@ fn way_out(space: Space, scope: Scope, inside: Map<Size, Size>) -> Size? {
   }
 
   claim if result is none {
-    every number, _ in inside {
+    every number in inside {
       every edge in space.exits[number] {
-        inside.has(edge.state) or not space.net.is_within(scope, edge.move)
+        not is_doomed(distances, edge.state) or not space.net.is_within(scope, edge.move)
       }
     }
   }
 
-  for number, _ in inside {
+  for number in inside {
     for edge in space.exits[number] {
-      if space.net.is_within(scope, edge.move) and not inside.has(edge.state) { return edge.state }
+      if space.net.is_within(scope, edge.move) and distances[edge.state] is none {
+        return edge.state
+      }
     }
   }
 
@@ -144,38 +123,41 @@ pub spec fn always_comes_back(net: Net, scope: Scope, state: State) -> Bool {
   }
 }
 
-// Each of these states has been explored and has a move, and no move leaves them.
-pub spec fn is_closed(space: Space, scope: Scope, numbers: Set<Size>) -> Bool {
-  every number in numbers {
-    space.can_move(scope, number) and every edge in space.exits[number] {
-      numbers.has(edge.state) or not space.net.is_within(scope, edge.move)
+pub spec fn is_doomed(distances: [Size?], number: Size) -> Bool {
+  number < distances.size and distances[number] is none
+}
+
+// Each doomed state has been explored and has a move, and its moves all lead to others like it.
+pub spec fn is_closed(space: Space, scope: Scope, distances: [Size?]) -> Bool {
+  distances.size == space.states.size and every number, distance in distances {
+    if distance is none {
+      space.can_move(scope, number) and every edge in space.exits[number] {
+        is_doomed(distances, edge.state) or not space.net.is_within(scope, edge.move)
+      }
     }
   }
 }
 
 pub spec fn is_trap(space: Space, trap: Trap) -> Bool {
-  trap.distances.has(trap.home)
-    and are_distances(space, trap.scope, trap.home, trap.distances)
-    and every number, _ in trap.distances {
-      space.can_move(trap.scope, number) and every edge in space.exits[number] {
-        trap.distances.has(edge.state) or not space.net.is_within(trap.scope, edge.move)
-      }
+  trap.states.has(trap.home)
+    and trap.distances.size == space.states.size
+    and every number in trap.states {
+      space.can_move(trap.scope, number)
+        and is_home_or_leads_nearer(space, trap, number)
+        and every edge in space.exits[number] {
+          trap.states.has(edge.state) or not space.net.is_within(trap.scope, edge.move)
+        }
     }
 }
 
-spec fn are_distances(space: Space, scope: Scope, home: Size, distances: Map<Size, Size>) -> Bool {
-  home < space.states.size and every number, distance in distances {
-    number < space.states.size
-      and reaches_in(space.net, scope, space.states[number], space.states[home], distance)
-  }
-}
-
-spec fn are_sources(space: Space, scope: Scope, sources: [List<Size>]) -> Bool {
-  sources.size == space.states.size and every to, froms in sources {
-    every from in froms {
-      from < space.exits.size and any edge in space.exits[from] {
-        edge.state == to and space.net.is_within(scope, edge.move)
-      }
+spec fn is_home_or_leads_nearer(space: Space, trap: Trap, number: Size) -> Bool {
+  number < trap.distances.size and number < space.exits.size and match trap.distances[number] {
+    none => false
+    some(0) => number == trap.home
+    some(far) => any edge in space.exits[number] {
+      space.net.is_within(trap.scope, edge.move)
+        and edge.state < trap.distances.size
+        and trap.distances[edge.state] == far - 1
     }
   }
 }
@@ -198,13 +180,16 @@ pub proof fn a_trap_has_no_way_out(space: Space, trap: Trap) {
 
 // Each legal move stays in the trap, where every state has a known way home.
 proof fn leads_home(space: Space, trap: Trap, from: Size, later: State, count: Int) {
-  require is_trap(space, trap) and trap.distances.has(from)
+  require is_trap(space, trap) and trap.states.has(from)
   require reaches_in(space.net, trap.scope, space.states[from], later, count)
   claim reaches(space.net, trap.scope, later, space.states[trap.home])
   decreases max(count, 0)
 
   (net, scope, home) = (space.net, trap.scope, space.states[trap.home])
-  if count <= 0 { return }
+  if count <= 0 {
+    if trap.distances[from] is some(far) { each_distance_is_real(space, trap, from, far) }
+    return
+  }
 
   prove every move: Move {
     every next: State {
@@ -218,5 +203,19 @@ proof fn leads_home(space: Space, trap: Trap, from: Size, later: State, count: I
     if space.exits[from].first_where(edge => edge.move == move) is some(edge) {
       leads_home(space, trap, edge.state, later, count - 1)
     }
+  }
+}
+
+proof fn each_distance_is_real(space: Space, trap: Trap, from: Size, far: Size) {
+  require is_trap(space, trap) and trap.states.has(from) and trap.distances[from] == far
+  claim reaches_in(space.net, trap.scope, space.states[from], space.states[trap.home], far)
+  decreases far
+
+  if far == 0 { return }
+  if space.exits[from].first_where(
+    it => space.net.is_within(trap.scope, it.move) and trap.distances[it.state] == far - 1
+  ) is some(edge) {
+    each_distance_is_real(space, trap, edge.state, far - 1)
+    prove space.net.leads(space.states[from], edge.move, space.states[edge.state])
   }
 }
