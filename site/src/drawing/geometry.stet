@@ -22,6 +22,25 @@ pub fn Area.between(from: Point, to: Point, thickness: F64) -> Area {
   }
 }
 
+pub fn Area.grown(self, margin: F64) -> Area {
+  Area { center: @center, width: @width + margin * 2.0, height: @height + margin * 2.0 }
+}
+
+// The box round both.
+pub fn Area.joined(self, other: Area) -> Area {
+  top_left = Point { x: min(@left(), other.left()), y: min(@top(), other.top()) }
+  bottom_right = Point { x: max(@right(), other.right()), y: max(@bottom(), other.bottom()) }
+  Area.between(top_left, bottom_right, 0.0)
+}
+
+fn Area.left(self) -> F64 { @center.x - @width / 2.0 }
+
+fn Area.right(self) -> F64 { @center.x + @width / 2.0 }
+
+fn Area.top(self) -> F64 { @center.y - @height / 2.0 }
+
+fn Area.bottom(self) -> F64 { @center.y + @height / 2.0 }
+
 pub fn Area.overlaps(self, other: Area) -> Bool {
   (@center.x - other.center.x).abs() * 2.0 < @width + other.width
     and (@center.y - other.center.y).abs() * 2.0 < @height + other.height

@@ -14,7 +14,7 @@ test "labels and the names of all but tasks become captions" {
 test "in the examples, no caption covers a step, an arrow or another caption" {
   for chart in examples.all() {
     layout = layout_of(chart)
-    areas = obstacles(chart, layout.grid, layout.routes).map(it => it.area)
+    areas = obstacles_on(chart, layout.grid, layout.routes).map(it => it.area)
       + layout.captions.map(it => it.area)
     crowded = layout.captions.filter(it => areas.count(area => area.overlaps(it.area)) > 1)
     expect crowded.map(caption => caption.text) == []

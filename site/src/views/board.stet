@@ -2,6 +2,7 @@
 import ../chart/chart { Chart }
 import ../drawing/geometry { Point }
 import ../drawing/grid { Grid }
+import ../drawing/hits { arrow_at }
 import ../state/desk
 import ../state/editor
 import ../state/gesture
@@ -74,7 +75,7 @@ fn select_place(event: PointerEvent) {
 // this has the last word on any click, unless that was made by a key.
 fn select_arrow(event: PointerEvent) {
   if event.click_count == 0 { return }
-  editor.select(:arrow(desk.layout.arrow_at(desk.chart, point_of(event)) else return))
+  editor.select(:arrow(arrow_at(desk.chart, desk.layout.routes, point_of(event)) else return))
 }
 
 // The event's element has to be the size of the map.

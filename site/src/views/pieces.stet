@@ -1,7 +1,7 @@
 // The things that are drawn on the map.
 import ../chart/chart { Chart }
+import ../drawing/captions { Caption }
 import ../drawing/geometry { Area, Point, Route }
-import ../drawing/layout { Caption }
 import ../rules/net { covers }
 import ../state/checker
 import ../state/editor
