@@ -1,14 +1,13 @@
 // The map. Its arrows are in an SVG, and its steps and words lie over that as ordinary elements.
 import ../chart/chart { Chart }
-import ../drawing/geometry { Point }
 import ../drawing/grid { Grid }
-import ../drawing/hits { arrow_at }
 import ../state/desk
 import ../state/editor
 import ../state/gesture
 import ../state/replay
 import ../state/sidebar
 import ../words/names { lane_name }
+import ./clicks
 import ./counters { Counters }
 import ./dragged { DropMark, LooseArrow }
 import ./pieces { ArrowLine, CaptionText, Outline, StepBox }
@@ -24,7 +23,7 @@ pub view Board() {
       <div
         id="map"
         role="presentation"
-        on.click={select_arrow(event)}
+        on.click={clicks.respond(event)}
         on.touchmove={if gesture.grip is not none { event.prevent_default() }}
       >
         <div class="lanes">
@@ -36,7 +35,7 @@ pub view Board() {
           id="arrows"
           viewBox="0 0 {grid.width()} {grid.height()}"
           role="presentation"
-          on.click={select_place(event)}
+          on.click={if event.target_is_self { clicks.note(:ground) }}
           on.dblclick={if editor.selection is :place(_) { editor.add(:task) }}
         >
           for arrow, route in layout.routes key arrow {
@@ -60,28 +59,6 @@ pub view Board() {
       </div>
     </div>
   </section>
-}
-
-// A click that misses every step and arrow selects the place there, if it's empty.
-fn select_place(event: PointerEvent) {
-  if not event.target_is_self { return }
-  match desk.layout.grid.place_at(point_of(event)) {
-    some(place) if desk.chart.step_at(place) is none => editor.select(:place(place))
-    else => editor.select(:nothing)
-  }
-}
-
-// An arrow's ends may lie under a step's box or its knob, or under the margin of another arrow. So
-// this has the last word on any click, unless that was made by a key.
-fn select_arrow(event: PointerEvent) {
-  if event.click_count == 0 { return }
-  editor.select(:arrow(arrow_at(desk.chart, desk.layout.routes, point_of(event)) else return))
-}
-
-// The event's element has to be the size of the map.
-fn point_of(event: PointerEvent) -> Point {
-  scale = desk.layout.grid.width() / event.width
-  Point { x: event.x * scale, y: event.y * scale }
 }
 
 view LaneHeads(chart: Chart, grid: Grid) {

@@ -4,7 +4,7 @@ import ../chart/random_charts { hub }
 import ../drawing/geometry { Area, Point, Route }
 import ../drawing/grid { Grid }
 import ../drawing/routes { route_arrows }
-import ../driving { open_file, point_at, press_at, step, story }
+import ../driving { cell, open_file, point_at, press_at, step, story }
 import ../rules/net { CallOff, Kind }
 
 with test_tabs
@@ -26,6 +26,24 @@ test "a click or a tap right on an arrow selects it, so Delete takes only that" 
   tab.press("delete")
   expect tab.count(css(".step")) == 13 and tab.count(css(".arrow")) == 14
   expect not tab.is_visible("Approved? → Place the order")
+}
+
+test "a click just beside an arrow selects it, and one in a step's cell that misses it deselects" {
+  (tab, chart) = (open_page(false), purchase())
+  press_at(tab, route_arrows(chart, Grid(chart))[6].point_at(200.0).shifted(0.0, 4.5))
+  expect tab.attribute(css("#map .selected"), "data-arrow") == "6"
+
+  press_at(tab, cell(0, 0).shifted(-60.0, 0.0))
+  expect tab.count(css("#map .selected, .placed.outline")) == 0
+}
+
+test "a click on a knob selects nothing, not even what was clicked before" {
+  tab = open_page(false)
+  tab.click(step("Paid"))
+  tab.press("escape")
+  tab.hover(step("Need arises"))
+  tab.click(css("#step-0 ~ .knob"))
+  expect tab.count(css("#map .selected")) == 0
 }
 
 test "a click right on an arrow selects nothing during a walk" {

@@ -9,9 +9,9 @@ import ../state/gesture
 import ../state/replay
 import ../state/sidebar
 import ../words/names { arrow_name, call_off_name, step_name }
+import ./clicks
 import ./dragged { ArrowKnob }
 import ./symbol { CallOffMark, Symbol }
-import ./walk { try_step }
 
 // A box that covers an area of the map.
 pub view Placed(area: Area, children: view(), ...div) {
@@ -51,9 +51,7 @@ pub view StepBox(chart: Chart, number: Size, area: Area) {
       class.selected={editor.selection == :step(number)}
       class.picked={step.kind != :start and covers(editor.call_off, number)}
       aria-label={step_name(chart, number)}
-      on.click={
-        if replay.playback is none { editor.select(:step(number)) } else { try_step(number) }
-      }
+      on.click={clicks.note(:step(number))}
       on.pointerdown={gesture.begin(:step(number), event)}
       on.dblclick={Window.focus("name")}
     >
@@ -97,7 +95,7 @@ pub view ArrowLine(chart: Chart, arrow: Size, route: Route) {
       aria-description={
         if call_off is none { none } else { "Calls off {call_off_name(chart, call_off)}" }
       }
-      on.click={editor.select(:arrow(arrow))}
+      on.click={clicks.note(:arrow(arrow))}
       on.keydown.enter={editor.select(:arrow(arrow))}
       on.keydown.space.prevent={editor.select(:arrow(arrow))}
     />
