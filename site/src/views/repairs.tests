@@ -1,4 +1,4 @@
-import test_tabs { BrowserTab, becomes_true, css, open_tab }
+import test_tabs { BrowserTab, becomes_true, css, open_tab, wait }
 import ../chart/charts {
   chase, invoice, onboarding, payment, refund_calling_off, side_branch, two_reviews,
 }
@@ -12,14 +12,17 @@ fn suggestions(tab: BrowserTab) -> List<Text> {
   tab.texts(css(".repair p"))
 }
 
+// README.md begins with this example.
 test "the purchase is mended by merging the two sides of its choice" {
   tab = open_tab("/")
+  tab.click("Replay fault 1")
+  wait(9s)
   expect suggestions(tab) == [
     "Bring “Price right?” and “Query the supplier” together at a new choice, before “Ready to pay”.",
     "Make “Price right?” a parallel diamond.",
   ]
   tab.click("Apply repair 1")
-  expect verdict(tab) == "Sound" and tab.is_visible("Choice 3 → Ready to pay")
+  expect is_judged(tab, "Sound", "22") and tab.is_visible("Choice 3 → Ready to pay")
   tab.click("Undo")
   expect verdict(tab) == "1 fault"
 }
