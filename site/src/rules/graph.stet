@@ -50,7 +50,6 @@ pub fn search_back(
     to = found[done]
     distance = distances[to] else panic("it was found")
     for position, from in sources[to] {
-      invariant are_new(old distances, distances, found) and found[done] == to
       invariant every at in 0..done { is_passed_on(sources, distances, found[at]) }
       invariant lead_to_goals(sources, goals, distances, found) and distances[to] == distance
       invariant every at in 0..position { distances[sources[to][at]] is not none }

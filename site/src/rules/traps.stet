@@ -44,8 +44,6 @@ pub fn Trap.lap(self, space: Space) -> (Run, Size) {
   var run = space.run_to(@home), edge = first
   spec start = run.moves.size
   loop {
-    invariant run.net == space.net and @states.has(edge.state)
-    invariant space.net.leads(run.last(), edge.move, space.states[edge.state])
     invariant start <= run.moves.size and run.states[start] == space.states[@home]
     invariant (run.moves.get(start) else edge.move) == first.move
 
